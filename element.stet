@@ -1,0 +1,74 @@
+// What a toolkit says about each element of its tree.
+
+// The toolkit's own number for an element. An element keeps its id from one update to the next.
+pub type Id = Int
+
+// How the cursor treats the elements that have a role.
+internal type Kind =
+  | plain      // Only its text and its contents are read.
+  | container  // The same, but entering and leaving it are announced.
+  | landmark   // A container that marks a main part of the page.
+  | cell       // One item, unless there are items inside it.
+  | span       // One item, unless there's a control, a link, a heading or a cell inside it.
+  | graphic    // Always one item.
+  | gauge      // Always one item, whose text is its value.
+  | button     // A control that's clicked, and whose text is its name.
+  | field      // A control that takes keys, and whose text is its value.
+
+pub table Role  | kind: Kind | spoken: Str {
+  generic       | :plain     | ""
+  text          | :plain     | ""
+  paragraph     | :plain     | ""
+  list_item     | :plain     | ""
+  row           | :plain     | ""
+  list          | :container | "list"
+  table         | :container | "table"
+  group         | :container | "group"
+  dialog        | :container | "dialog"
+  article       | :container | "article"
+  figure        | :container | "figure"
+  quote         | :container | "quote"
+  toolbar       | :container | "toolbar"
+  menu          | :container | "menu"
+  tab_list      | :container | "tab list"
+  tab_panel     | :container | "tab panel"
+  list_box      | :container | "list box"
+  banner        | :landmark  | "banner"
+  navigation    | :landmark  | "navigation"
+  main          | :landmark  | "main content"
+  sidebar       | :landmark  | "sidebar"
+  footer        | :landmark  | "footer"
+  search        | :landmark  | "search"
+  form          | :landmark  | "form"
+  region        | :landmark  | "region"
+  cell          | :cell      | ""
+  column_header | :cell      | "column header"
+  row_header    | :cell      | "row header"
+  heading       | :span      | "heading"
+  link          | :span      | "link"
+  image         | :graphic   | "image"
+  separator     | :graphic   | "separator"
+  progress_bar  | :gauge     | "progress bar"
+  button        | :button    | "button"
+  check_box     | :button    | "check box"
+  radio_button  | :button    | "radio button"
+  switch        | :button    | "switch"
+  tab           | :button    | "tab"
+  menu_item     | :button    | "menu item"
+  option        | :button    | "option"
+  text_box      | :field     | "text box"
+  password_box  | :field     | "password box"
+  combo_box     | :field     | "combo box"
+  spin_button   | :field     | "spin button"
+  slider        | :field     | "slider"
+}
+
+pub data Element {
+  id: Id,
+  parent: Id? = none,  // This is none at the top of the page.
+  role: Role,
+  text: Text = "",  // What it shows ahead of its children. For a field, that's its value.
+  label: Text = "",  // A name that isn't shown, such as an image's alternative text.
+  labelled_by: List<Id> = [],  // The elements whose text names it. They may be hidden.
+  is_hidden: Bool = false,  // This hides everything inside it too.
+}

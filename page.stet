@@ -1,0 +1,175 @@
+// Checks a toolkit's tree, and works out which of its elements the cursor stops at.
+//
+// An element is known by its place in reading order, so everything inside one follows it in a
+// single run. Nothing here recurses, since a page decides how deep its tree is.
+import unicode
+import ./element { Element, Id }
+
+pub type TreeError =
+  | duplicate_id(Id)
+  | parent_not_listed_first(Id)  // This is the child's id.
+  | out_of_order(Id)             // Something from outside its parent is listed between the two.
+
+pub TreeError is Shown {
+  fn text(self) -> Text {
+    match self {
+      :duplicate_id(id) => "two elements have the id {id}"
+      :parent_not_listed_first(id) => "the parent of element {id} isn't listed before it"
+      :out_of_order(id) => "element {id} is listed apart from the rest of its parent's contents"
+    }
+  }
+}
+
+// Where an element is in the tree.
+internal data Branch {
+  parent: Size?,
+  end: Size,        // The place just past the last element inside it.
+  is_hidden: Bool,  // It's hidden, or inside something that is.
+}
+
+// How an element is read.
+internal type Reading =
+  | hidden
+  | whole          // It's an item, and all that's inside it is read as part of it.
+  | part_of(Size)  // It's inside this whole item.
+  | own_text       // Its own text is an item, and its children are read after that.
+  | contents       // Only its children are read.
+
+internal type Page {
+  internal readonly elements: List<Element>,
+  internal readonly branches: List<Branch>,
+  internal readonly readings: List<Reading>,
+  places: Map<Id, Size>,
+}
+
+internal fn Page.new(take elements: List<Element>) -> Page fails TreeError {
+  places = places_by_id(elements)
+  branches = find_branches(elements, places)
+  readings = find_readings(elements, branches)
+  Page { elements, branches, readings, places }
+}
+
+fn places_by_id(elements: [Element]) -> Map<Id, Size> {
+  var places = Map<Id, Size>()
+  for at, element in elements {
+    if places.has(element.id) { fail TreeError.duplicate_id(element.id) }
+    places[element.id] = at
+  }
+
+  places
+}
+
+// A list in any other order is refused, because its order and its tree would disagree about what
+// comes next.
+fn find_branches(elements: [Element], places: Map<Id, Size>) -> List<Branch> {
+  var branches = List<Branch>()
+  for at, element in elements {
+    parent = parent_place(element, at, places)
+
+    // This element ends the one before it, and that one's ancestors, up to their common parent.
+    var open: Size? = Size.of(at - 1)
+    while open != parent {
+      ended = open else fail TreeError.out_of_order(element.id)
+      branches[ended].end = at
+      open = branches[ended].parent
+    }
+
+    is_hidden = element.is_hidden or (parent is some(above) and branches[above].is_hidden)
+    branches.push(Branch { parent, end: elements.size, is_hidden })
+  }
+
+  branches
+}
+
+fn parent_place(element: Element, at: Size, places: Map<Id, Size>) -> Size? {
+  id = try element.parent
+  if places.get(id) is some(place) and place < at { return place }
+  fail TreeError.parent_not_listed_first(element.id)
+}
+
+// What's exposed inside an element. A stop is something that a user has to be able to reach by
+// itself: a control, a link, a heading or a cell.
+data Contents { has_item: Bool = false, has_stop: Bool = false }
+
+fn find_contents(elements: [Element], branches: [Branch]) -> List<Contents> {
+  var contents = List.filled(elements.size, Contents {})
+  for at, element in reverse elements {
+    parent = branches[at].parent else continue
+    if branches[at].is_hidden { continue }
+    kind = element.role.kind
+    is_graphic = kind is :graphic | :gauge
+    has_stop =
+      kind is :cell | :span | :button | :field or (contents[at].has_stop and not is_graphic)
+    if has_stop { contents[parent].has_stop = true }
+    if has_stop or is_graphic or contents[at].has_item or has_words(element.text) {
+      contents[parent].has_item = true
+    }
+  }
+
+  contents
+}
+
+fn is_read_whole(element: Element, contents: Contents) -> Bool {
+  match element.role.kind {
+    :plain | :container | :landmark => false
+    :cell if not has_words(element.label) and element.labelled_by.is_empty() =>
+      not contents.has_item
+    :cell | :span => not contents.has_stop
+    :graphic | :gauge | :button | :field => true
+  }
+}
+
+fn find_readings(elements: [Element], branches: [Branch]) -> List<Reading> {
+  contents = find_contents(elements, branches)
+  var readings = List<Reading>()
+  for at, element in elements {
+    reading: Reading = if branches[at].is_hidden {
+      :hidden
+    } else if branches[at].parent is some(parent) and whole_item(readings, parent) is some(item) {
+      :part_of(item)
+    } else if is_read_whole(element, contents[at]) {
+      :whole
+    } else if has_words(element.text) {
+      :own_text
+    } else {
+      :contents
+    }
+
+    readings.push(reading)
+  }
+
+  readings
+}
+
+// Returns the whole item that an element is, or is a part of.
+fn whole_item(readings: [Reading], at: Size) -> Size? {
+  match readings[at] {
+    :whole => at
+    :part_of(item) => item
+    :hidden | :own_text | :contents => none
+  }
+}
+
+internal fn has_words(text: Str) -> Bool { not unicode.trim(text).is_empty() }
+
+internal fn Page.place_of(self, id: Id) -> Size? { try @places.get(id) }
+
+internal fn Page.is_item(self, at: Size) -> Bool { @readings[at] is :whole | :own_text }
+
+// Returns the first item at or after `start`.
+internal fn Page.item_from(self, start: Size) -> Size? {
+  for at in start..@readings.size {
+    if @is_item(at) { return at }
+  }
+
+  none
+}
+
+// Returns the last item before `end`.
+internal fn Page.item_before(self, end: Size) -> Size? {
+  for at in reverse 0..end {
+    if @is_item(at) { return at }
+  }
+
+  none
+}
