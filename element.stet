@@ -63,6 +63,8 @@ pub table Role  | kind: Kind | spoken: Str {
   slider        | :field     | "slider"
 }
 
+internal fn Role.has_value(self) -> Bool { @kind is :gauge | :field }
+
 pub data Element {
   id: Id,
   parent: Id? = none,  // This is none at the top of the page.
@@ -70,5 +72,7 @@ pub data Element {
   text: Text = "",  // What it shows ahead of its children. For a field, that's its value.
   label: Text = "",  // A name that isn't shown, such as an image's alternative text.
   labelled_by: List<Id> = [],  // The elements whose text names it. They may be hidden.
+  description: Text = "",  // Help or an error message, which is spoken last.
+  described_by: List<Id> = [],  // The elements whose text replaces that description.
   is_hidden: Bool = false,  // This hides everything inside it too.
 }

@@ -25,6 +25,7 @@ internal data Branch {
   parent: Size?,
   end: Size,        // The place just past the last element inside it.
   is_hidden: Bool,  // It's hidden, or inside something that is.
+  is_secret: Bool,  // It's a password box, or inside one.
 }
 
 // How an element is read.
@@ -75,7 +76,9 @@ fn find_branches(elements: [Element], places: Map<Id, Size>) -> List<Branch> {
     }
 
     is_hidden = element.is_hidden or (parent is some(above) and branches[above].is_hidden)
-    branches.push(Branch { parent, end: elements.size, is_hidden })
+    is_secret =
+      element.role is :password_box or (parent is some(above) and branches[above].is_secret)
+    branches.push(Branch { parent, end: elements.size, is_hidden, is_secret })
   }
 
   branches
