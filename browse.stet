@@ -1,11 +1,25 @@
-// A screen reader's browsing cursor.
+// A screen reader's browsing cursor. Give `Reader.new` a toolkit's elements, and pass the user's
+// commands to `Reader.run`.
 
 pub module
 
 import ./element
 import ./page
+import ./reader
+import ./speech
 
 pub type Id = element.Id
 pub type Role = element.Role
+pub type Level = element.Level
+pub type Checked = element.Checked
 pub type Element = element.Element
 pub type TreeError = page.TreeError
+
+pub type Reader = reader.Reader
+pub type Command = reader.Command
+
+pub type Response = reader.Response
+pub type Position = reader.Position
+pub type Obstacle = reader.Obstacle
+pub type Phrase = speech.Phrase
+pub type PhraseKind = speech.PhraseKind

@@ -65,6 +65,13 @@ pub table Role  | kind: Kind | spoken: Str {
 
 internal fn Role.has_value(self) -> Bool { @kind is :gauge | :field }
 
+internal fn Role.is_control(self) -> Bool { @kind is :button | :field }
+
+internal fn Role.is_operable(self) -> Bool { @is_control() or self is :link }
+
+pub type Level = Int where it >= 1
+pub type Checked = no | yes | partly
+
 pub data Element {
   id: Id,
   parent: Id? = none,  // This is none at the top of the page.
@@ -75,4 +82,13 @@ pub data Element {
   description: Text = "",  // Help or an error message, which is spoken last.
   described_by: List<Id> = [],  // The elements whose text replaces that description.
   is_hidden: Bool = false,  // This hides everything inside it too.
+  is_disabled: Bool = false,  // This disables everything inside it too.
+  is_read_only: Bool = false,
+  is_required: Bool = false,
+  is_invalid: Bool = false,
+  is_selected: Bool = false,
+  is_visited: Bool = false,
+  is_expanded: Bool? = none,  // This is none if it can't be expanded.
+  checked: Checked? = none,   // On a button, this makes it one that stays pressed.
+  level: Level? = none,       // A heading's level.
 }

@@ -23,9 +23,12 @@ pub TreeError is Shown {
 // Where an element is in the tree.
 internal data Branch {
   parent: Size?,
-  end: Size,        // The place just past the last element inside it.
-  is_hidden: Bool,  // It's hidden, or inside something that is.
-  is_secret: Bool,  // It's a password box, or inside one.
+  end: Size,          // The place just past the last element inside it.
+  is_hidden: Bool,    // It's hidden, or inside something that is.
+  is_disabled: Bool,  // The same, for being disabled.
+  is_secret: Bool,    // It's a password box, or inside one.
+  heading: Size?,     // The nearest heading that it is, or is inside.
+  link: Size?,        // The same, for links.
 }
 
 // How an element is read.
@@ -75,10 +78,16 @@ fn find_branches(elements: [Element], places: Map<Id, Size>) -> List<Branch> {
       open = branches[ended].parent
     }
 
-    is_hidden = element.is_hidden or (parent is some(above) and branches[above].is_hidden)
-    is_secret =
-      element.role is :password_box or (parent is some(above) and branches[above].is_secret)
-    branches.push(Branch { parent, end: elements.size, is_hidden, is_secret })
+    above = if parent is some(place) { some(branches[place]) } else { none }
+    branches.push(Branch {
+      parent,
+      end: elements.size,
+      is_hidden: element.is_hidden or (above?.is_hidden else false),
+      is_disabled: element.is_disabled or (above?.is_disabled else false),
+      is_secret: element.role is :password_box or (above?.is_secret else false),
+      heading: if element.role is :heading { at } else { above?.heading },
+      link: if element.role is :link { at } else { above?.link },
+    })
   }
 
   branches

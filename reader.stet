@@ -1,0 +1,87 @@
+// The cursor: where it is, where each command takes it, and what's said on the way.
+import ./element { Element, Id }
+import ./names
+import ./page { Page, TreeError }
+import ./speech { Phrase, say }
+
+pub type Command =
+  | next
+  | previous
+  | first
+  | last
+  | repeat  // Describes the current item again.
+
+// Why a command did nothing.
+pub table Obstacle | spoken: Str {
+  start_of_page    | "start of page"
+  end_of_page      | "end of page"
+  empty_page       | "empty page"
+}
+
+pub data Position { element: Id }
+
+pub data Response {
+  phrases: List<Phrase>,
+  outline: Id?,         // The element to draw a box around.
+  position: Position?,  // This is none before the first move, and on a page with no items.
+  obstacle: Obstacle? = none,
+}
+
+// Joins the phrases, for a synthesizer that takes one string.
+pub fn Response.speech(self) -> Text { @phrases.map(phrase => phrase.text).join(", ") }
+
+data Cursor { item: Size }
+
+pub type Reader { page: Page, cursor: Cursor? = none }
+
+// Takes the elements in reading order: each one, then all that's inside it, then its next sibling.
+// The cursor starts ahead of the first item.
+pub fn Reader.new(take elements: List<Element>) -> Reader fails TreeError {
+  Reader { page: Page.new(elements) }
+}
+
+pub fn Reader.position(self) -> Position? {
+  cursor = try @cursor
+  Position { element: @page.elements[cursor.item].id }
+}
+
+// Returns the name of any element, even a hidden one, or none if there's no such element.
+pub fn Reader.name_of(self, id: Id) -> Text? { names.name(@page, try @page.place_of(id)) }
+
+pub fn Reader.run(edit self, command: Command) -> Response {
+  match command {
+    :next => @move_to_item(@page.item_from(@place_after()), :end_of_page)
+    :previous => @move_to_item(@page.item_before(@place()), :start_of_page)
+    :first => @move_to_item(@page.item_from(0), :empty_page)
+    :last => @move_to_item(@page.item_before(@page.elements.size), :empty_page)
+    :repeat => @repeat()
+  }
+}
+
+// What's behind the cursor is before this place.
+fn Reader.place(self) -> Size { @cursor?.item else 0 }
+
+// What's ahead of the cursor is at or after this place.
+fn Reader.place_after(self) -> Size {
+  if @cursor is some(cursor) { cursor.item + 1 } else { 0 }
+}
+
+fn Reader.move_to_item(edit self, found: Size?, otherwise: Obstacle) -> Response {
+  item = found else return @refuse(otherwise)
+  @cursor = Cursor { item }
+  @respond(speech.describe_item(@page, item))
+}
+
+fn Reader.repeat(self) -> Response {
+  cursor = @cursor else return @refuse(:start_of_page)
+  @respond(speech.describe_item(@page, cursor.item))
+}
+
+fn Reader.respond(self, take phrases: List<Phrase>) -> Response {
+  position = @position()
+  Response { phrases, outline: position?.element, position }
+}
+
+fn Reader.refuse(self, obstacle: Obstacle) -> Response {
+  Response { ..@respond([Phrase { kind: :notice, text: obstacle.spoken }]), obstacle }
+}

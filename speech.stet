@@ -1,0 +1,84 @@
+// Puts items into words.
+import ./element { Checked, Element, Id, Role }
+import ./names
+import ./page { Page }
+
+// A toolkit can use this to choose a voice, or to leave out what its user doesn't want to hear.
+pub type PhraseKind = name | role | value | state | description | notice
+
+pub data Phrase { kind: PhraseKind, text: Text }
+
+// Adds a phrase, unless there's nothing to say.
+internal fn say(edit phrases: List<Phrase>, kind: PhraseKind, take text: Text) {
+  if not text.is_empty() { phrases.push(Phrase { kind, text }) }
+}
+
+internal fn describe_item(page: Page, at: Size) -> List<Phrase> {
+  element = page.elements[at]
+  is_whole = page.readings[at] is :whole
+  var phrases = List<Phrase>()
+  name = item_name(page, at)
+  say(edit phrases, :name, name)
+  if is_whole {
+    if name.is_empty() and element.role.kind is :cell { say(edit phrases, :value, "blank") }
+    say(edit phrases, :role, role_text(element))
+    say(edit phrases, :value, spoken_value(page, at))
+    say_states(edit phrases, page, at)
+  }
+
+  // A link or a heading that's read as several items is mentioned with each of them.
+  for outer in [page.branches[at].link, page.branches[at].heading] {
+    if outer is some(span) and page.readings[span] is not :whole {
+      say(edit phrases, :name, names.given_name(page, span))
+      say(edit phrases, :role, role_text(page.elements[span]))
+      say_states(edit phrases, page, span)
+    }
+  }
+
+  if is_whole { say(edit phrases, :description, names.description(page, at)) }
+  phrases
+}
+
+fn item_name(page: Page, at: Size) -> Text {
+  if page.readings[at] is :whole { names.name(page, at) } else { names.own_text(page, at) }
+}
+
+fn role_text(element: Element) -> Text {
+  if element.role is :heading and element.level is some(level) { return "heading level {level}" }
+  element.role.spoken
+}
+
+fn spoken_value(page: Page, at: Size) -> Text {
+  value = names.value(page, at)
+  if value.is_empty() and page.elements[at].role is :text_box { "blank" } else { value }
+}
+
+fn say_states(edit phrases: List<Phrase>, page: Page, at: Size) {
+  element = page.elements[at]
+  say(edit phrases, :state, checked_text(element.role, element.checked))
+  if element.is_expanded is some(is_expanded) {
+    say(edit phrases, :state, if is_expanded { "expanded" } else { "collapsed" })
+  }
+
+  if element.is_selected { say(edit phrases, :state, "selected") }
+  if element.is_visited { say(edit phrases, :state, "visited") }
+  if element.is_required { say(edit phrases, :state, "required") }
+  if element.is_invalid { say(edit phrases, :state, "invalid") }
+  if element.is_read_only { say(edit phrases, :state, "read only") }
+  if page.branches[at].is_disabled and element.role.is_operable() {
+    say(edit phrases, :state, "unavailable")
+  }
+}
+
+table checked_text(role: Role, checked: Checked?) -> Str {
+  :switch                     | some(:yes)    => "on"
+  :switch                     | _             => "off"
+  :button                     | some(:yes)    => "pressed"
+  :button                     | some(:partly) => "partly pressed"
+  :button                     | some(:no)     => "not pressed"
+  _                           | some(:yes)    => "checked"
+  _                           | some(:partly) => "partly checked"
+  _                           | some(:no)     => "not checked"
+  :check_box or :radio_button | none          => "not checked"
+  _                           | none          => ""
+}
