@@ -3,13 +3,15 @@ import ./element { Element, Id }
 import ./names
 import ./page { Page, TreeError }
 import ./speech { Phrase, say }
+import ./surroundings { Frame }
 
 pub type Command =
   | next
   | previous
   | first
   | last
-  | repeat  // Describes the current item again.
+  | repeat      // Describes the current item again.
+  | where_am_i  // The same, after all that's around it.
 
 // Why a command did nothing.
 pub table Obstacle | spoken: Str {
@@ -32,7 +34,11 @@ pub fn Response.speech(self) -> Text { @phrases.map(phrase => phrase.text).join(
 
 data Cursor { item: Size }
 
-pub type Reader { page: Page, cursor: Cursor? = none }
+pub type Reader {
+  page: Page,
+  cursor: Cursor? = none,
+  frames: List<Frame> = [],  // What the user was last told is around the cursor.
+}
 
 // Takes the elements in reading order: each one, then all that's inside it, then its next sibling.
 // The cursor starts ahead of the first item.
@@ -54,7 +60,8 @@ pub fn Reader.run(edit self, command: Command) -> Response {
     :previous => @move_to_item(@page.item_before(@place()), :start_of_page)
     :first => @move_to_item(@page.item_from(0), :empty_page)
     :last => @move_to_item(@page.item_before(@page.elements.size), :empty_page)
-    :repeat => @repeat()
+    :repeat => @repeat([])
+    :where_am_i => @repeat(surroundings.describe_change(@page, [], @frames))
   }
 }
 
@@ -68,13 +75,20 @@ fn Reader.place_after(self) -> Size {
 
 fn Reader.move_to_item(edit self, found: Size?, otherwise: Obstacle) -> Response {
   item = found else return @refuse(otherwise)
-  @cursor = Cursor { item }
-  @respond(speech.describe_item(@page, item))
+  changes = @arrive(Cursor { item })
+  @respond(changes + speech.describe_item(@page, item))
 }
 
-fn Reader.repeat(self) -> Response {
+// Moves the cursor, and says what's changed around it.
+fn Reader.arrive(edit self, cursor: Cursor) -> List<Phrase> {
+  @cursor = cursor
+  before = replace(edit @frames, surroundings.frames_around(@page, cursor.item))
+  surroundings.describe_change(@page, before, @frames)
+}
+
+fn Reader.repeat(self, take preface: List<Phrase>) -> Response {
   cursor = @cursor else return @refuse(:start_of_page)
-  @respond(speech.describe_item(@page, cursor.item))
+  @respond(preface + speech.describe_item(@page, cursor.item))
 }
 
 fn Reader.respond(self, take phrases: List<Phrase>) -> Response {

@@ -4,7 +4,15 @@ import ./names
 import ./page { Page }
 
 // A toolkit can use this to choose a voice, or to leave out what its user doesn't want to hear.
-pub type PhraseKind = name | role | value | state | description | notice
+pub type PhraseKind =
+  | left  // A container that the cursor has left.
+  | entered
+  | name
+  | role
+  | value
+  | state
+  | description
+  | notice  // Something about the cursor itself, such as "end of page".
 
 pub data Phrase { kind: PhraseKind, text: Text }
 

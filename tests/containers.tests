@@ -1,0 +1,48 @@
+import browse { Element, Reader }
+import ./helpers { hear, read_all }
+
+fn menu_page() -> List<Element> {
+  [
+    Element { id: 1, role: :navigation, label: "Site" },
+    Element { id: 2, parent: 1, role: :list },
+    Element { id: 3, parent: 2, role: :list_item, text: "Fares" },
+    Element { id: 4, parent: 3, role: :list },
+    Element { id: 5, parent: 4, role: :list_item, text: "Child" },
+    Element { id: 6, parent: 2, role: :list_item, text: "Staff", is_hidden: true },
+    Element { id: 7, parent: 2, role: :generic },
+    Element { id: 8, parent: 7, role: :list_item, text: "Help" },
+    Element { id: 9, role: :sidebar },
+    Element { id: 10, role: :main, text: "Welcome" },
+  ]
+}
+
+test "containers are left from the inside out, and entered from the outside in" {
+  expect read_all(menu_page()) == [
+    "Site navigation, list with 2 items, Fares",
+    "list with 1 item, Child",
+    "out of list, Help",
+    "out of list, out of navigation, main content, Welcome",
+  ]
+}
+
+test "containers are announced when reading backward too" {
+  var reader = Reader.new(menu_page())
+  expect hear(edit reader, [:last, :previous])
+    == ["main content, Welcome", "out of main content, Site navigation, list with 2 items, Help"]
+}
+
+test "a move between two lists leaves one and enters the other" {
+  expect read_all([
+    Element { id: 1, role: :list },
+    Element { id: 2, parent: 1, role: :list_item, text: "a" },
+    Element { id: 3, role: :list },
+    Element { id: 4, parent: 3, role: :list_item, text: "b" },
+  ]) == ["list with 1 item, a", "out of list, list with 1 item, b"]
+}
+
+test "the user can ask what's around the cursor" {
+  var reader = Reader.new(menu_page())
+  _ = hear(edit reader, [:next, :next])
+  expect hear(edit reader, [:repeat, :where_am_i])
+    == ["Child", "Site navigation, list with 2 items, list with 1 item, Child"]
+}
