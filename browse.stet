@@ -7,6 +7,7 @@ import ./element
 import ./page
 import ./reader
 import ./speech
+import ./targets
 
 pub type Id = element.Id
 pub type Role = element.Role
@@ -17,6 +18,7 @@ pub type TreeError = page.TreeError
 
 pub type Reader = reader.Reader
 pub type Command = reader.Command
+pub type Target = targets.Target
 
 pub type Response = reader.Response
 pub type Position = reader.Position

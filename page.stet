@@ -185,3 +185,20 @@ internal fn Page.item_before(self, end: Size) -> Size? {
 
   none
 }
+
+// Returns the items that an element is, or holds.
+internal fn Page.items_in(self, top: Size) -> List<Size> {
+  var items = List<Size>()
+  for at in top..@branches[top].end {
+    if @is_item(at) { items.push(at) }
+  }
+
+  items
+}
+
+// Returns the item that an element is read as part of, or else the first item in it.
+internal fn Page.item_for(self, at: Size) -> Size? {
+  if whole_item(@readings, at) is some(item) { return item }
+  item = try @item_from(at)
+  if item < @branches[at].end { item } else { none }
+}

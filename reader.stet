@@ -4,12 +4,16 @@ import ./names
 import ./page { Page, TreeError }
 import ./speech { Phrase, say }
 import ./surroundings { Frame }
+import ./targets { Found, Target }
 
 pub type Command =
   | next
   | previous
   | first
   | last
+  | next_of(Target)
+  | previous_of(Target)
+  | go_to(Id)   // For a link within the page, or the element under the mouse.
   | repeat      // Describes the current item again.
   | where_am_i  // The same, after all that's around it.
 
@@ -17,6 +21,9 @@ pub type Command =
 pub table Obstacle | spoken: Str {
   start_of_page    | "start of page"
   end_of_page      | "end of page"
+  none_ahead       | "no more below"
+  none_behind      | "no more above"
+  not_exposed      | "nothing to read"
   empty_page       | "empty page"
 }
 
@@ -60,6 +67,9 @@ pub fn Reader.run(edit self, command: Command) -> Response {
     :previous => @move_to_item(@page.item_before(@place()), :start_of_page)
     :first => @move_to_item(@page.item_from(0), :empty_page)
     :last => @move_to_item(@page.item_before(@page.elements.size), :empty_page)
+    :next_of(target) => @jump(targets.first_from(@page, @place_after(), target), :none_ahead)
+    :previous_of(target) => @jump(targets.last_before(@page, @place(), target), :none_behind)
+    :go_to(id) => @jump(@find(id), :not_exposed)
     :repeat => @repeat([])
     :where_am_i => @repeat(surroundings.describe_change(@page, [], @frames))
   }
@@ -77,6 +87,24 @@ fn Reader.move_to_item(edit self, found: Size?, otherwise: Obstacle) -> Response
   item = found else return @refuse(otherwise)
   changes = @arrive(Cursor { item })
   @respond(changes + speech.describe_item(@page, item))
+}
+
+fn Reader.find(self, id: Id) -> Found? {
+  element = try @page.place_of(id)
+  Found { element, item: try @page.item_for(element) }
+}
+
+fn Reader.jump(edit self, destination: Found?, otherwise: Obstacle) -> Response {
+  found = destination else return @refuse(otherwise)
+  element = @page.elements[found.element]
+  if element.role.kind is not :span or @page.items_in(found.element).size <= 1 {
+    return @move_to_item(found.item, otherwise)
+  }
+
+  // Someone who skims by headings or links wants all of each, and not just its first item.
+  changes = @arrive(Cursor { item: found.item })
+  response = @respond(changes + speech.describe_element(@page, found.element))
+  Response { ..response, outline: element.id }
 }
 
 // Moves the cursor, and says what's changed around it.

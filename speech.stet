@@ -22,16 +22,11 @@ internal fn say(edit phrases: List<Phrase>, kind: PhraseKind, take text: Text) {
 }
 
 internal fn describe_item(page: Page, at: Size) -> List<Phrase> {
-  element = page.elements[at]
-  is_whole = page.readings[at] is :whole
   var phrases = List<Phrase>()
-  name = item_name(page, at)
-  say(edit phrases, :name, name)
-  if is_whole {
-    if name.is_empty() and element.role.kind is :cell { say(edit phrases, :value, "blank") }
-    say(edit phrases, :role, role_text(element))
-    say(edit phrases, :value, spoken_value(page, at))
-    say_states(edit phrases, page, at)
+  if page.readings[at] is :whole {
+    phrases = describe_element(page, at)
+  } else {
+    say(edit phrases, :name, names.own_text(page, at))
   }
 
   // A link or a heading that's read as several items is mentioned with each of them.
@@ -43,12 +38,21 @@ internal fn describe_item(page: Page, at: Size) -> List<Phrase> {
     }
   }
 
-  if is_whole { say(edit phrases, :description, names.description(page, at)) }
   phrases
 }
 
-fn item_name(page: Page, at: Size) -> Text {
-  if page.readings[at] is :whole { names.name(page, at) } else { names.own_text(page, at) }
+// Describes an element as one thing, whatever is inside it.
+internal fn describe_element(page: Page, at: Size) -> List<Phrase> {
+  element = page.elements[at]
+  name = names.name(page, at)
+  var phrases = List<Phrase>()
+  say(edit phrases, :name, name)
+  if name.is_empty() and element.role.kind is :cell { say(edit phrases, :value, "blank") }
+  say(edit phrases, :role, role_text(element))
+  say(edit phrases, :value, spoken_value(page, at))
+  say_states(edit phrases, page, at)
+  say(edit phrases, :description, names.description(page, at))
+  phrases
 }
 
 fn role_text(element: Element) -> Text {
