@@ -12,6 +12,7 @@ import ./targets
 pub type Id = element.Id
 pub type Role = element.Role
 pub type Level = element.Level
+pub type Span = element.Span
 pub type Checked = element.Checked
 pub type Element = element.Element
 pub type TreeError = page.TreeError

@@ -70,6 +70,7 @@ internal fn Role.is_control(self) -> Bool { @kind is :button | :field }
 internal fn Role.is_operable(self) -> Bool { @is_control() or self is :link }
 
 pub type Level = Int where it >= 1
+pub type Span = u32 where it >= 1
 pub type Checked = no | yes | partly
 
 pub data Element {
@@ -91,4 +92,6 @@ pub data Element {
   is_expanded: Bool? = none,  // This is none if it can't be expanded.
   checked: Checked? = none,   // On a button, this makes it one that stays pressed.
   level: Level? = none,       // A heading's level.
+  row_span: Span = 1,
+  column_span: Span = 1,
 }

@@ -1,0 +1,85 @@
+// Lays a table's cells out in rows and columns.
+//
+// A cell is a rectangle, and no slot is stored, so a span of a billion costs no more than one of 2.
+import ./element { Span }
+
+// A cell as the toolkit gave it. `place` is its element's place in the page.
+internal data CellShape { place: Size, row_span: Span, column_span: Span, is_hidden: Bool }
+internal data RowShape { cells: List<CellShape>, is_hidden: Bool }
+
+// `bottom` and `right` are just past the cell, and rows and columns count from 0.
+internal data Cell { place: Size, top: Int, bottom: Int, left: Int, right: Int }
+
+// Only exposed cells are listed, in reading order. No two overlap.
+internal data Grid { rows: Int, columns: Int, cells: List<Cell> }
+
+// A run of columns that no cell is using.
+data Gap { left: Int, right: Int }
+
+fn is_left_of(a: Gap, b: Gap) -> Bool { a.left < b.left }
+
+// Hidden cells and rows are laid out with the rest, and only then closed up. Otherwise hiding one
+// would slide its neighbors under the wrong headers.
+internal fn lay_out(rows: [RowShape]) -> Grid {
+  exposed_above = count_exposed_above(rows)
+  var gaps = Heap.of([Gap { left: 0, right: Int.max_value() }], is_left_of)
+  var freed_at = List.filled(rows.size + 1, List<Gap>()), cells = List<Cell>()
+  for top, row in rows {
+    for gap in freed_at[top] { gaps.push(gap, is_left_of) }
+    for shape in row.cells {
+      taken = take_columns(edit gaps, shape.column_span)
+      bottom = min(top + shape.row_span, rows.size)
+      freed_at[bottom].push(taken)
+      if shape.is_hidden { continue }
+      cells.push(Cell {
+        place: shape.place,
+        top: exposed_above[top],
+        bottom: exposed_above[bottom],
+        left: taken.left,
+        right: taken.right,
+      })
+    }
+  }
+
+  columns = close_empty_columns(edit cells)
+  Grid { rows: exposed_above[rows.size], columns, cells }
+}
+
+// Counts the exposed rows above each row, and then in the whole table.
+fn count_exposed_above(rows: [RowShape]) -> List<Int> {
+  var counts: List<Int> = [0], count = 0
+  for row in rows {
+    if not row.is_hidden { count += 1 }
+    counts.push(count)
+  }
+
+  counts
+}
+
+// Takes the leftmost free columns, stopping short at a cell that hangs down from an earlier row.
+fn take_columns(edit gaps: Heap<Gap>, wanted: Span) -> Gap {
+  var gap = gaps.pop(is_left_of) else panic("the last gap has no end")
+  right = gap.left + wanted
+  while gap.right < right and gaps.peek() is some(next) and next.left == gap.right {
+    gap.right = next.right
+    gaps.pop(is_left_of)
+  }
+
+  if gap.right > right { gaps.push(Gap { left: right, right: gap.right }, is_left_of) }
+  Gap { left: gap.left, right: min(gap.right, right) }
+}
+
+// Removes the columns that no cell is in, and returns how many are left.
+fn close_empty_columns(edit cells: List<Cell>) -> Int {
+  var from_left = List.filled_by(cells.size, index => index), reached = 0, removed = 0
+  from_left.sort_by_int(index => cells[index].left)
+  for index in from_left {
+    edit cell = cells[index]
+    if cell.left > reached { removed += cell.left - reached }
+    reached = max(reached, cell.right)
+    cell.left -= removed
+    cell.right -= removed
+  }
+
+  reached - removed
+}
