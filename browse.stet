@@ -4,6 +4,7 @@
 pub module
 
 import ./element
+import ./grid
 import ./page
 import ./reader
 import ./speech
@@ -20,6 +21,7 @@ pub type TreeError = page.TreeError
 pub type Reader = reader.Reader
 pub type Command = reader.Command
 pub type Target = targets.Target
+pub type Direction = grid.Direction
 
 pub type Response = reader.Response
 pub type Position = reader.Position

@@ -83,3 +83,33 @@ fn close_empty_columns(edit cells: List<Cell>) -> Int {
 
   reached - removed
 }
+
+pub type Direction = up | down | left | right
+
+// Where the cursor is in a grid. A cell may cover several slots, and remembering which of them was
+// reached keeps the cursor in its own column or row as it passes through.
+internal data Spot { cell: Cell, row: Int, column: Int }
+
+// Returns the nearest cell in a direction, passing over any holes.
+internal fn Grid.step(self, start: Spot, direction: Direction) -> Spot? {
+  ahead = @cells.filter(cell => distance(start, direction, cell) is not none)
+  cell = try ahead.min_by(it => distance(start, direction, it) else panic("it's ahead"))
+  match direction {
+    :up | :down => Spot { cell, row: cell.top, column: start.column }
+    :left | :right => Spot { cell, row: start.row, column: cell.left }
+  }
+}
+
+// Counts the slots between the two cells, or returns none if `cell` isn't in that direction.
+fn distance(start: Spot, direction: Direction, cell: Cell) -> Int? {
+  is_in_column = cell.left <= start.column < cell.right
+  is_in_row = cell.top <= start.row < cell.bottom
+  (is_in_line, between) = match direction {
+    :up => (is_in_column, start.cell.top - cell.bottom)
+    :down => (is_in_column, cell.top - start.cell.bottom)
+    :left => (is_in_row, start.cell.left - cell.right)
+    :right => (is_in_row, cell.left - start.cell.right)
+  }
+
+  if is_in_line and between >= 0 { between } else { none }
+}

@@ -1,9 +1,11 @@
 // The cursor: where it is, where each command takes it, and what's said on the way.
 import ./element { Element, Id }
+import ./grid { Direction }
 import ./names
 import ./page { Page, TreeError }
 import ./speech { Phrase, say }
 import ./surroundings { Frame }
+import ./tables { TableSpot, Tables }
 import ./targets { Found, Target }
 
 pub type Command =
@@ -13,6 +15,7 @@ pub type Command =
   | last
   | next_of(Target)
   | previous_of(Target)
+  | cell(Direction)
   | go_to(Id)   // For a link within the page, or the element under the mouse.
   | repeat      // Describes the current item again.
   | where_am_i  // The same, after all that's around it.
@@ -24,6 +27,8 @@ pub table Obstacle | spoken: Str {
   none_ahead       | "no more below"
   none_behind      | "no more above"
   not_exposed      | "nothing to read"
+  not_in_cell      | "not in a table cell"
+  edge_of_table    | "edge of table"
   empty_page       | "empty page"
 }
 
@@ -39,10 +44,17 @@ pub data Response {
 // Joins the phrases, for a synthesizer that takes one string.
 pub fn Response.speech(self) -> Text { @phrases.map(phrase => phrase.text).join(", ") }
 
-data Cursor { item: Size }
+data Cursor {
+  item: Size,
+
+  // Where the last move by cell ended. The next one starts from there, and so stays in the same
+  // table even if the item is in another that's nested inside it.
+  spot: TableSpot? = none,
+}
 
 pub type Reader {
   page: Page,
+  tables: Tables,
   cursor: Cursor? = none,
   frames: List<Frame> = [],  // What the user was last told is around the cursor.
 }
@@ -50,7 +62,9 @@ pub type Reader {
 // Takes the elements in reading order: each one, then all that's inside it, then its next sibling.
 // The cursor starts ahead of the first item.
 pub fn Reader.new(take elements: List<Element>) -> Reader fails TreeError {
-  Reader { page: Page.new(elements) }
+  page = Page.new(elements)
+  tables = Tables.new(page)
+  Reader { page, tables }
 }
 
 pub fn Reader.position(self) -> Position? {
@@ -69,9 +83,10 @@ pub fn Reader.run(edit self, command: Command) -> Response {
     :last => @move_to_item(@page.item_before(@page.elements.size), :empty_page)
     :next_of(target) => @jump(targets.first_from(@page, @place_after(), target), :none_ahead)
     :previous_of(target) => @jump(targets.last_before(@page, @place(), target), :none_behind)
+    :cell(direction) => @move_by_cell(direction)
     :go_to(id) => @jump(@find(id), :not_exposed)
     :repeat => @repeat([])
-    :where_am_i => @repeat(surroundings.describe_change(@page, [], @frames))
+    :where_am_i => @repeat(surroundings.describe_change(@page, @tables, [], @frames))
   }
 }
 
@@ -107,11 +122,26 @@ fn Reader.jump(edit self, destination: Found?, otherwise: Obstacle) -> Response 
   Response { ..response, outline: element.id }
 }
 
+fn Reader.move_by_cell(edit self, direction: Direction) -> Response {
+  start = @table_spot() else return @refuse(:not_in_cell)
+  spot = @tables.grid(start.table).step(start.spot, direction) else return @refuse(:edge_of_table)
+  items = @page.items_in(spot.cell.place)
+  first = items.first() else panic("an exposed cell is an item or holds one")
+  var phrases = @arrive(Cursor { item: first, spot: TableSpot { table: start.table, spot } })
+  for item in items { phrases.append(speech.describe_item(@page, item)) }
+  Response { ..@respond(phrases), outline: @page.elements[spot.cell.place].id }
+}
+
+fn Reader.table_spot(self) -> TableSpot? {
+  cursor = try @cursor
+  cursor.spot else @tables.spot_around(@page, cursor.item)
+}
+
 // Moves the cursor, and says what's changed around it.
 fn Reader.arrive(edit self, cursor: Cursor) -> List<Phrase> {
   @cursor = cursor
-  before = replace(edit @frames, surroundings.frames_around(@page, cursor.item))
-  surroundings.describe_change(@page, before, @frames)
+  before = replace(edit @frames, surroundings.frames_around(@page, @tables, cursor.item))
+  surroundings.describe_change(@page, @tables, before, @frames)
 }
 
 fn Reader.repeat(self, take preface: List<Phrase>) -> Response {

@@ -7,6 +7,7 @@ import ./page { Page }
 pub type PhraseKind =
   | left  // A container that the cursor has left.
   | entered
+  | coordinate  // The number of a row or a column.
   | name
   | role
   | value

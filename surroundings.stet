@@ -3,18 +3,23 @@ import ./element { Id, Role }
 import ./names
 import ./page { Page }
 import ./speech { Phrase, say }
+import ./tables { Tables }
 
-// A container that the cursor is inside. It's compared by id, so that it can be compared with one
-// from before an update.
-internal data Frame { place: Size, id: Id, role: Role }
+// A container or a cell that the cursor is inside. It's compared by id, so that it can be compared
+// with one from before an update.
+internal data Frame { place: Size, id: Id, role: Role, cell: CellFrame? }
 
-// Returns the containers around an item, outermost first.
-internal fn frames_around(page: Page, item: Size) -> List<Frame> {
+// The row and the column count from 1.
+internal data CellFrame { table: Id, row: Int, column: Int }
+
+// Returns the containers and cells around an item, outermost first.
+internal fn frames_around(page: Page, tables: Tables, item: Size) -> List<Frame> {
   var frames = List<Frame>(), next: Size? = item
   while next is some(place) {
     element = page.elements[place]
-    if element.role.kind is :container | :landmark {
-      frames.push(Frame { place, id: element.id, role: element.role })
+    cell = cell_frame(page, tables, place)
+    if element.role.kind is :container | :landmark or cell is not none {
+      frames.push(Frame { place, id: element.id, role: element.role, cell })
     }
 
     next = page.branches[place].parent
@@ -24,13 +29,44 @@ internal fn frames_around(page: Page, item: Size) -> List<Frame> {
   frames
 }
 
+fn cell_frame(page: Page, tables: Tables, place: Size) -> CellFrame? {
+  found = try tables.spot_of(place)
+  table = page.elements[found.table].id
+  CellFrame { table, row: found.spot.row + 1, column: found.spot.column + 1 }
+}
+
 // `after` belongs to `page`, while `before` may belong to an earlier one.
-internal fn describe_change(page: Page, before: [Frame], after: [Frame]) -> List<Phrase> {
+internal fn describe_change(
+  page: Page,
+  tables: Tables,
+  before: [Frame],
+  after: [Frame],
+) -> List<Phrase> {
   kept = count_kept(before, after)
   var phrases = List<Phrase>()
-  for frame in reverse before[kept..] { say(edit phrases, :left, "out of {frame.role.spoken}") }
-  for frame in after[kept..] { say(edit phrases, :entered, container_text(page, frame)) }
+  for frame in reverse before[kept..] {
+    if frame.cell is none { say(edit phrases, :left, "out of {frame.role.spoken}") }
+  }
+
+  // If the cursor is still in a table, only the outermost cell that it left can belong to that one.
+  left_cell = before[kept..].first_where(frame => frame.cell is not none)?.cell
+  for frame in after[kept..] {
+    if frame.cell is some(cell) {
+      say_coordinates(edit phrases, left_cell, cell)
+    } else {
+      say(edit phrases, :entered, container_text(page, tables, frame))
+    }
+  }
+
   phrases
+}
+
+fn say_coordinates(edit phrases: List<Phrase>, left_cell: CellFrame?, cell: CellFrame) {
+  is_new_table = left_cell?.table != cell.table
+  if is_new_table or left_cell?.row != cell.row { say(edit phrases, :coordinate, "row {cell.row}") }
+  if is_new_table or left_cell?.column != cell.column {
+    say(edit phrases, :coordinate, "column {cell.column}")
+  }
 }
 
 // Counts the outer frames that the cursor has stayed inside.
@@ -43,11 +79,18 @@ fn count_kept(before: [Frame], after: [Frame]) -> Size {
   before.size
 }
 
-fn container_text(page: Page, frame: Frame) -> Text {
+fn container_text(page: Page, tables: Tables, frame: Frame) -> Text {
   name = names.given_name(page, frame.place)
   title: Text = if name.is_empty() { frame.role.spoken } else { "{name} {frame.role.spoken}" }
-  if frame.role is not :list { return title }
-  "{title} with {count_list_items(page, frame.place).with_noun("item", "items")}"
+  match frame.role {
+    :list => "{title} with {count_list_items(page, frame.place).with_noun("item", "items")}"
+    :table => {
+      grid = tables.grid(frame.place)
+      rows = grid.rows.with_noun("row", "rows")
+      "{title} with {rows} and {grid.columns.with_noun("column", "columns")}"
+    }
+    else => title
+  }
 }
 
 // Counts a list's exposed entries, without those of the lists inside it.

@@ -1,4 +1,4 @@
-import browse { Command, Element, Reader }
+import browse { Command, Element, Reader, Role }
 
 // Runs each command, and returns what was said for it.
 pub fn hear(edit reader: Reader, commands: [Command]) -> List<Text> {
@@ -15,4 +15,33 @@ pub fn read_all(elements: [Element]) -> List<Text> {
     if response.obstacle is not none { return heard }
     heard.push(response.speech())
   }
+}
+
+// Builds a table with the id 1. Rows have the ids 10, 20 and so on, and their cells 11, 12, 21….
+// A cell that starts with ^ heads a column, and one with > a row. Each + after it widens it by a
+// column, and each | lengthens it by a row.
+pub fn table_of(rows: [Str]) -> List<Element> {
+  var elements: List<Element> = [Element { id: 1, role: :table }]
+  for y, row in rows {
+    parent = 10 * (y + 1)
+    elements.push(Element { id: parent, parent: 1, role: :row })
+    for x, cell in row.words().list() {
+      role: Role = match cell[0] {
+        '^' => :column_header
+        '>' => :row_header
+        else => :cell
+      }
+
+      elements.push(Element {
+        id: parent + x + 1,
+        parent,
+        role,
+        text: cell.replace("^", "").replace(">", "").replace("+", "").replace("|", ""),
+        row_span: u32(1 + cell.count("|")),
+        column_span: u32(1 + cell.count("+")),
+      })
+    }
+  }
+
+  elements
 }
