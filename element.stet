@@ -94,4 +94,5 @@ pub data Element {
   level: Level? = none,       // A heading's level.
   row_span: Span = 1,
   column_span: Span = 1,
+  headers: List<Id> = [],  // A cell's headers, if its position doesn't tell. They may be hidden.
 }

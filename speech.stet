@@ -8,6 +8,7 @@ pub type PhraseKind =
   | left  // A container that the cursor has left.
   | entered
   | coordinate  // The number of a row or a column.
+  | header
   | name
   | role
   | value

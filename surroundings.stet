@@ -10,7 +10,8 @@ import ./tables { Tables }
 internal data Frame { place: Size, id: Id, role: Role, cell: CellFrame? }
 
 // The row and the column count from 1.
-internal data CellFrame { table: Id, row: Int, column: Int }
+internal data CellFrame { table: Id, row: Int, column: Int, headers: List<Header> }
+internal data Header { place: Size, id: Id }
 
 // Returns the containers and cells around an item, outermost first.
 internal fn frames_around(page: Page, tables: Tables, item: Size) -> List<Frame> {
@@ -32,7 +33,8 @@ internal fn frames_around(page: Page, tables: Tables, item: Size) -> List<Frame>
 fn cell_frame(page: Page, tables: Tables, place: Size) -> CellFrame? {
   found = try tables.spot_of(place)
   table = page.elements[found.table].id
-  CellFrame { table, row: found.spot.row + 1, column: found.spot.column + 1 }
+  headers = tables.headers_of(page, found).map(at => Header { place: at, id: page.elements[at].id })
+  CellFrame { table, row: found.spot.row + 1, column: found.spot.column + 1, headers }
 }
 
 // `after` belongs to `page`, while `before` may belong to an earlier one.
@@ -50,15 +52,44 @@ internal fn describe_change(
 
   // If the cursor is still in a table, only the outermost cell that it left can belong to that one.
   left_cell = before[kept..].first_where(frame => frame.cell is not none)?.cell
-  for frame in after[kept..] {
+  var heard = heard_in(before)
+  for depth, frame in after {
     if frame.cell is some(cell) {
-      say_coordinates(edit phrases, left_cell, cell)
-    } else {
+      if depth >= kept { say_coordinates(edit phrases, left_cell, cell) }
+      for header in unheard(edit heard, cell.headers) {
+        say(edit phrases, :header, names.name(page, header.place))
+      }
+    } else if depth >= kept {
       say(edit phrases, :entered, container_text(page, tables, frame))
     }
   }
 
   phrases
+}
+
+// Returns the headers that were in force. The cells themselves count too, since a user who steps
+// off a header has just heard it.
+fn heard_in(frames: [Frame]) -> Set<Id> {
+  var heard = Set<Id>()
+  for frame in frames {
+    cell = frame.cell else continue
+    heard.add(frame.id)
+    for header in cell.headers { heard.add(header.id) }
+  }
+
+  heard
+}
+
+// Returns the headers that haven't been heard, and counts them as heard from now on.
+fn unheard(edit heard: Set<Id>, headers: [Header]) -> List<Header> {
+  var fresh = List<Header>()
+  for header in headers {
+    if heard.has(header.id) { continue }
+    heard.add(header.id)
+    fresh.push(header)
+  }
+
+  fresh
 }
 
 fn say_coordinates(edit phrases: List<Phrase>, left_cell: CellFrame?, cell: CellFrame) {

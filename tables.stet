@@ -1,25 +1,28 @@
-// Finds a page's tables, and the grid that each cell is in.
+// Finds a page's tables, and the slot and the headers of each cell.
 import ./element { Role }
 import ./grid { Cell, CellShape, Grid, RowShape, Spot }
+import ./headers { Headers }
 import ./page { Page }
 
 // `table` is the place of the table's element.
 internal data TableSpot { table: Size, spot: Spot }
 
+data Table { grid: Grid, headers: Headers }
+
 // Both maps are keyed by an element's place.
-internal type Tables { grids: Map<Size, Grid> = Map(), cells: Map<Size, (Size, Cell)> = Map() }
+internal type Tables { tables: Map<Size, Table> = Map(), cells: Map<Size, (Size, Cell)> = Map() }
 
 internal fn Tables.new(page: Page) -> Tables {
-  var tables = Tables {}
+  var found = Tables {}
   for place, element in page.elements {
     if element.role is not :table or page.readings[place] is :hidden | :part_of(_) { continue }
     laid_out =
       grid.lay_out(parts(page, place, role => role is :row).map(row => row_shape(page, row)))
-    for cell in laid_out.cells { tables.cells[cell.place] = (place, cell) }
-    tables.grids[place] = laid_out
+    for cell in laid_out.cells { found.cells[cell.place] = (place, cell) }
+    found.tables[place] = Table { headers: Headers.new(page, laid_out.cells), grid: laid_out }
   }
 
-  tables
+  found
 }
 
 fn row_shape(page: Page, row: Size) -> RowShape {
@@ -47,9 +50,15 @@ fn parts(page: Page, top: Size, is_wanted: fn(Role) -> Bool) -> List<Size> {
   found
 }
 
-// Returns the grid of a table that's exposed.
-internal fn Tables.grid(self, table: Size) -> read Grid {
-  @grids.get(table) else panic("every exposed table has a grid")
+fn Tables.table(self, place: Size) -> read Table {
+  @tables.get(place) else panic("every exposed table is laid out")
+}
+
+internal fn Tables.grid(self, table: Size) -> read Grid { @table(table).grid }
+
+// Returns the places of a cell's headers.
+internal fn Tables.headers_of(self, page: Page, at: TableSpot) -> List<Size> {
+  @table(at.table).headers.of(page, at.spot.cell)
 }
 
 // Returns a cell's top left slot, or none if the element isn't a cell in a table's row.
