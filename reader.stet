@@ -7,12 +7,15 @@ import ./speech { Phrase, say }
 import ./surroundings { Frame }
 import ./tables { TableSpot, Tables }
 import ./targets { Found, Target }
+import ./words
 
 pub type Command =
   | next
   | previous
   | first
   | last
+  | next_word
+  | previous_word
   | next_of(Target)
   | previous_of(Target)
   | cell(Direction)
@@ -32,7 +35,8 @@ pub table Obstacle | spoken: Str {
   empty_page       | "empty page"
 }
 
-pub data Position { element: Id }
+// `word` counts the item's words from 0, and is none while the cursor is on all of the item.
+pub data Position { element: Id, word: Size? = none }
 
 pub data Response {
   phrases: List<Phrase>,
@@ -46,6 +50,7 @@ pub fn Response.speech(self) -> Text { @phrases.map(phrase => phrase.text).join(
 
 data Cursor {
   item: Size,
+  word: Size? = none,
 
   // Where the last move by cell ended. The next one starts from there, and so stays in the same
   // table even if the item is in another that's nested inside it.
@@ -69,7 +74,7 @@ pub fn Reader.new(take elements: List<Element>) -> Reader fails TreeError {
 
 pub fn Reader.position(self) -> Position? {
   cursor = try @cursor
-  Position { element: @page.elements[cursor.item].id }
+  Position { element: @page.elements[cursor.item].id, word: cursor.word }
 }
 
 // Returns the name of any element, even a hidden one, or none if there's no such element.
@@ -77,10 +82,12 @@ pub fn Reader.name_of(self, id: Id) -> Text? { names.name(@page, try @page.place
 
 pub fn Reader.run(edit self, command: Command) -> Response {
   match command {
-    :next => @move_to_item(@page.item_from(@place_after()), :end_of_page)
-    :previous => @move_to_item(@page.item_before(@place()), :start_of_page)
-    :first => @move_to_item(@page.item_from(0), :empty_page)
-    :last => @move_to_item(@page.item_before(@page.elements.size), :empty_page)
+    :next => @move_or_refuse(@page.item_from(@place_after()), :end_of_page)
+    :previous => @move_or_refuse(@page.item_before(@place()), :start_of_page)
+    :first => @move_or_refuse(@page.item_from(0), :empty_page)
+    :last => @move_or_refuse(@page.item_before(@page.elements.size), :empty_page)
+    :next_word => @next_word()
+    :previous_word => @previous_word()
     :next_of(target) => @jump(targets.first_from(@page, @place_after(), target), :none_ahead)
     :previous_of(target) => @jump(targets.last_before(@page, @place(), target), :none_behind)
     :cell(direction) => @move_by_cell(direction)
@@ -98,10 +105,48 @@ fn Reader.place_after(self) -> Size {
   if @cursor is some(cursor) { cursor.item + 1 } else { 0 }
 }
 
-fn Reader.move_to_item(edit self, found: Size?, otherwise: Obstacle) -> Response {
-  item = found else return @refuse(otherwise)
+fn Reader.move_or_refuse(edit self, found: Size?, otherwise: Obstacle) -> Response {
+  if found is some(item) { @move_to(item) } else { @refuse(otherwise) }
+}
+
+fn Reader.move_to(edit self, item: Size) -> Response {
   changes = @arrive(Cursor { item })
   @respond(changes + speech.describe_item(@page, item))
+}
+
+fn Reader.next_word(edit self) -> Response {
+  if @cursor is some(cursor) {
+    word = if cursor.word is some(current) { current + 1 } else { 0 }
+    if words.of_item(@page, cursor.item).get(word) is some(text) {
+      return @move_in_item(word, text)
+    }
+  }
+
+  item = @page.item_from(@place_after()) else return @refuse(:end_of_page)
+  @enter_by_word(item, words.of_item(@page, item), 0)
+}
+
+fn Reader.previous_word(edit self) -> Response {
+  if @cursor is some(cursor) and cursor.word is some(current) and current > 0 {
+    return @move_in_item(current - 1, words.of_item(@page, cursor.item)[current - 1])
+  }
+
+  item = @page.item_before(@place()) else return @refuse(:start_of_page)
+  texts = words.of_item(@page, item)
+  @enter_by_word(item, texts, texts.size - 1)
+}
+
+fn Reader.move_in_item(edit self, word: Size, text: Str) -> Response {
+  if edit @cursor is some(cursor) { cursor.word = word }
+  @respond([Phrase { kind: :word, text }])
+}
+
+// An item that has no words, such as a button without a name, is still a stop.
+fn Reader.enter_by_word(edit self, item: Size, texts: [Text], word: Int) -> Response {
+  if texts.is_empty() { return @move_to(item) }
+  var phrases = @arrive(Cursor { item, word })
+  say(edit phrases, :word, texts[word])
+  @respond(phrases + speech.describe_role(@page, item))
 }
 
 fn Reader.find(self, id: Id) -> Found? {
@@ -113,7 +158,7 @@ fn Reader.jump(edit self, destination: Found?, otherwise: Obstacle) -> Response 
   found = destination else return @refuse(otherwise)
   element = @page.elements[found.element]
   if element.role.kind is not :span or @page.items_in(found.element).size <= 1 {
-    return @move_to_item(found.item, otherwise)
+    return @move_to(found.item)
   }
 
   // Someone who skims by headings or links wants all of each, and not just its first item.

@@ -9,6 +9,7 @@ pub type PhraseKind =
   | entered
   | coordinate  // The number of a row or a column.
   | header
+  | word
   | name
   | role
   | value
@@ -31,13 +32,10 @@ internal fn describe_item(page: Page, at: Size) -> List<Phrase> {
     say(edit phrases, :name, names.own_text(page, at))
   }
 
-  // A link or a heading that's read as several items is mentioned with each of them.
-  for outer in [page.branches[at].link, page.branches[at].heading] {
-    if outer is some(span) and page.readings[span] is not :whole {
-      say(edit phrases, :name, names.given_name(page, span))
-      say(edit phrases, :role, role_text(page.elements[span]))
-      say_states(edit phrases, page, span)
-    }
+  for span in spans_around(page, at) {
+    say(edit phrases, :name, names.given_name(page, span))
+    say(edit phrases, :role, role_text(page.elements[span]))
+    say_states(edit phrases, page, span)
   }
 
   phrases
@@ -55,6 +53,20 @@ internal fn describe_element(page: Page, at: Size) -> List<Phrase> {
   say_states(edit phrases, page, at)
   say(edit phrases, :description, names.description(page, at))
   phrases
+}
+
+// Says what kind of item a word belongs to, if it's more than text.
+internal fn describe_role(page: Page, at: Size) -> List<Phrase> {
+  var phrases = List<Phrase>()
+  if page.readings[at] is :whole { say(edit phrases, :role, role_text(page.elements[at])) }
+  for span in spans_around(page, at) { say(edit phrases, :role, role_text(page.elements[span])) }
+  phrases
+}
+
+// A link or a heading that's read as several items is mentioned with each of them.
+fn spans_around(page: Page, at: Size) -> List<Size> {
+  nearest = [page.branches[at].link, page.branches[at].heading].filter_map(span => span)
+  nearest.filter(span => page.readings[span] is not :whole)
 }
 
 fn role_text(element: Element) -> Text {
