@@ -25,6 +25,7 @@ pub type Direction = grid.Direction
 
 pub type Response = reader.Response
 pub type Position = reader.Position
+pub type Action = reader.Action
 pub type Obstacle = reader.Obstacle
 pub type Phrase = speech.Phrase
 pub type PhraseKind = speech.PhraseKind

@@ -168,6 +168,15 @@ internal fn Page.place_of(self, id: Id) -> Size? { try @places.get(id) }
 
 internal fn Page.is_item(self, at: Size) -> Bool { @readings[at] is :whole | :own_text }
 
+// Returns true for a field that the user can reach and change.
+internal fn Page.is_editable(self, at: Size) -> Bool {
+  element = @elements[at]
+  element.role.kind is :field
+    and @is_item(at)
+    and not element.is_read_only
+    and not @branches[at].is_disabled
+}
+
 // Returns the first item at or after `start`.
 internal fn Page.item_from(self, start: Size) -> Size? {
   for at in start..@readings.size {

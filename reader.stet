@@ -22,26 +22,37 @@ pub type Command =
   | go_to(Id)   // For a link within the page, or the element under the mouse.
   | repeat      // Describes the current item again.
   | where_am_i  // The same, after all that's around it.
+  | activate    // Clicks the current item, or starts to edit it.
+  | focus(Id)   // Reports that the keyboard's focus has moved, as it does for Tab or a click.
+  | stop_editing
 
-// Why a command did nothing.
-pub table Obstacle | spoken: Str {
-  start_of_page    | "start of page"
-  end_of_page      | "end of page"
-  none_ahead       | "no more below"
-  none_behind      | "no more above"
-  not_exposed      | "nothing to read"
-  not_in_cell      | "not in a table cell"
-  edge_of_table    | "edge of table"
-  empty_page       | "empty page"
+// Why a command couldn't be carried out.
+pub table Obstacle    | spoken: Str {
+  start_of_page       | "start of page"
+  end_of_page         | "end of page"
+  none_ahead          | "no more below"
+  none_behind         | "no more above"
+  not_exposed         | "nothing to read"
+  not_in_cell         | "not in a table cell"
+  edge_of_table       | "edge of table"
+  nothing_to_activate | "nothing to activate"
+  unavailable         | "unavailable"
+  read_only           | "read only"
+  empty_page          | "empty page"
 }
 
 // `word` counts the item's words from 0, and is none while the cursor is on all of the item.
 pub data Position { element: Id, word: Size? = none }
 
+// What the toolkit should do to an element.
+pub type Action = click(Id) | focus(Id)
+
 pub data Response {
   phrases: List<Phrase>,
   outline: Id?,         // The element to draw a box around.
   position: Position?,  // This is none before the first move, and on a page with no items.
+  keys_go_to: Id?,      // The control that's being edited. If it's none, keys are for browsing.
+  action: Action? = none,
   obstacle: Obstacle? = none,
 }
 
@@ -51,6 +62,7 @@ pub fn Response.speech(self) -> Text { @phrases.map(phrase => phrase.text).join(
 data Cursor {
   item: Size,
   word: Size? = none,
+  is_editing: Bool = false,  // This is here so that it can't outlast a move.
 
   // Where the last move by cell ended. The next one starts from there, and so stays in the same
   // table even if the item is in another that's nested inside it.
@@ -77,10 +89,35 @@ pub fn Reader.position(self) -> Position? {
   Position { element: @page.elements[cursor.item].id, word: cursor.word }
 }
 
+// Returns the control that keys should be sent to, or none if they're for browsing. Just moving
+// onto a control doesn't start editing, or it would swallow the key that moves past it.
+pub fn Reader.keys_go_to(self) -> Id? {
+  cursor = try @cursor
+  if cursor.is_editing { @page.elements[cursor.item].id } else { none }
+}
+
 // Returns the name of any element, even a hidden one, or none if there's no such element.
 pub fn Reader.name_of(self, id: Id) -> Text? { names.name(@page, try @page.place_of(id)) }
 
 pub fn Reader.run(edit self, command: Command) -> Response {
+  edited = @keys_go_to()
+  with_mode_notice(@carry_out(command), edited)
+}
+
+// Tells the user if their keys now go somewhere else.
+fn with_mode_notice(take response: Response, edited_before: Id?) -> Response {
+  if response.keys_go_to != edited_before {
+    say(
+      edit response.phrases,
+      :notice,
+      if response.keys_go_to is none { "browsing" } else { "editing" },
+    )
+  }
+
+  response
+}
+
+fn Reader.carry_out(edit self, command: Command) -> Response {
   match command {
     :next => @move_or_refuse(@page.item_from(@place_after()), :end_of_page)
     :previous => @move_or_refuse(@page.item_before(@place()), :start_of_page)
@@ -94,6 +131,12 @@ pub fn Reader.run(edit self, command: Command) -> Response {
     :go_to(id) => @jump(@find(id), :not_exposed)
     :repeat => @repeat([])
     :where_am_i => @repeat(surroundings.describe_change(@page, @tables, [], @frames))
+    :activate => @activate()
+    :focus(id) => @follow_focus(id)
+    :stop_editing => {
+      @stop_editing()
+      @respond([])
+    }
   }
 }
 
@@ -137,7 +180,7 @@ fn Reader.previous_word(edit self) -> Response {
 }
 
 fn Reader.move_in_item(edit self, word: Size, text: Str) -> Response {
-  if edit @cursor is some(cursor) { cursor.word = word }
+  if edit @cursor is some(cursor) { cursor = Cursor { ..cursor, word, is_editing: false } }
   @respond([Phrase { kind: :word, text }])
 }
 
@@ -182,6 +225,44 @@ fn Reader.table_spot(self) -> TableSpot? {
   cursor.spot else @tables.spot_around(@page, cursor.item)
 }
 
+fn Reader.activate(edit self) -> Response {
+  item = @cursor?.item else return @refuse(:nothing_to_activate)
+  if @page.is_editable(item) {
+    @cursor = Cursor { item, is_editing: true }
+    return Response { ..@respond([]), action: :focus(@page.elements[item].id) }
+  }
+
+  is_control = @page.elements[item].role.is_control()
+  target = if is_control {
+    item
+  } else {
+    @page.branches[item].link else return @refuse(:nothing_to_activate)
+  }
+
+  if @page.branches[target].is_disabled { return @refuse(:unavailable) }
+  if @page.elements[target].role.kind is :field { return @refuse(:read_only) }
+  Response { ..@respond([]), action: :click(@page.elements[target].id) }
+}
+
+fn Reader.follow_focus(edit self, id: Id) -> Response {
+  // The toolkit is only confirming the focus that `activate` asked for.
+  if @keys_go_to() == id { return @respond([]) }
+
+  @stop_editing()
+  found = @find(id) else return @refuse(:not_exposed)
+
+  // If the focus is on a dialog that starts with a field, the field doesn't have it.
+  is_on_item = found.item <= found.element
+  if not is_on_item or not @page.is_editable(found.item) { return @jump(found, :not_exposed) }
+
+  changes = @arrive(Cursor { item: found.item, is_editing: true })
+  @respond(changes + speech.describe_item(@page, found.item))
+}
+
+fn Reader.stop_editing(edit self) {
+  if edit @cursor is some(cursor) { cursor.is_editing = false }
+}
+
 // Moves the cursor, and says what's changed around it.
 fn Reader.arrive(edit self, cursor: Cursor) -> List<Phrase> {
   @cursor = cursor
@@ -196,7 +277,7 @@ fn Reader.repeat(self, take preface: List<Phrase>) -> Response {
 
 fn Reader.respond(self, take phrases: List<Phrase>) -> Response {
   position = @position()
-  Response { phrases, outline: position?.element, position }
+  Response { phrases, outline: position?.element, position, keys_go_to: @keys_go_to() }
 }
 
 fn Reader.refuse(self, obstacle: Obstacle) -> Response {
