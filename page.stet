@@ -168,6 +168,8 @@ internal fn Page.place_of(self, id: Id) -> Size? { try @places.get(id) }
 
 internal fn Page.is_item(self, at: Size) -> Bool { @readings[at] is :whole | :own_text }
 
+internal fn Page.whole_item(self, at: Size) -> Size? { whole_item(@readings, at) }
+
 // Returns true for a field that the user can reach and change.
 internal fn Page.is_editable(self, at: Size) -> Bool {
   element = @elements[at]
@@ -207,7 +209,7 @@ internal fn Page.items_in(self, top: Size) -> List<Size> {
 
 // Returns the item that an element is read as part of, or else the first item in it.
 internal fn Page.item_for(self, at: Size) -> Size? {
-  if whole_item(@readings, at) is some(item) { return item }
+  if @whole_item(at) is some(item) { return item }
   item = try @item_from(at)
   if item < @branches[at].end { item } else { none }
 }
