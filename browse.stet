@@ -7,6 +7,7 @@ import ./element
 import ./grid
 import ./page
 import ./reader
+import ./response
 import ./speech
 import ./targets
 
@@ -23,9 +24,9 @@ pub type Command = reader.Command
 pub type Target = targets.Target
 pub type Direction = grid.Direction
 
-pub type Response = reader.Response
-pub type Position = reader.Position
-pub type Action = reader.Action
-pub type Obstacle = reader.Obstacle
+pub type Response = response.Response
+pub type Position = response.Position
+pub type Action = response.Action
+pub type Obstacle = response.Obstacle
 pub type Phrase = speech.Phrase
 pub type PhraseKind = speech.PhraseKind

@@ -1,0 +1,48 @@
+// Carries the cursor over to a changed page.
+part of reader
+
+// Replaces the page, and says what the user needs to know: where the cursor is now if its item has
+// gone, or else how that item has changed. If it fails, the reader keeps the page that it had.
+pub fn Reader.update(edit self, take elements: List<Element>) -> Response fails TreeError {
+  before = replace(edit self, Reader.new(elements))
+  with_mode_notice(@take_over(before), before.keys_go_to())
+}
+
+fn Reader.take_over(edit self, before: Reader) -> Response {
+  cursor = before.cursor else return @respond([])
+  @frames = before.frames
+  item = recovery.relocate(before.page, cursor.item, @page) else {
+    var phrases = surroundings.describe_change(@page, @tables, replace(edit @frames, []), [])
+    say(edit phrases, :notice, Obstacle.empty_page.spoken)
+    return @respond(phrases)
+  }
+
+  if @page.elements[item].id != before.page.elements[cursor.item].id { return @move_to(item) }
+
+  is_editing = cursor.is_editing and @page.is_editable(item)
+  word = kept_word(before.page, cursor, @page, item)
+  changes = @arrive(Cursor { item, word, is_editing, spot: @kept_spot(before.page, cursor, item) })
+
+  // While the user types, the field changes with every key, and repeating it would drown them out.
+  description = speech.describe_item(@page, item)
+  is_quiet = is_editing or description == speech.describe_item(before.page, cursor.item)
+  @respond(if is_quiet { changes } else { changes + description })
+}
+
+// The cursor stays on its word if the text is the same up to there.
+fn kept_word(before: Page, cursor: Cursor, after: Page, item: Size) -> Size? {
+  word = try cursor.word
+  read_so_far = words.of_item(before, cursor.item).first_items(word + 1)
+  if words.of_item(after, item).first_items(word + 1) == read_so_far { word } else { none }
+}
+
+// The cursor keeps its slot if its cell is still around it, and still covers that slot.
+fn Reader.kept_spot(self, before: Page, cursor: Cursor, item: Size) -> TableSpot? {
+  was = (try cursor.spot).spot
+  place = try recovery.surviving(before, was.cell.place, @page)
+  if not place <= item < @page.branches[place].end { return none }
+  now = try @tables.spot_of(place)
+  cell = now.spot.cell
+  is_covered = cell.top <= was.row < cell.bottom and cell.left <= was.column < cell.right
+  if is_covered { TableSpot { ..now, spot: Spot { ..was, cell } } } else { now }
+}
