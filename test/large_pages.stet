@@ -1,0 +1,144 @@
+// Runs each kind of command on very large and on hostile pages, and prints how long they took. It
+// fails if an item is missed or the cursor is lost.
+import browse { Command, Element, Reader }
+
+const size = 200_000
+
+data Wrong { page: Text, why: Text }
+
+fn long_article() -> List<Element> {
+  List.filled_by(size, id => Element {
+    id,
+    role: if id % 100 == 0 { :heading } else { :paragraph },
+    text: "The {id}th paragraph of a long page.",
+  })
+}
+
+fn deep_nest() -> List<Element> {
+  List.filled_by(size, id => Element {
+    id,
+    parent: if id > 0 { id - 1 } else { none },
+    role: if id % 2 == 0 { :list } else { :list_item },
+    text: "level",
+  })
+}
+
+fn nested_tables() -> List<Element> {
+  List.filled_by(size, id => Element {
+    id,
+    parent: if id > 0 { id - 1 } else { none },
+    role: match id % 3 {
+      0 => :table
+      1 => :row
+      else => :cell
+    },
+  })
+}
+
+// Every child of one link is labelled by the next child, by the link and by a huge hidden element.
+fn tangled_labels() -> List<Element> {
+  half = size / 2
+  List.filled_by(size, id => Element {
+    id,
+    parent: if id == 0 or id == half { none } else if id < half { 0 } else { half },
+    role: if id == 0 { :link } else { :text },
+    text: "word",
+    labelled_by: if 0 < id < half { [id % (half - 1) + 1, 0, half] } else { [] },
+    is_hidden: id == half,
+  })
+}
+
+// Every item is in one link.
+fn crowded_link() -> List<Element> {
+  List.filled_by(size, id => Element {
+    id,
+    parent: if id > 0 { 0 } else { none },
+    role: if id == 0 { :link } else { :button },
+    text: "word",
+  })
+}
+
+fn table(columns: Int, row_span: browse.Span) -> List<Element> {
+  var elements: List<Element> = [Element { id: 0, role: :table }]
+  for row in 0..size / (columns + 1) {
+    parent = elements.size
+    elements.push(Element { id: parent, parent: 0, role: :row })
+    for column in 0..columns {
+      elements.push(Element {
+        id: elements.size,
+        parent,
+        role: if row == 0 { :column_header } else if column == 0 { :row_header } else { :cell },
+        text: "{row} by {column}",
+        row_span,
+      })
+    }
+  }
+
+  elements
+}
+
+fn one_long_text() -> List<Element> {
+  [Element { id: 0, role: :text_box, text: "word ".repeat(size) }]
+}
+
+const commands: List<Command> = [
+  :first,
+  :next,
+  :next_word,
+  :next_word,
+  :previous_word,
+  :cell(:down),
+  :cell(:right),
+  :next_of(:heading),
+  :next_of(:landmark),
+  :last,
+  :previous,
+  :cell(:up),
+  :cell(:left),
+  :where_am_i,
+  :previous_of(:landmark),
+  :previous_of(:link),
+  :activate,
+  :focus(size / 3),
+  :last,
+]
+
+fn try_page(title: Str, elements: [Element]) {
+  started = Clock.monotonic()
+  var reader = Reader.new(copy elements), slowest = 0s
+  loading = Clock.monotonic() - started
+  for command in commands {
+    sent = Clock.monotonic()
+    _ = reader.run(command)
+    slowest = max(slowest, Clock.monotonic() - sent)
+  }
+
+  changed = Clock.monotonic()
+  response = reader.update(copy elements[..elements.size.ceil_div(2)])
+  updating = Clock.monotonic() - changed
+  if response.position is none { fail Wrong { page: title, why: "the cursor was lost" } }
+  Console.print(
+    "{title}: load {loading.ms()} ms, slowest command {slowest.ms()} ms, update {updating.ms()} ms"
+  )
+}
+
+fn read_through(title: Str, elements: [Element], expected: Int) {
+  started = Clock.monotonic()
+  var reader = Reader.new(copy elements), count = 0
+  while reader.run(:next).obstacle is none { count += 1 }
+  if count != expected { fail Wrong { page: title, why: "{count} items were read" } }
+  Console.print("{title}: read {count} items in {(Clock.monotonic() - started).ms()} ms")
+}
+
+fn main() {
+  try_page("long article", long_article())
+  try_page("deep nest", deep_nest())
+  try_page("nested tables", nested_tables())
+  try_page("tangled labels", tangled_labels())
+  try_page("crowded link", crowded_link())
+  try_page("long table", table(9, 1))
+  try_page("staircase of spans", table(1, 0xffff_ffff))
+  try_page("one long text", one_long_text())
+  read_through("long article", long_article(), size)
+  read_through("long table", table(9, 1), size / 10 * 9)
+}
