@@ -45,8 +45,53 @@ internal type Page {
   internal readonly readings: List<Reading>,
   places: Map<Id, Size>,
 }
+  claim @branches.size == @elements.size and @readings.size == @elements.size
+  claim indexes(@places, @elements)
+  claim inherit(@branches, @elements)
+  claim suit(@readings, @branches)
+
+// These two say what the toolkit means by its flags, in terms of its own list and nothing else.
+internal spec fn is_within_hidden(elements: [Element], at: Int) -> Bool {
+  decreases max(at, 0)
+
+  if not 0 <= at < elements.size { return false }
+  elements[at].is_hidden or any above in 0..at {
+    elements[at].parent == elements[above].id and is_within_hidden(elements, above)
+  }
+}
+
+internal spec fn is_within_disabled(elements: [Element], at: Int) -> Bool {
+  decreases max(at, 0)
+
+  if not 0 <= at < elements.size { return false }
+  elements[at].is_disabled or any above in 0..at {
+    elements[at].parent == elements[above].id and is_within_disabled(elements, above)
+  }
+}
+
+// Each id leads to its own element, so no two elements share one.
+spec fn indexes(places: Map<Id, Size>, elements: [Element]) -> Bool {
+  (every at, element in elements { places.get(element.id) == at })
+    and (every id, at in places { at < elements.size and elements[at].id == id })
+}
+
+spec fn inherit(branches: [Branch], elements: [Element]) -> Bool {
+  every at, branch in branches {
+    branch.is_hidden == is_within_hidden(elements, at)
+      and branch.is_disabled == is_within_disabled(elements, at)
+  }
+}
+
+spec fn suit(readings: [Reading], branches: [Branch]) -> Bool {
+  readings.size <= branches.size and every at, reading in readings {
+    (reading is :hidden) == branches[at].is_hidden
+      and if reading is :part_of(item) { item < at and readings[item] is :whole }
+  }
+}
 
 internal fn Page.new(take elements: List<Element>) -> Page fails TreeError {
+  claim if succeeds { result.elements == old elements }
+
   places = places_by_id(elements)
   branches = find_branches(elements, places)
   readings = find_readings(elements, branches)
@@ -54,8 +99,12 @@ internal fn Page.new(take elements: List<Element>) -> Page fails TreeError {
 }
 
 fn places_by_id(elements: [Element]) -> Map<Id, Size> {
+  claim if succeeds { indexes(result, elements) }
+
   var places = Map<Id, Size>()
   for at, element in elements {
+    invariant indexes(places, elements[..at])
+
     if places.has(element.id) { fail TreeError.duplicate_id(element.id) }
     places[element.id] = at
   }
@@ -66,13 +115,21 @@ fn places_by_id(elements: [Element]) -> Map<Id, Size> {
 // A list in any other order is refused, because its order and its tree would disagree about what
 // comes next.
 fn find_branches(elements: [Element], places: Map<Id, Size>) -> List<Branch> {
+  proved require indexes(places, elements)
+
+  claim if succeeds { result.size == elements.size and inherit(result, elements) }
+
   var branches = List<Branch>()
   for at, element in elements {
+    invariant branches.size == at and inherit(branches, elements)
+
     parent = parent_place(element, at, places)
 
     // This element ends the one before it, and that one's ancestors, up to their common parent.
     var open: Size? = Size.of(at - 1)
     while open != parent {
+      invariant branches.size == at and inherit(branches, elements)
+
       ended = open else fail TreeError.out_of_order(element.id)
       branches[ended].end = at
       open = branches[ended].parent
@@ -132,9 +189,14 @@ fn is_read_whole(element: Element, contents: Contents) -> Bool {
 }
 
 fn find_readings(elements: [Element], branches: [Branch]) -> List<Reading> {
+  claim result.size == elements.size
+  claim if branches.size == elements.size { suit(result, branches) }
+
   contents = find_contents(elements, branches)
   var readings = List<Reading>()
   for at, element in elements {
+    invariant readings.size == at and suit(readings, branches)
+
     reading: Reading = if branches[at].is_hidden {
       :hidden
     } else if branches[at].parent is some(parent) and whole_item(readings, parent) is some(item) {
@@ -181,6 +243,9 @@ internal fn Page.is_editable(self, at: Size) -> Bool {
 
 // Returns the first item at or after `start`.
 internal fn Page.item_from(self, start: Size) -> Size? {
+  claim if result is some(item) { start <= item < @elements.size and @is_item(item) }
+  claim every skipped in start..(result else @elements.size) { not @is_item(skipped) }
+
   for at in start..@readings.size {
     if @is_item(at) { return at }
   }
@@ -190,6 +255,9 @@ internal fn Page.item_from(self, start: Size) -> Size? {
 
 // Returns the last item before `end`.
 internal fn Page.item_before(self, end: Size) -> Size? {
+  claim if result is some(item) { item < end and item < @elements.size and @is_item(item) }
+  claim every skipped in ((result else -1) + 1)..min(end, @elements.size) { not @is_item(skipped) }
+
   for at in reverse 0..end {
     if @is_item(at) { return at }
   }
@@ -199,6 +267,8 @@ internal fn Page.item_before(self, end: Size) -> Size? {
 
 // Returns the items that an element is, or holds.
 internal fn Page.items_in(self, top: Size) -> List<Size> {
+  claim every item in result { item < @elements.size and @is_item(item) }
+
   var items = List<Size>()
   for at in top..@branches[top].end {
     if @is_item(at) { items.push(at) }
@@ -209,7 +279,16 @@ internal fn Page.items_in(self, top: Size) -> List<Size> {
 
 // Returns the item that an element is read as part of, or else the first item in it.
 internal fn Page.item_for(self, at: Size) -> Size? {
+  claim if result is some(item) { item < @elements.size and @is_item(item) }
+
   if @whole_item(at) is some(item) { return item }
   item = try @item_from(at)
   if item < @branches[at].end { item } else { none }
+}
+
+// Nothing that's hidden, or inside something hidden, is an item.
+pub proof fn items_are_exposed(page: Page, at: Size) {
+  require at < page.elements.size and page.is_item(at)
+
+  claim not is_within_hidden(page.elements, at)
 }
