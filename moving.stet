@@ -10,10 +10,14 @@ fn Reader.place_after(self) -> Size {
 }
 
 fn Reader.move_or_refuse(edit self, found: Size?, otherwise: Obstacle) -> Response {
+  proved require if found is some(item) { @page.has_item_at(item) }
+
   if found is some(item) { @move_to(item) } else { @refuse(otherwise) }
 }
 
 fn Reader.move_to(edit self, item: Size) -> Response {
+  proved require @page.has_item_at(item)
+
   changes = @arrive(Cursor { item })
   @respond(changes + speech.describe_item(@page, item))
 }
@@ -47,6 +51,8 @@ fn Reader.move_in_item(edit self, word: Size, text: Str) -> Response {
 
 // An item that has no words, such as a button without a name, is still a stop.
 fn Reader.enter_by_word(edit self, item: Size, texts: [Text], word: Int) -> Response {
+  proved require @page.has_item_at(item)
+
   if texts.is_empty() { return @move_to(item) }
   var phrases = @arrive(Cursor { item, word })
   say(edit phrases, :word, texts[word])
@@ -59,6 +65,8 @@ fn Reader.find(self, id: Id) -> Found? {
 }
 
 fn Reader.jump(edit self, destination: Found?, otherwise: Obstacle) -> Response {
+  proved require if destination is some(found) { @page.has_item_at(found.item) }
+
   found = destination else return @refuse(otherwise)
   element = @page.elements[found.element]
   if element.role.kind is not :span or @page.items_in(found.element).size <= 1 {

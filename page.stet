@@ -47,7 +47,7 @@ internal type Page {
 }
   claim @branches.size == @elements.size and @readings.size == @elements.size
   claim indexes(@places, @elements)
-  claim inherit(@branches, @elements)
+  claim describe(@branches, @elements)
   claim suit(@readings, @branches)
 
 // These two say what the toolkit means by its flags, in terms of its own list and nothing else.
@@ -75,9 +75,10 @@ spec fn indexes(places: Map<Id, Size>, elements: [Element]) -> Bool {
     and (every id, at in places { at < elements.size and elements[at].id == id })
 }
 
-spec fn inherit(branches: [Branch], elements: [Element]) -> Bool {
+spec fn describe(branches: [Branch], elements: [Element]) -> Bool {
   every at, branch in branches {
-    branch.is_hidden == is_within_hidden(elements, at)
+    at < branch.end <= elements.size
+      and branch.is_hidden == is_within_hidden(elements, at)
       and branch.is_disabled == is_within_disabled(elements, at)
   }
 }
@@ -117,18 +118,18 @@ fn places_by_id(elements: [Element]) -> Map<Id, Size> {
 fn find_branches(elements: [Element], places: Map<Id, Size>) -> List<Branch> {
   proved require indexes(places, elements)
 
-  claim if succeeds { result.size == elements.size and inherit(result, elements) }
+  claim if succeeds { result.size == elements.size and describe(result, elements) }
 
   var branches = List<Branch>()
   for at, element in elements {
-    invariant branches.size == at and inherit(branches, elements)
+    invariant branches.size == at and describe(branches, elements)
 
     parent = parent_place(element, at, places)
 
     // This element ends the one before it, and that one's ancestors, up to their common parent.
     var open: Size? = Size.of(at - 1)
     while open != parent {
-      invariant branches.size == at and inherit(branches, elements)
+      invariant branches.size == at and describe(branches, elements)
 
       ended = open else fail TreeError.out_of_order(element.id)
       branches[ended].end = at
@@ -232,6 +233,10 @@ internal fn Page.is_item(self, at: Size) -> Bool { @readings[at] is :whole | :ow
 
 internal fn Page.whole_item(self, at: Size) -> Size? { whole_item(@readings, at) }
 
+internal spec fn Page.has_item_at(self, at: Int) -> Bool {
+  0 <= at < @elements.size and @is_item(at)
+}
+
 // Returns true for a field that the user can reach and change.
 internal fn Page.is_editable(self, at: Size) -> Bool {
   element = @elements[at]
@@ -243,7 +248,7 @@ internal fn Page.is_editable(self, at: Size) -> Bool {
 
 // Returns the first item at or after `start`.
 internal fn Page.item_from(self, start: Size) -> Size? {
-  claim if result is some(item) { start <= item < @elements.size and @is_item(item) }
+  claim if result is some(item) { start <= item and @has_item_at(item) }
   claim every skipped in start..(result else @elements.size) { not @is_item(skipped) }
 
   for at in start..@readings.size {
@@ -255,7 +260,7 @@ internal fn Page.item_from(self, start: Size) -> Size? {
 
 // Returns the last item before `end`.
 internal fn Page.item_before(self, end: Size) -> Size? {
-  claim if result is some(item) { item < end and item < @elements.size and @is_item(item) }
+  claim if result is some(item) { item < end and @has_item_at(item) }
   claim every skipped in ((result else -1) + 1)..min(end, @elements.size) { not @is_item(skipped) }
 
   for at in reverse 0..end {
@@ -267,7 +272,7 @@ internal fn Page.item_before(self, end: Size) -> Size? {
 
 // Returns the items that an element is, or holds.
 internal fn Page.items_in(self, top: Size) -> List<Size> {
-  claim every item in result { item < @elements.size and @is_item(item) }
+  claim every item in result { @has_item_at(item) }
 
   var items = List<Size>()
   for at in top..@branches[top].end {
@@ -279,7 +284,8 @@ internal fn Page.items_in(self, top: Size) -> List<Size> {
 
 // Returns the item that an element is read as part of, or else the first item in it.
 internal fn Page.item_for(self, at: Size) -> Size? {
-  claim if result is some(item) { item < @elements.size and @is_item(item) }
+  claim if @has_item_at(at) { result == at }
+  claim if result is some(item) { @has_item_at(item) }
 
   if @whole_item(at) is some(item) { return item }
   item = try @item_from(at)
@@ -288,7 +294,7 @@ internal fn Page.item_for(self, at: Size) -> Size? {
 
 // Nothing that's hidden, or inside something hidden, is an item.
 pub proof fn items_are_exposed(page: Page, at: Size) {
-  require at < page.elements.size and page.is_item(at)
+  require page.has_item_at(at)
 
   claim not is_within_hidden(page.elements, at)
 }

@@ -4,7 +4,7 @@ part moving, editing, updating
 import ./element { Element, Id }
 import ./grid { Direction, Spot }
 import ./names
-import ./page { Page, TreeError }
+import ./page { Page, TreeError, is_within_disabled, is_within_hidden }
 import ./recovery
 import ./response { Obstacle, Position, Response }
 import ./speech { Phrase, say }
@@ -46,16 +46,33 @@ pub type Reader {
   cursor: Cursor? = none,
   frames: List<Frame> = [],  // What the user was last told is around the cursor.
 }
+  claim if @cursor is some(cursor) { can_hold(@page, cursor) }
+
+// The cursor is always on an item, and only has the keys while that item is editable.
+spec fn can_hold(page: Page, cursor: Cursor) -> Bool {
+  page.has_item_at(cursor.item) and (not cursor.is_editing or page.is_editable(cursor.item))
+}
 
 // Takes the elements in reading order: each one, then all that's inside it, then its next sibling.
 // The cursor starts ahead of the first item.
 pub fn Reader.new(take elements: List<Element>) -> Reader fails TreeError {
+  claim if succeeds {
+    result.page.elements == old elements and result.cursor is none
+  }
+
   page = Page.new(elements)
   tables = Tables.new(page)
   Reader { page, tables }
 }
 
 pub fn Reader.position(self) -> Position? {
+  // The cursor is never on something hidden, or inside something hidden.
+  claim if result is some(position) {
+    every at, element in @page.elements {
+      if element.id == position.element { not is_within_hidden(@page.elements, at) }
+    }
+  }
+
   cursor = try @cursor
   Position { element: @page.elements[cursor.item].id, word: cursor.word }
 }
@@ -63,6 +80,18 @@ pub fn Reader.position(self) -> Position? {
 // Returns the control that keys should be sent to, or none if they're for browsing. Just moving
 // onto a control doesn't start editing, or it would swallow the key that moves past it.
 pub fn Reader.keys_go_to(self) -> Id? {
+  // Keys never go anywhere but the cursor's item, or to something that the user can't change.
+  claim if result is some(id) {
+    @position()?.element == id and every at, element in @page.elements {
+      if element.id == id {
+        element.role is :text_box | :password_box | :combo_box | :spin_button | :slider
+          and not element.is_read_only
+          and not is_within_disabled(@page.elements, at)
+          and not is_within_hidden(@page.elements, at)
+      }
+    }
+  }
+
   cursor = try @cursor
   if cursor.is_editing { @page.elements[cursor.item].id } else { none }
 }
@@ -71,6 +100,16 @@ pub fn Reader.keys_go_to(self) -> Id? {
 pub fn Reader.name_of(self, id: Id) -> Text? { names.name(@page, try @page.place_of(id)) }
 
 pub fn Reader.run(edit self, command: Command) -> Response {
+  claim identical(@page, old @page)
+  claim result.position == @position() and result.keys_go_to == @keys_go_to()
+
+  // Only the user's own choice sends keys to a control, and they can always be taken back.
+  claim if @keys_go_to() is not none and command is not :activate | :focus(_) {
+    @keys_go_to() == (old self).keys_go_to()
+  }
+
+  claim if command is :stop_editing { @keys_go_to() is none }
+
   edited = @keys_go_to()
   with_mode_notice(@carry_out(command), edited)
 }
@@ -113,6 +152,10 @@ fn Reader.carry_out(edit self, command: Command) -> Response {
 
 // Moves the cursor, and says what's changed around it.
 fn Reader.arrive(edit self, cursor: Cursor) -> List<Phrase> {
+  proved require can_hold(@page, cursor)
+
+  claim @cursor == cursor and identical(@page, old @page)
+
   @cursor = cursor
   before = replace(edit @frames, surroundings.frames_around(@page, @tables, cursor.item))
   surroundings.describe_change(@page, @tables, before, @frames)

@@ -3,6 +3,17 @@ import ./page { Page }
 
 // Returns the item of `after` that best stands for an item of `before`, or none if it has no items.
 internal fn relocate(before: Page, item: Size, after: Page) -> Size? {
+  claim if result is some(found) { after.has_item_at(found) }
+  claim if result is none {
+    every at in 0..after.elements.size { not after.is_item(at) }
+  }
+
+  claim if before.has_item_at(item) {
+    every at, element in after.elements {
+      if element.id == before.elements[item].id and after.is_item(at) { result == at }
+    }
+  }
+
   if surviving(before, item, after) is some(same) and after.item_for(same) is some(found) {
     return found
   }

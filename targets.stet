@@ -35,6 +35,8 @@ internal data Found { element: Size, item: Size }
 
 // Finds the first target whose first item is at or after `start`.
 internal fn first_from(page: Page, start: Size, target: Target) -> Found? {
+  claim if result is some(found) { page.has_item_at(found.item) }
+
   for at in start..page.elements.size {
     if begun_by(page, at, target) is some(element) { return Found { element, item: at } }
   }
@@ -44,6 +46,8 @@ internal fn first_from(page: Page, start: Size, target: Target) -> Found? {
 
 // Finds the last target whose first item is before `end`.
 internal fn last_before(page: Page, end: Size, target: Target) -> Found? {
+  claim if result is some(found) { page.has_item_at(found.item) }
+
   for at in reverse 0..end {
     if begun_by(page, at, target) is some(element) { return Found { element, item: at } }
   }

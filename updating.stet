@@ -4,6 +4,26 @@ part of reader
 // Replaces the page, and says what the user needs to know: where the cursor is now if its item has
 // gone, or else how that item has changed. If it fails, the reader keeps the page that it had.
 pub fn Reader.update(edit self, take elements: List<Element>) -> Response fails TreeError {
+  claim if fails { identical(self, old self) } else { @page.elements == old elements }
+  claim if succeeds {
+    result.position == @position() and result.keys_go_to == @keys_go_to()
+  }
+
+  // A cursor that was on the page is only lost if there's nothing left to read.
+  claim if succeeds and (old self).position() is not none and @position() is none {
+    every at in 0..@page.elements.size { not @page.is_item(at) }
+  }
+
+  // It doesn't leave an element that's still an item.
+  claim if succeeds and (old self).position() is some(was) {
+    every at, element in @page.elements {
+      if element.id == was.element and @page.is_item(at) { @position()?.element == was.element }
+    }
+  }
+
+  // An update never redirects what the user is typing.
+  claim if @keys_go_to() is not none { @keys_go_to() == (old self).keys_go_to() }
+
   before = replace(edit self, Reader.new(elements))
   with_mode_notice(@take_over(before), before.keys_go_to())
 }
