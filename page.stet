@@ -237,6 +237,10 @@ internal spec fn Page.has_item_at(self, at: Int) -> Bool {
   0 <= at < @elements.size and @is_item(at)
 }
 
+internal spec fn Page.has_no_item_in(self, start: Int, end: Int) -> Bool {
+  every at in start..end { not @has_item_at(at) }
+}
+
 // Returns true for a field that the user can reach and change.
 internal fn Page.is_editable(self, at: Size) -> Bool {
   element = @elements[at]

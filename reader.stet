@@ -41,12 +41,15 @@ data Cursor {
 }
 
 pub type Reader {
-  page: Page,
+  internal readonly page: Page,
   tables: Tables,
   cursor: Cursor? = none,
   frames: List<Frame> = [],  // What the user was last told is around the cursor.
 }
   claim if @cursor is some(cursor) { can_hold(@page, cursor) }
+
+// The place of the cursor's item, or -1 while it's ahead of the first.
+internal spec fn Reader.item_place(self) -> Int { @cursor?.item else -1 }
 
 // The cursor is always on an item, and only has the keys while that item is editable.
 spec fn can_hold(page: Page, cursor: Cursor) -> Bool {
@@ -57,7 +60,7 @@ spec fn can_hold(page: Page, cursor: Cursor) -> Bool {
 // The cursor starts ahead of the first item.
 pub fn Reader.new(take elements: List<Element>) -> Reader fails TreeError {
   claim if succeeds {
-    result.page.elements == old elements and result.cursor is none
+    result.page.elements == old elements and result.item_place() == -1
   }
 
   page = Page.new(elements)
@@ -102,6 +105,32 @@ pub fn Reader.name_of(self, id: Id) -> Text? { names.name(@page, try @page.place
 pub fn Reader.run(edit self, command: Command) -> Response {
   claim identical(@page, old @page)
   claim result.position == @position() and result.keys_go_to == @keys_go_to()
+
+  // A step passes over no item, and is only refused if there's none in that direction.
+  spec start = (old self).item_place()
+  claim if command is :next {
+    if result.obstacle is none {
+      start < @item_place() and @page.has_no_item_in(start + 1, @item_place())
+    } else {
+      start == @item_place() and @page.has_no_item_in(start + 1, @page.elements.size)
+    }
+  }
+
+  claim if command is :previous {
+    if result.obstacle is none {
+      0 <= @item_place() < start and @page.has_no_item_in(@item_place() + 1, start)
+    } else {
+      start == @item_place() and @page.has_no_item_in(0, start)
+    }
+  }
+
+  claim if command is :last {
+    if result.obstacle is none {
+      @item_place() >= 0 and @page.has_no_item_in(@item_place() + 1, @page.elements.size)
+    } else {
+      @page.has_no_item_in(0, @page.elements.size)
+    }
+  }
 
   // Only the user's own choice sends keys to a control, and they can always be taken back.
   claim if @keys_go_to() is not none and command is not :activate | :focus(_) {
