@@ -12,6 +12,8 @@ type Wording { subject: Size, text: Text = "", used: Set<Size> = Set() }
 // Returns the text of the elements that label it, or else its label, or else what it shows, if its
 // role is one that's named by that.
 internal fn name(page: Page, at: Size) -> Text {
+  claim terminates
+
   given = given_name(page, at)
   is_named_by_contents = page.elements[at].role.kind is :plain | :cell | :span | :graphic | :button
   if given.is_empty() and is_named_by_contents { shown_text(page, at) } else { given }
@@ -19,17 +21,23 @@ internal fn name(page: Page, at: Size) -> Text {
 
 // Returns the name that the toolkit gave an element, by reference or by label.
 internal fn given_name(page: Page, at: Size) -> Text {
+  claim terminates
+
   element = page.elements[at]
   referenced_or(page, at, element.labelled_by, element.label)
 }
 
 internal fn description(page: Page, at: Size) -> Text {
+  claim terminates
+
   element = page.elements[at]
   referenced_or(page, at, element.described_by, element.description)
 }
 
 // Returns what a field or a gauge holds. It's empty for a password, and for any other role.
 internal fn value(page: Page, at: Size) -> Text {
+  claim terminates
+
   if page.elements[at].role.has_value() { shown_text(page, at) } else { "" }
 }
 

@@ -77,7 +77,7 @@ spec fn indexes(places: Map<Id, Size>, elements: [Element]) -> Bool {
 
 spec fn describe(branches: [Branch], elements: [Element]) -> Bool {
   every at, branch in branches {
-    at < branch.end <= elements.size
+    (branch.parent else -1) < at < branch.end <= elements.size
       and branch.is_hidden == is_within_hidden(elements, at)
       and branch.is_disabled == is_within_disabled(elements, at)
   }
@@ -129,6 +129,7 @@ fn find_branches(elements: [Element], places: Map<Id, Size>) -> List<Branch> {
     // This element ends the one before it, and that one's ancestors, up to their common parent.
     var open: Size? = Size.of(at - 1)
     while open != parent {
+      decreases (open else -1) + 1
       invariant branches.size == at and describe(branches, elements)
 
       ended = open else fail TreeError.out_of_order(element.id)

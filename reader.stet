@@ -59,6 +59,7 @@ spec fn can_hold(page: Page, cursor: Cursor) -> Bool {
 // Takes the elements in reading order: each one, then all that's inside it, then its next sibling.
 // The cursor starts ahead of the first item.
 pub fn Reader.new(take elements: List<Element>) -> Reader fails TreeError {
+  claim terminates
   claim if succeeds {
     result.page.elements == old elements and result.item_place() == -1
   }
@@ -103,6 +104,7 @@ pub fn Reader.keys_go_to(self) -> Id? {
 pub fn Reader.name_of(self, id: Id) -> Text? { names.name(@page, try @page.place_of(id)) }
 
 pub fn Reader.run(edit self, command: Command) -> Response {
+  claim terminates
   claim identical(@page, old @page)
   claim result.position == @position() and result.keys_go_to == @keys_go_to()
 

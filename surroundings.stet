@@ -17,6 +17,8 @@ internal data Header { place: Size, id: Id }
 internal fn frames_around(page: Page, tables: Tables, item: Size) -> List<Frame> {
   var frames = List<Frame>(), next: Size? = item
   while next is some(place) {
+    decreases (next else -1) + 1
+
     element = page.elements[place]
     cell = cell_frame(page, tables, place)
     if element.role.kind is :container | :landmark or cell is not none {

@@ -61,6 +61,8 @@ fn begun_by(page: Page, at: Size, target: Target) -> Size? {
   earlier_item = page.item_before(at) else -1
   var next: Size? = at
   while next is some(place) and place > earlier_item {
+    decreases (next else -1) + 1
+
     if target.matches(page.elements[place]) { return place }
     next = page.branches[place].parent
   }

@@ -4,6 +4,7 @@ part of reader
 // Replaces the page, and says what the user needs to know: where the cursor is now if its item has
 // gone, or else how that item has changed. If it fails, the reader keeps the page that it had.
 pub fn Reader.update(edit self, take elements: List<Element>) -> Response fails TreeError {
+  claim terminates
   claim if fails { identical(self, old self) } else { @page.elements == old elements }
   claim if succeeds {
     result.position == @position() and result.keys_go_to == @keys_go_to()
