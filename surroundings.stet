@@ -63,6 +63,7 @@ internal fn describe_change(
       }
     } else if depth >= kept {
       say(edit phrases, :entered, container_text(page, tables, frame))
+      say(edit phrases, :description, names.description(page, frame.place))
     }
   }
 

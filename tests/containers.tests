@@ -46,3 +46,11 @@ test "the user can ask what's around the cursor" {
   expect hear(edit reader, [:repeat, :where_am_i])
     == ["Child", "Site navigation, list with 2 items, list with 1 item, Child"]
 }
+
+test "a container's description is spoken on the way in" {
+  expect read_all([
+    Element { id: 1, role: :dialog, label: "Cancel", description: "This can't be undone" },
+    Element { id: 2, parent: 1, role: :button, text: "Yes" },
+    Element { id: 3, parent: 1, role: :button, text: "No" },
+  ]) == ["Cancel dialog, This can't be undone, Yes, button", "No, button"]
+}
