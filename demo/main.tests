@@ -1,0 +1,25 @@
+import system { FakeEnv, FakeLog, FakeStdout }
+
+test "the tour reads the fares, and books a train" {
+  var stdout = FakeStdout.new()
+  code = with Console = edit stdout, Log = FakeLog.new(), Env = FakeEnv.new() { main() }
+  expect code == 0
+  expect stdout.out.utf8_lossy().lines() == [
+    "down        Night trains, heading level 1",
+    "w           Night",
+    "t           Fares table with 3 rows and 3 columns, row 1, column 1, To, column header",
+    "cell-down   row 2, Vienna, row header",
+    "cell-right  column 2, Seat, €39",
+    "cell-right  column 3, Bed, €89",
+    "cell-down   row 3, Rome, €109",
+    "f           out of table, Booking form, Your name, text box, blank",
+    "enter       editing",
+    "B",
+    "o",
+    "escape      browsing",
+    "b           Book, button",
+    "enter       out of form, Booked for Bo",
+    "h           no more below",
+    "H           Night trains, heading level 1",
+  ]
+}
