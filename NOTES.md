@@ -13,3 +13,28 @@
 5. When what I was reading disappears, I'm put on something that's still there, if anything is.
 6. My keys only go to an editable control that I chose and am still on, and I can always get them back.
 7. My password is never spoken.
+
+## Other rules
+- No move wraps around the page or a table.
+- Pieces of a name are joined with one space, so a toolkit shouldn't split a word between elements.
+- A label's own `labelled_by` isn't followed, a reference to an unknown id is passed over, and no element is used twice in one name.
+- A hidden label is read in full, and a visible one without its hidden parts.
+- A field inside a label adds its value to other elements' names, but not to its own.
+- A label on plain text, a paragraph, a list item or a row only counts toward another element's name.
+- An image inside a link or a heading that's one item is read as part of its name, and jumps by image don't stop at it.
+- A container that holds no items is never announced or jumped to.
+- Each item in a heading or a link that has several mentions it. A jump reads such a heading or link in full, and leaves the cursor on its first item.
+- A jump backward from the middle of a table, a list or a landmark goes to the start of that one.
+- From a whole item, the next word is its first, and the previous word is the last of the item before. An item without words counts as one word.
+- Words are split by Unicode's rules, with punctuation and signs kept. There's no dictionary, so Chinese and Thai go by character.
+- A move by cell reads all of the cell, passes over holes, and keeps its column or row through a cell that spans several.
+- Moves by cell stay in one table until some other move is made, even if they land on a nested table.
+- Hiding a cell or a row doesn't shift the others. Hidden rows, and columns that no exposed cell is in, aren't counted.
+- A hidden header only applies to a cell that lists it in `headers`.
+- A row span ends with its table, and a column span stops at a cell that hangs down from above.
+- A later header row replaces an earlier one over the same columns, and likewise for rows. Two headers with the same words are still different headers.
+- A container's `is_disabled` covers everything inside it.
+- Moving onto a field doesn't start editing, and any move that's made ends it. So does focus on anything else, even an unknown element.
+- When an item goes, the cursor goes to a surviving element around it that's now one item, or else to the first item after the nearest earlier element that's still there, or else to the last item.
+- An update speaks the current item again if its description has changed, unless it's being edited.
+- After a page has had no items, the cursor starts ahead of the first one again.
