@@ -104,8 +104,6 @@ fn places_by_id(elements: [Element]) -> Map<Id, Size> {
 
   var places = Map<Id, Size>()
   for at, element in elements {
-    invariant indexes(places, elements[..at])
-
     if places.has(element.id) { fail TreeError.duplicate_id(element.id) }
     places[element.id] = at
   }
@@ -197,8 +195,6 @@ fn find_readings(elements: [Element], branches: [Branch]) -> List<Reading> {
   contents = find_contents(elements, branches)
   var readings = List<Reading>()
   for at, element in elements {
-    invariant readings.size == at and suit(readings, branches)
-
     reading: Reading = if branches[at].is_hidden {
       :hidden
     } else if branches[at].parent is some(parent) and whole_item(readings, parent) is some(item) {

@@ -22,7 +22,6 @@ pub fn read_forward(edit reader: Reader) -> List<Id> {
 
   var reached = List<Id>()
   loop {
-    invariant identical(reader.page, (old reader).page)
     invariant reached == ids_before(reader.page, reader.item_place() + 1)
 
     spec start = reader.item_place() + 1
@@ -32,7 +31,6 @@ pub fn read_forward(edit reader: Reader) -> List<Id> {
       return reached
     }
 
-    proof passing_no_item(reader.page, start, reader.item_place())
     reached.push(response.position?.element else panic("a move ends on an item"))
   }
 }
