@@ -59,3 +59,8 @@ test "a list that isn't a tree in reading order is refused" {
   expect Page.new([Element { ..top, parent: 1 }]) fails :parent_not_listed_first(1)
   expect Page.new([top, Element { id: 3, role: :footer }, child]) fails :out_of_order(2)
 }
+
+test "an error names the element at fault" {
+  error = each(TreeError.duplicate_id(42), :parent_not_listed_first(42), :out_of_order(42))
+  expect "{error}".contains("42")
+}

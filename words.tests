@@ -5,6 +5,7 @@ test split {
   "1 + 2\u{a0}🚆"       => ["1", "+", "2", "🚆"]
   "e-mail and/or"       => ["e-", "mail", "and/", "or"]
   "去北京。"            => ["去", "北", "京。"]
+  "ไทย"                 => ["ไ", "ท", "ย"]
 }
 
 test "reading by words leaves out nothing but spaces" (text: Text) {

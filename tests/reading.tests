@@ -107,3 +107,11 @@ test "each item inside a heading or a link mentions it" {
       "From $40, link, visited",
     ]
 }
+
+test "a button that stays down is pressed, and a menu item is checked" {
+  expect read_all([
+    Element { id: 1, role: :button, checked: :yes, is_expanded: true },
+    Element { id: 2, role: :button, checked: :partly },
+    Element { id: 3, role: :menu_item, checked: :no },
+  ]) == ["button, pressed, expanded", "button, partly pressed", "menu item, not checked"]
+}
