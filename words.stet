@@ -1,6 +1,5 @@
 // Divides an item into the words that the cursor stops at.
 import unicode
-import extra/ucd/breaks
 import ./names
 import ./page { Page }
 
@@ -10,23 +9,38 @@ internal fn of_item(page: Page, item: Size) -> List<Text> {
   split(names.name(page, item)) + split(names.value(page, item))
 }
 
-// Splits at spaces, and wherever else Unicode says that a word starts. Unicode's words leave out
-// signs and punctuation, which would turn "-$5" into "5", so those stay with a neighboring word.
+// Splits at spaces, after punctuation such as a hyphen or a slash, and around each character of a
+// script that has no spaces. Signs and punctuation stay with a word, so that "-$5" isn't read as
+// "5".
 fn split(text: Str) -> List<Text> {
   var found = List<Text>()
   for run in unicode.words(text) {
-    var start = 0, is_first = true
-    for word in breaks.words(run) {
-      if not is_first {
-        found.push(run[start..word.offset])
-        start = word.offset
+    var word = Text(), has_letter = false, is_ended = false
+    for grapheme in unicode.graphemes(run) {
+      base = grapheme.chars.first() else panic("a grapheme isn't empty")
+      if unicode.is_letter(base) or unicode.is_digit(base) {
+        if has_letter and (is_ended or stands_alone(base)) { found.push(replace(edit word, "")) }
+        has_letter = true
+        is_ended = stands_alone(base)
+      } else if ends_a_word(base) {
+        is_ended = true
       }
 
-      is_first = false
+      word.add(grapheme)
     }
 
-    found.push(run[start..])
+    found.push(word)
   }
 
   found
+}
+
+// Finding the words of these scripts would take a dictionary.
+fn stands_alone(c: Char) -> Bool {
+  unicode.script(c) is :han | :hiragana | :thai | :lao | :khmer | :myanmar
+}
+
+// The exceptions are found inside words and numbers, such as "can't", "3.50" and "12:30".
+fn ends_a_word(c: Char) -> Bool {
+  unicode.is_punctuation_or_symbol(c) and c is not '.' | ',' | ':' | '_' | '\'' | '’'
 }
