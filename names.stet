@@ -44,7 +44,7 @@ internal fn value(page: Page, at: Size) -> Text {
 // Returns an element's text, without that of its children.
 internal fn own_text(page: Page, at: Size) -> Text {
   var wording = Wording { subject: at }
-  wording.add_own_text(page, at)
+  wording.add(page.elements[at].text)
   wording.text
 }
 
@@ -58,7 +58,7 @@ fn referenced_or(page: Page, at: Size, references: [Id], fallback: Str) -> Text 
 // Returns an element's text and then its children's, where a child's name replaces what it shows.
 fn shown_text(page: Page, subject: Size) -> Text {
   var wording = Wording { subject, used: Set.of([subject]) }, at = subject + 1
-  wording.add_own_text(page, subject)
+  wording.add(page.elements[subject].text)
   while at < page.branches[subject].end {
     element = page.elements[at]
     size_before = wording.text.size
@@ -77,12 +77,9 @@ fn shown_text(page: Page, subject: Size) -> Text {
   wording.text
 }
 
-// The hidden parts of a visible element are left out, but a hidden element is read in full. What's
-// inside a password box is always left out, labels and all.
+// The hidden parts of a visible element are left out, but a hidden element is read in full.
 fn is_left_out(page: Page, at: Size, top: Size) -> Bool {
-  branch = page.branches[at]
-  if branch.parent is some(parent) and page.branches[parent].is_secret { return true }
-  branch.is_hidden and not page.branches[top].is_hidden
+  page.branches[at].is_hidden and not page.branches[top].is_hidden
 }
 
 fn Wording.add_referenced(edit self, page: Page, references: [Id]) {
@@ -111,13 +108,8 @@ fn Wording.add_element(edit self, page: Page, at: Size) -> Size {
     return end
   }
 
-  @add_own_text(page, at)
+  @add(element.text)
   at + 1
-}
-
-// This is the only place where an element's text is read for speech.
-fn Wording.add_own_text(edit self, page: Page, at: Size) {
-  if not page.branches[at].is_secret { @add(page.elements[at].text) }
 }
 
 fn Wording.add(edit self, text: Str) {

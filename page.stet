@@ -4,6 +4,7 @@
 // single run. Nothing here recurses, since a page decides how deep its tree is.
 import unicode
 import ./element { Element, Id }
+import ./passwords { is_erased }
 
 pub type TreeError =
   | duplicate_id(Id)
@@ -26,7 +27,6 @@ internal data Branch {
   end: Size,          // The place just past the last element inside it.
   is_hidden: Bool,    // It's hidden, or inside something that is.
   is_disabled: Bool,  // The same, for being disabled.
-  is_secret: Bool,    // It's a password box, or inside one.
   heading: Size?,     // The nearest heading that it is, or is inside.
   link: Size?,        // The same, for links.
 }
@@ -90,9 +90,10 @@ spec fn suit(readings: [Reading], branches: [Branch]) -> Bool {
   }
 }
 
-internal fn Page.new(take elements: List<Element>) -> Page fails TreeError {
-  claim if succeeds { result.elements == old elements }
+internal fn Page.new(take given: List<Element>) -> Page fails TreeError {
+  claim if succeeds { is_erased(result.elements, old given) }
 
+  elements = passwords.erase(given)
   places = places_by_id(elements)
   branches = find_branches(elements, places)
   readings = find_readings(elements, branches)
@@ -141,7 +142,6 @@ fn find_branches(elements: [Element], places: Map<Id, Size>) -> List<Branch> {
       end: elements.size,
       is_hidden: element.is_hidden or (above?.is_hidden else false),
       is_disabled: element.is_disabled or (above?.is_disabled else false),
-      is_secret: element.role is :password_box or (above?.is_secret else false),
       heading: if element.role is :heading { at } else { above?.heading },
       link: if element.role is :link { at } else { above?.link },
     })

@@ -1,7 +1,9 @@
 // Laws about a run of commands. This file is only here for its proofs, and users can't import it.
-import ./element { Id }
-import ./page { Page }
+import ./element { Element, Id }
+import ./page { Page, TreeError }
+import ./passwords { is_erased, is_inside_password_box }
 import ./reader { Reader }
+import ./response { Response }
 
 // Lists the ids of the items before a place, in the order that the toolkit gave them.
 spec fn ids_before(page: Page, end: Int) -> [Id] {
@@ -85,4 +87,63 @@ proof fn passing_no_item(page: Page, start: Int, end: Int) {
   claim ids_before(page, end) == ids_before(page, start)
 
   if start < end { passing_no_item(page, start, end - 1) }
+}
+
+// The lists differ only in a password box's text, and in the words of what's inside such a box.
+spec fn differ_in_passwords(one: [Element], other: [Element]) -> Bool {
+  one.size == other.size and every at, element in other {
+    element
+      == if is_inside_password_box(one, at) {
+        Element {
+          ..one[at],
+          text: element.text,
+          label: element.label,
+          labelled_by: element.labelled_by,
+          description: element.description,
+          described_by: element.described_by,
+        }
+      } else if one[at].role is :password_box {
+        Element { ..one[at], text: element.text }
+      } else {
+        one[at]
+      }
+  }
+}
+
+type Outcome = accepted(Reader, Response?) | refused(TreeError)
+
+fn loaded(elements: List<Element>) -> Outcome {
+  :accepted(Reader.new(elements) catch error { return :refused(error) }, none)
+}
+
+fn updated(take reader: Reader, elements: List<Element>) -> Outcome {
+  response = reader.update(elements) catch error { return :refused(error) }
+  :accepted(reader, response)
+}
+
+// Whatever the passwords are, the reader ends up exactly the same. So does all that it ever says.
+pub proof fn passwords_make_no_difference(
+  reader: Reader,
+  one: List<Element>,
+  other: List<Element>,
+) {
+  require differ_in_passwords(one, other)
+
+  claim if loaded(one) returns first and loaded(other) returns second { identical(first, second) }
+  claim if updated(reader, one) returns first and updated(reader, other) returns second {
+    identical(first, second)
+  }
+
+  same_boxes(one, other, one.size)
+  prove passwords.erase(one) == passwords.erase(other)
+}
+
+proof fn same_boxes(one: [Element], other: [Element], end: Int) {
+  require differ_in_passwords(one, other) and 0 <= end <= one.size
+
+  claim every at in 0..end {
+    is_inside_password_box(one, at) == is_inside_password_box(other, at)
+  }
+
+  if end > 0 { same_boxes(one, other, end - 1) }
 }

@@ -5,6 +5,7 @@ import ./element { Element, Id }
 import ./grid { Direction, Spot }
 import ./names
 import ./page { Page, TreeError, is_within_disabled, is_within_hidden }
+import ./passwords { is_erased }
 import ./recovery
 import ./response { Obstacle, Position, Response }
 import ./speech { Phrase, say }
@@ -61,7 +62,7 @@ spec fn can_hold(page: Page, cursor: Cursor) -> Bool {
 pub fn Reader.new(take elements: List<Element>) -> Reader fails TreeError {
   claim terminates
   claim if succeeds {
-    result.page.elements == old elements and result.item_place() == -1
+    is_erased(result.page.elements, old elements) and result.item_place() == -1
   }
 
   page = Page.new(elements)

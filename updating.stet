@@ -5,7 +5,7 @@ part of reader
 // gone, or else how that item has changed. If it fails, the reader keeps the page that it had.
 pub fn Reader.update(edit self, take elements: List<Element>) -> Response fails TreeError {
   claim terminates
-  claim if fails { identical(self, old self) } else { @page.elements == old elements }
+  claim if fails { identical(self, old self) } else { is_erased(@page.elements, old elements) }
   claim if succeeds {
     result.position == @position() and result.keys_go_to == @keys_go_to()
   }

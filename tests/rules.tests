@@ -90,24 +90,6 @@ test "any run of commands and updates leaves the cursor on an item" (seed: u32) 
   }
 }
 
-fn with_password(page: [Element], password: Str) -> List<Element> {
-  page.map(element => {
-    is_secret = model.lineage(page, element.id).any(it => it.role is :password_box)
-    if is_secret { Element { ..element, text: password } } else { element }
-  })
-}
-
-test "no response depends on a password" (seed: u32) {
-  var rng = random.new(seed)
-  page = model.random_page(edit rng)
-  var one = Reader.new(with_password(page, "")), other = Reader.new(with_password(page, "hunter 2"))
-  for element in page { expect one.name_of(element.id) == other.name_of(element.id) }
-  for _ in 0..60 {
-    command = model.random_command(edit rng)
-    expect one.run(command) == other.run(command)
-  }
-}
-
 // The table's top row and left column are headers. Each cell's id is 100 + 10 * row + column.
 test "a walk around a table announces a header exactly when its row or column changes" (seed: u32) {
   var page: List<Element> = [Element { id: 1, role: :table }]

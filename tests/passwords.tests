@@ -1,0 +1,62 @@
+import browse { Element, Reader }
+import random
+import ./helpers { hear }
+import ./model
+
+test "what's inside a password box isn't a name or a header, whatever it's labelled" {
+  var reader = Reader.new([
+    Element { id: 1, role: :password_box, label: "PIN", text: "12" },
+    Element { id: 2, parent: 1, role: :text, label: "34" },
+    Element { id: 3, role: :table },
+    Element { id: 4, parent: 3, role: :row },
+    Element { id: 5, parent: 4, role: :cell, text: "a", headers: [1, 2] },
+  ])
+
+  expect reader.name_of(2) == ""
+  expect hear(edit reader, [:last]) == ["table with 1 row and 1 column, row 1, column 1, PIN, a"]
+}
+
+// Puts a password wherever a toolkit might, and gives each box a child for each character.
+fn with_password(page: [Element], password: Str) -> List<Element> {
+  references = List.filled_by(password.size, id => id)
+  var changed = List<Element>()
+  for element in page {
+    if model.lineage(page, element.id)[1..].any(it => it.role is :password_box) {
+      changed.push(Element {
+        ..element,
+        text: password,
+        label: password,
+        labelled_by: references,
+        description: password,
+        described_by: references,
+      })
+    } else if element.role is :password_box {
+      changed.push(Element { ..element, text: password })
+      for at, character in password.char_list() {
+        id = 100 * (element.id + 1) + at
+        changed.push(Element { id, parent: element.id, role: :image, label: "{character}" })
+      }
+    } else {
+      changed.push(element)
+    }
+  }
+
+  changed
+}
+
+test "no response depends on a password, even as it's typed" (seed: u32) {
+  var rng = random.new(seed)
+  var page = model.random_page(edit rng)
+  var one = Reader.new(with_password(page, "")), other = Reader.new(with_password(page, "hun"))
+  for typed in 4..=8 {
+    for element in page { expect one.name_of(element.id) == other.name_of(element.id) }
+    for _ in 0..20 {
+      command = model.random_command(edit rng)
+      expect one.run(command) == other.run(command)
+    }
+
+    page = model.changed_page(edit rng, page)
+    expect one.update(with_password(page, ""))
+      == other.update(with_password(page, "hunter 2"[..typed]))
+  }
+}
