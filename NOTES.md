@@ -2,7 +2,8 @@
 
 ## Open questions
 - SPEC.md doesn't say what an "item" is. Here it's a control, an image, a separator, a heading, a link, a cell or a piece of text, and README.md says when one of those is read as part of another.
-- SPEC.md doesn't say whether a header has "changed" when the cursor steps from the header itself into a cell under it. Here it hasn't, since the user has just heard it.
+- SPEC.md doesn't say whether a header has "changed" when the cursor steps from the header itself into a cell under it. Here it hasn't, if every word of its name has been read since the cursor came into it. Otherwise it's announced in full.
+- SPEC.md doesn't say whether a header has "changed" when an update rewords it while the cursor is in a cell under it. Here it hasn't, so that a counter in a header doesn't keep interrupting. `:where_am_i` gives its new words.
 - SPEC.md names no language. Roles, states and notices are spoken in English.
 
 ## Rules that must always hold
@@ -34,6 +35,7 @@
 - A hidden header only applies to a cell that lists it in `headers`.
 - A row span ends with its table, and a column span stops at a cell that hangs down from above.
 - A later header row replaces an earlier one over the same columns, and likewise for rows. Two headers with the same words are still different headers.
+- What was read of a header is forgotten when the cursor moves to another cell, even one nested inside it, and when an update speaks the current item.
 - A container's `is_disabled` covers everything inside it.
 - Moving onto a field doesn't start editing, and any move that's made ends it. So does focus on anything else, even an unknown element.
 - When an item goes, the cursor goes to a surviving element around it that's now one item, or else to the first item after the nearest earlier element that's still there, or else to the last item.

@@ -46,6 +46,10 @@ pub type Reader {
   tables: Tables,
   cursor: Cursor? = none,
   frames: List<Frame> = [],  // What the user was last told is around the cursor.
+
+  // What has been read since the cursor came into its cell. If that's a header, this decides
+  // whether it still has to be announced.
+  read_in_cell: Set<Text> = Set(),
 }
   claim if @cursor is some(cursor) { can_hold(@page, cursor) }
 
@@ -143,7 +147,13 @@ pub fn Reader.run(edit self, command: Command) -> Response {
   claim if command is :stop_editing { @keys_go_to() is none }
 
   edited = @keys_go_to()
-  with_mode_notice(@carry_out(command), edited)
+  answer = @carry_out(command)
+  @note_as_read(speech.texts_read(answer.phrases))
+  with_mode_notice(answer, edited)
+}
+
+fn Reader.note_as_read(edit self, texts: [Text]) {
+  if surroundings.innermost_cell(@frames) is not none { @read_in_cell.extend(texts) }
 }
 
 // Tells the user if their keys now go somewhere else.
@@ -172,7 +182,7 @@ fn Reader.carry_out(edit self, command: Command) -> Response {
     :cell(direction) => @move_by_cell(direction)
     :go_to(id) => @jump(@find(id), :not_exposed)
     :repeat => @repeat([])
-    :where_am_i => @repeat(surroundings.describe_change(@page, @tables, [], @frames))
+    :where_am_i => @repeat(surroundings.describe_change(@page, @tables, [], Set(), @frames))
     :activate => @activate()
     :focus(id) => @follow_focus(id)
     :stop_editing => {
@@ -190,7 +200,12 @@ fn Reader.arrive(edit self, cursor: Cursor) -> List<Phrase> {
 
   @cursor = cursor
   before = replace(edit @frames, surroundings.frames_around(@page, @tables, cursor.item))
-  surroundings.describe_change(@page, @tables, before, @frames)
+  changes = surroundings.describe_change(@page, @tables, before, @read_in_cell, @frames)
+  if surroundings.innermost_cell(@frames) != surroundings.innermost_cell(before) {
+    @read_in_cell.clear()
+  }
+
+  changes
 }
 
 fn Reader.repeat(self, take preface: List<Phrase>) -> Response {

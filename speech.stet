@@ -24,6 +24,11 @@ internal fn say(edit phrases: List<Phrase>, kind: PhraseKind, take text: Text) {
   if not text.is_empty() { phrases.push(Phrase { kind, text }) }
 }
 
+// Returns the page's own words, without what was said about them.
+internal fn texts_read(phrases: [Phrase]) -> List<Text> {
+  phrases.filter(phrase => phrase.kind is :name | :value | :word).map(phrase => phrase.text)
+}
+
 internal fn describe_item(page: Page, at: Size) -> List<Phrase> {
   var phrases = List<Phrase>()
   if page.readings[at] is :whole {

@@ -4,6 +4,7 @@ import ./names
 import ./page { Page }
 import ./speech { Phrase, say }
 import ./tables { Tables }
+import ./words
 
 // A container or a cell that the cursor is inside. It's compared by id, so that it can be compared
 // with one from before an update.
@@ -39,11 +40,17 @@ fn cell_frame(page: Page, tables: Tables, place: Size) -> CellFrame? {
   CellFrame { table, row: found.spot.row + 1, column: found.spot.column + 1, headers }
 }
 
-// `after` belongs to `page`, while `before` may belong to an earlier one.
+internal fn innermost_cell(frames: [Frame]) -> Id? {
+  frames.last_where(frame => frame.cell is not none)?.id
+}
+
+// `after` belongs to `page`, while `before` may belong to an earlier one. `texts_read` is what the
+// user has heard of the cell that they were in.
 internal fn describe_change(
   page: Page,
   tables: Tables,
   before: [Frame],
+  texts_read: Set<Text>,
   after: [Frame],
 ) -> List<Phrase> {
   kept = count_kept(before, after)
@@ -54,12 +61,15 @@ internal fn describe_change(
 
   // If the cursor is still in a table, only the outermost cell that it left can belong to that one.
   left_cell = before[kept..].first_where(frame => frame.cell is not none)?.cell
-  var heard = heard_in(before)
+  were_around = Set.of(before.map(frame => frame.id))
+  var heard = headers_in_force(before)
   for depth, frame in after {
     if frame.cell is some(cell) {
       if depth >= kept { say_coordinates(edit phrases, left_cell, cell) }
       for header in unheard(edit heard, cell.headers) {
-        say(edit phrases, :header, names.name(page, header.place))
+        name = names.name(page, header.place)
+        was_just_read = were_around.has(header.id) and words.are_all_in(name, texts_read)
+        if not was_just_read { say(edit phrases, :header, name) }
       }
     } else if depth >= kept {
       say(edit phrases, :entered, container_text(page, tables, frame))
@@ -70,13 +80,10 @@ internal fn describe_change(
   phrases
 }
 
-// Returns the headers that were in force. The cells themselves count too, since a user who steps
-// off a header has just heard it.
-fn heard_in(frames: [Frame]) -> Set<Id> {
+fn headers_in_force(frames: [Frame]) -> Set<Id> {
   var heard = Set<Id>()
   for frame in frames {
     cell = frame.cell else continue
-    heard.add(frame.id)
     for header in cell.headers { heard.add(header.id) }
   }
 

@@ -26,18 +26,25 @@ pub fn Reader.update(edit self, take elements: List<Element>) -> Response fails 
   claim if @keys_go_to() is not none { @keys_go_to() == (old self).keys_go_to() }
 
   before = replace(edit self, Reader.new(elements))
-  with_mode_notice(@take_over(before), before.keys_go_to())
+  answer = @take_over(before)
+
+  // Text that's spoken again replaces the old, which would otherwise pile up under a ticking clock.
+  texts = speech.texts_read(answer.phrases)
+  if not texts.is_empty() { @read_in_cell.clear() }
+  @note_as_read(texts)
+  with_mode_notice(answer, before.keys_go_to())
 }
 
 fn Reader.take_over(edit self, before: Reader) -> Response {
   cursor = before.cursor else return @respond([])
-  @frames = before.frames
   item = recovery.relocate(before.page, cursor.item, @page) else {
-    var phrases = surroundings.describe_change(@page, @tables, replace(edit @frames, []), [])
+    var phrases = surroundings.describe_change(@page, @tables, before.frames, Set(), [])
     say(edit phrases, :notice, Obstacle.empty_page.spoken)
     return @respond(phrases)
   }
 
+  @frames = before.frames
+  @read_in_cell = before.read_in_cell
   if @page.elements[item].id != before.page.elements[cursor.item].id { return @move_to(item) }
 
   is_editing = cursor.is_editing and @page.is_editable(item)

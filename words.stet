@@ -9,6 +9,13 @@ internal fn of_item(page: Page, item: Size) -> List<Text> {
   split(names.name(page, item)) + split(names.value(page, item))
 }
 
+// Returns true if each word of a text is in one of some others.
+internal fn are_all_in(text: Str, others: Set<Text>) -> Bool {
+  var known = Set<Text>()
+  for other in others { known.extend(split(other)) }
+  split(text).all(word => known.has(word))
+}
+
 // Splits at spaces, after punctuation such as a hyphen or a slash, and around each character of a
 // script that has no spaces. Signs and punctuation stay with a word, so that "-$5" isn't read as
 // "5".

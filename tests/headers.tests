@@ -31,6 +31,57 @@ test "a header that the cursor has just read isn't repeated" {
     == ["", "York", "To", "Adult"]
 }
 
+// The row header 11 holds a check box and a text, and has the cell 12 to its right.
+fn ticket_row(label: Str = "") -> List<Element> {
+  [
+    Element { id: 1, role: :table },
+    Element { id: 10, parent: 1, role: :row },
+    Element { id: 11, parent: 10, role: :row_header, label },
+    Element { id: 2, parent: 11, role: :check_box, label: "Select" },
+    Element { id: 3, parent: 11, role: :text, text: "No. 1" },
+    Element { id: 12, parent: 10, role: :cell, text: "York" },
+  ]
+}
+
+// Returns the headers that are announced on leaving the row header, after some commands.
+fn headers_on_leaving(commands: List<Command>, label: Str = "") -> Text {
+  headers_heard(ticket_row(label), commands + [:cell(:right)])[commands.size]
+}
+
+test "a header that has only been read in part is announced" {
+  expect headers_on_leaving([:next_of(:control)]) == "Select No. 1"
+  expect headers_on_leaving([:go_to(3)]) == "Select No. 1"
+  expect headers_on_leaving([:next_word, :next_word]) == "Select No. 1"
+  expect headers_on_leaving([:next, :next, :next, :previous]) == "Select No. 1"
+}
+
+test "a header that has been read in full isn't, however it was read" {
+  expect headers_on_leaving([:next, :next]) == ""
+  expect headers_on_leaving([:go_to(3), :previous]) == ""
+  expect headers_on_leaving([:next_word, :next_word, :next_word]) == ""
+  expect headers_on_leaving([:last, :cell(:left)]) == ""
+}
+
+test "reading a header's items doesn't stand in for its label" {
+  expect headers_on_leaving([:last, :cell(:left)], label: "First ticket") == "First ticket"
+}
+
+test "a header that was read still counts after an update, unless it has new words" {
+  text = each("No. 1", "No. 2")
+  var reader = Reader.new(ticket_row())
+  _ = hear(edit reader, [:last, :cell(:left)])
+  _ = reader.update(ticket_row().map(it => if it.id == 3 { Element { ..it, text } } else { it }))
+  expect hear(edit reader, [:cell(:right)])
+    == [if text == "No. 1" { "column 2, York" } else { "column 2, Select No. 2, York" }]
+}
+
+test "a header that an update has just spoken isn't repeated" {
+  var reader = Reader.new(table_of([">York 30"]))
+  _ = reader.run(:next)
+  expect reader.update(table_of([">Hull 30"])).speech() == "Hull, row header"
+  expect hear(edit reader, [:next]) == ["column 2, 30"]
+}
+
 test "moving within a cell announces nothing, and coming back announces everything" {
   elements = fares() + [
     Element { id: 2, parent: 33, role: :link, text: "buy" },

@@ -115,17 +115,25 @@ test "a walk around a table announces a header exactly when its row or column ch
 
   var rng = random.new(seed), reader = Reader.new(page), row = 0, column = 0
   _ = reader.run(:next)
+
+  // Each cell has two words, such as "1-" and "0". These are the ones that haven't been read.
+  var unread = Set<Size>()
   for _ in 0..60 {
     response = reader.run(model.random_command(edit rng))
     id = try response.position?.element
     (new_row, new_column) = ((id - 100) / 10, id % 10)
     var changed = List<Text>()
     if new_row > 0 and new_column > 0 {
-      if new_row != row { changed.push("{new_row}-0") }
-      if new_column != column { changed.push("0-{new_column}") }
+      if new_row != row or (column == 0 and not unread.is_empty()) { changed.push("{new_row}-0") }
+      if new_column != column or (row == 0 and not unread.is_empty()) {
+        changed.push("0-{new_column}")
+      }
     }
 
     expect response.phrases.filter(it => it.kind is :header).map(it => it.text) == changed
+    if (row, column) != (new_row, new_column) { unread = Set.of([0, 1]) }
+    if response.phrases.any(it => it.kind is :name) { unread.clear() }
+    if response.position?.word is some(word) { unread.swap_remove(word) }
     (row, column) = (new_row, new_column)
   }
 }
