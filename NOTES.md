@@ -29,8 +29,8 @@
 - A jump backward from the middle of a table, a list or a landmark goes to the start of that one.
 - From a whole item, the next word is its first, and the previous word is the last of the item before. An item without words counts as one word.
 - Words end at spaces, and after punctuation other than a period, a comma, a colon, an underscore or an apostrophe. Punctuation and signs are kept. There's no dictionary, so Chinese and Thai go by character.
-- A move by cell reads all of the cell, passes over holes, and keeps its column or row through a cell that spans several.
-- Moves by cell stay in one table until some other move is made, even if they land on a nested table.
+- A move by cell reads all of the cell, passes over holes, and keeps its column or row through a cell that spans several. In the direction of the move, it lands on the cell's first slot.
+- Moves by cell stay in one table until some other move lands on an item, even if they land on a nested table.
 - Hiding a cell or a row doesn't shift the others. Hidden rows, and columns that no exposed cell is in, aren't counted.
 - A hidden header only applies to a cell that lists it in `headers`.
 - A row span ends with its table, and a column span stops at a cell that hangs down from above.

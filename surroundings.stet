@@ -61,14 +61,14 @@ internal fn describe_change(
 
   // If the cursor is still in a table, only the outermost cell that it left can belong to that one.
   left_cell = before[kept..].first_where(frame => frame.cell is not none)?.cell
-  were_around = Set.of(before.map(frame => frame.id))
+  cells_before = Set.of(before.filter(frame => frame.cell is not none).map(frame => frame.id))
   var heard = headers_in_force(before)
   for depth, frame in after {
     if frame.cell is some(cell) {
       if depth >= kept { say_coordinates(edit phrases, left_cell, cell) }
       for header in unheard(edit heard, cell.headers) {
         name = names.name(page, header.place)
-        was_just_read = were_around.has(header.id) and words.are_all_in(name, texts_read)
+        was_just_read = cells_before.has(header.id) and words.are_all_in(name, texts_read)
         if not was_just_read { say(edit phrases, :header, name) }
       }
     } else if depth >= kept {

@@ -82,6 +82,15 @@ test "a header that an update has just spoken isn't repeated" {
   expect hear(edit reader, [:next]) == ["column 2, 30"]
 }
 
+test "only a cell counts as a header that the cursor has stepped off" {
+  elements = table_of(["+"]) + [
+    Element { id: 2, parent: 11, role: :group, text: "Pounds", label: "Pounds" },
+    Element { id: 12, parent: 10, role: :cell, text: "2", headers: [2] },
+  ]
+
+  expect headers_heard(elements, [:next, :next]) == ["", "Pounds"]
+}
+
 test "moving within a cell announces nothing, and coming back announces everything" {
   elements = fares() + [
     Element { id: 2, parent: 33, role: :link, text: "buy" },

@@ -31,7 +31,7 @@ const controls: List<Role> = [
 ]
 
 pub const fields: List<Role> = [:text_box, :password_box, :combo_box, :spin_button, :slider]
-const cells: List<Role> = [:cell, :column_header, :row_header]
+pub const cells: List<Role> = [:cell, :column_header, :row_header]
 const graphics: List<Role> = [:image, :separator, :progress_bar]
 const unannounced: List<Role> = [:generic, :text, :paragraph, :list_item, :row, :heading, :link]
 
@@ -131,6 +131,18 @@ pub fn lineage(page: [Element], id: Int) -> List<Element> {
   found
 }
 
+pub fn is_hidden(page: [Element], id: Int) -> Bool { lineage(page, id).any(it => it.is_hidden) }
+
+// Returns false for an element that's hidden, or is read as part of another.
+pub fn is_reachable(page: [Element], id: Int) -> Bool {
+  not is_hidden(page, id) and not lineage(page, id)[1..].any(it => is_one_item(page, it))
+}
+
+// Returns the first item that an element is, or holds.
+pub fn first_item_in(page: [Element], id: Int) -> Int? {
+  try items_under(page, none).first_where(item => lineage(page, item).any(it => it.id == id))
+}
+
 // Returns the containers that an item is announced as being in, outermost first.
 pub fn containers_around(page: [Element], id: Int) -> List<Role> {
   others = unannounced + controls + fields + cells + graphics
@@ -153,7 +165,7 @@ pub fn items_under(page: [Element], parent: Int?) -> List<Int> {
   items
 }
 
-fn is_one_item(page: [Element], element: Element) -> Bool {
+pub fn is_one_item(page: [Element], element: Element) -> Bool {
   if (controls + fields + graphics).has(element.role) { return true }
   is_cell = cells.has(element.role)
   if is_cell and element.label == "" and element.labelled_by.is_empty() {

@@ -1,0 +1,111 @@
+// Tries the rules about tables on random ones.
+import browse { Command, Direction, Element, PhraseKind, Reader, Response }
+import random
+import ./model { pick }
+import ./table_model { Area, Slot }
+
+fn said(response: Response, kinds: [PhraseKind]) -> List<Text> {
+  response.phrases.filter(it => kinds.has(it.kind)).map(it => it.text)
+}
+
+// What the user knows of the table that they're in.
+type Listener { cells: List<Int> = [], headers: List<Int> = [], words_read: List<Text> = [] }
+
+fn Listener.expect_changed_headers(
+  edit self,
+  reader: Reader,
+  page: [Element],
+  areas: Map<Int, Area>,
+  response: Response,
+) {
+  around = table_model.cells_around(page, areas, response.position?.element)
+  var headers = List<Int>(), changed = List<Text>()
+  for id in around.flat_map(area => table_model.headers_of(page, areas, area)) {
+    headers.push_unique(id)
+  }
+
+  for id in headers.filter(it => not @headers.has(it)) {
+    name = reader.name_of(id) else panic("a header is on the page")
+    was_just_read = @cells.has(id) and name.words().all(word => @words_read.any(it => it == word))
+    if name != "" and not was_just_read { changed.push(name) }
+  }
+
+  expect said(response, [:header]) == changed
+  cells = around.map(area => area.cell.id)
+  words_read = if cells.last() == @cells.last() { @words_read } else { [] }
+  self = Listener { cells, headers, words_read }
+}
+
+fn words_in(response: Response) -> List<Text> {
+  said(response, [:name, :value, :word]).join(" ").words().map(word => Text(word))
+}
+
+test "a walk around changing tables announces each header that changed, and no other" (seed: u32) {
+  var rng = random.new(seed)
+  original = table_model.random_tables(edit rng)
+  var page = original, areas = table_model.areas(original)
+  var reader = Reader.new(page), listener = Listener {}
+  for _ in 0..4 {
+    for _ in 0..25 {
+      command = pick<Command>(edit rng, [
+        :next,
+        :cell(pick(edit rng, Direction.all)),
+        :go_to(rng.below(original.size)),
+        model.random_command(edit rng),
+      ])
+
+      response = reader.run(command)
+      listener.expect_changed_headers(reader, page, areas, response)
+      listener.words_read.append(words_in(response))
+    }
+
+    page = model.changed_page(edit rng, original)
+    areas = table_model.areas(page)
+    response = reader.update(page)
+    listener.expect_changed_headers(reader, page, areas, response)
+    if not words_in(response).is_empty() { listener.words_read = words_in(response) }
+  }
+}
+
+test "a move by cell reaches the nearest cell in line, and says where that is" (seed: u32) {
+  var rng = random.new(seed)
+  page = table_model.random_tables(edit rng)
+  areas = table_model.areas(page)
+  var reader = Reader.new(page)
+  for item in model.items_under(page, none) {
+    _ = reader.run(:go_to(item))
+    area = copy table_model.cells_around(page, areas, item).last() else {
+      expect reader.run(:cell(:down)).obstacle == :not_in_cell
+      continue
+    }
+
+    var slot = Slot { area, row: area.rows[0], column: area.columns[0] }
+    for _ in 0..4 {
+      // Something that's added above the table mustn't cost the cursor its row or column.
+      if rng.below(8) == 0 {
+        _ = reader.update([Element { id: -1, role: :separator }] + page)
+      }
+
+      (direction, was_at) = (pick(edit rng, Direction.all), reader.position())
+      response = reader.run(:cell(direction))
+      if table_model.step(areas, slot, direction) is some(next) {
+        expect_arrival(page, response, slot.area, next.area)
+        slot = next
+      } else {
+        expect response.obstacle == :edge_of_table and response.position == was_at
+      }
+    }
+  }
+}
+
+fn expect_arrival(page: [Element], response: Response, left: Area, reached: Area) {
+  expect response.obstacle is none and response.outline == reached.cell.id
+  expect response.position?.element == model.first_item_in(page, reached.cell.id)
+
+  // A table that's nested in the cell may add its own coordinates after these.
+  var coordinates = List<Text>()
+  (row, column) = (reached.rows[0], reached.columns[0])
+  if row != left.rows[0] { coordinates.push("row {row + 1}") }
+  if column != left.columns[0] { coordinates.push("column {column + 1}") }
+  expect said(response, [:coordinate]).first_items(coordinates.size) == coordinates
+}
