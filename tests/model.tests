@@ -1,6 +1,6 @@
 // Random pages, and a slow, plain account of them that's written from README.md and uses none of
 // the package's code.
-import browse { Command, Direction, Element, Role, Target }
+import browse { Command, Direction, Element, Level, Role, Target }
 import random
 
 const common_roles: List<Role> = [
@@ -20,7 +20,7 @@ const common_roles: List<Role> = [
   :password_box,
 ]
 
-const controls: List<Role> = [
+pub const controls: List<Role> = [
   :button,
   :check_box,
   :radio_button,
@@ -71,6 +71,7 @@ pub fn random_page(edit rng: random.Rng) -> List<Element> {
       is_hidden: rng.below(10) == 0,
       is_disabled: rng.below(12) == 0,
       is_read_only: rng.below(8) == 0,
+      level: pick<Level?>(edit rng, [none, 1, 2]),
       row_span: u32(1 + rng.below(2)),
       column_span: u32(1 + rng.below(2)),
     }
@@ -141,6 +142,16 @@ pub fn is_reachable(page: [Element], id: Int) -> Bool {
 // Returns the first item that an element is, or holds.
 pub fn first_item_in(page: [Element], id: Int) -> Int? {
   try items_under(page, none).first_where(item => lineage(page, item).any(it => it.id == id))
+}
+
+// Returns the item that an exposed element is read as part of, along with all else that's in it.
+pub fn whole_item(page: [Element], id: Int) -> Int? {
+  if is_hidden(page, id) { return none }
+  lineage(page, id).last_where(it => is_one_item(page, it))?.id
+}
+
+pub fn item_for(page: [Element], id: Int) -> Int? {
+  whole_item(page, id) else first_item_in(page, id)
 }
 
 // Returns the containers that an item is announced as being in, outermost first.
