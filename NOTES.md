@@ -38,6 +38,7 @@
 - What was read of a header is forgotten when the cursor moves to another cell, even one nested inside it, and when an update speaks the current item.
 - A container's `is_disabled` covers everything inside it.
 - Moving onto a field doesn't start editing, and any move that's made ends it. So does focus on anything else, even an unknown element.
+- If the cursor's element is still there after an update but isn't an item, the cursor goes to the item that it's now part of, or else to the first item in it.
 - When an item goes, the cursor goes to a surviving element around it that's now one item, or else to the first item after the nearest earlier element that's still there, or else to the last item.
 - An update speaks the current item again if its description has changed, unless it's being edited.
 - After a page has had no items, the cursor starts ahead of the first one again.

@@ -156,8 +156,11 @@ pub fn item_for(page: [Element], id: Int) -> Int? {
 
 // Returns the containers that an item is announced as being in, outermost first.
 pub fn containers_around(page: [Element], id: Int) -> List<Role> {
-  others = unannounced + controls + fields + cells + graphics
-  lineage(page, id).map(it => it.role).filter(role => not others.has(role)).reversed()
+  lineage(page, id).map(it => it.role).filter(is_container).reversed()
+}
+
+pub fn is_container(role: Role) -> Bool {
+  not (unannounced + controls + fields + cells + graphics).has(role)
 }
 
 pub fn items_under(page: [Element], parent: Int?) -> List<Int> {

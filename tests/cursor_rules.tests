@@ -1,0 +1,75 @@
+// Tries the rules about keys, clicks and updates on random pages.
+import browse { Action, Command, Element, Reader }
+import random
+import ./model { pick }
+
+fn is_disabled(page: [Element], id: Int) -> Bool {
+  model.lineage(page, id).any(it => it.is_disabled)
+}
+
+// Returns the item, if it's a field that the user can change.
+fn editable(page: [Element], item: Int?) -> Int? {
+  element = model.lineage(page, try item)[0]
+  is_open = not element.is_read_only and not is_disabled(page, element.id)
+  if model.fields.has(element.role) and is_open { element.id } else { none }
+}
+
+fn activation(page: [Element], item: Int?) -> Action? {
+  if editable(page, item) is some(field) { return :focus(field) }
+  lineage = model.lineage(page, try item)
+  if model.fields.has(lineage[0].role) { return none }
+  target = try lineage.first_where(it => model.controls.has(it.role) or it.role is :link)
+  if is_disabled(page, target.id) { none } else { :click(target.id) }
+}
+
+test "keys and clicks go just where the user sent them" (seed: u32) {
+  var rng = random.new(seed)
+  page = model.random_page(edit rng)
+  var reader = Reader.new(page)
+  for element in page {
+    for command in [:focus(element.id), model.random_command(edit rng), Command.activate] {
+      (was_on, was_editing) = (reader.position()?.element, reader.keys_go_to())
+      response = reader.run(command)
+      expect response.action == if command is :activate { activation(page, was_on) } else { none }
+      expect response.keys_go_to == match command {
+        :activate => editable(page, was_on)
+        :focus(id) if page.any(it => it.id == id) => editable(page, model.whole_item(page, id))
+        :focus(_) | :stop_editing => none
+        :repeat | :where_am_i => was_editing
+        else => if response.obstacle is none { none } else { was_editing }
+      }
+    }
+  }
+}
+
+// Returns the item that stands for an earlier page's, by the rule in NOTES.md.
+fn replacement(before: [Element], item: Int, after: [Element]) -> Int? {
+  exposed = after.map(it => it.id).filter(id => not model.is_hidden(after, id))
+  survivors =
+    before.map(it => it.id).filter(id => exposed.has(id) and not model.is_hidden(before, id))
+  if survivors.has(item) and model.item_for(after, item) is some(same) { return same }
+  for outer in model.lineage(before, item).filter(it => survivors.has(it.id)) {
+    if model.whole_item(after, outer.id) is some(whole) { return whole }
+  }
+
+  earlier =
+    before.map(it => it.id).split_where(id => id == item)[0].last_where(id => survivors.has(id))
+  rest = if earlier is some(kept) { exposed.split_where(id => id == kept)[1] } else { exposed }
+  items = model.items_under(after, none)
+  copy (rest.first_where(id => items.has(id)) else items.last())
+}
+
+test "an update puts the cursor on the item that stands for its own" (seed: u32) {
+  var rng = random.new(seed)
+  before = model.random_page(edit rng)
+  for item in model.items_under(before, none) {
+    var reader = Reader.new(before)
+    was_editing = reader.run(pick<Command>(edit rng, [:go_to(item), :focus(item)])).keys_go_to
+    after = model.changed_page(edit rng, before)
+    response = reader.update(after)
+    landing = replacement(before, item, after)
+    expect response.position?.element == landing and response.action is none
+    expect response.keys_go_to
+      == if landing == was_editing { editable(after, landing) } else { none }
+  }
+}
