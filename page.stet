@@ -47,7 +47,7 @@ internal type Page {
 }
   claim @branches.size == @elements.size and @readings.size == @elements.size
   claim indexes(@places, @elements)
-  claim describe(@branches, @elements)
+  claim describe(@branches, @elements) and nest(@branches)
   claim suit(@readings, @branches)
 
 // These two say what the toolkit means by its flags, in terms of its own list and nothing else.
@@ -76,17 +76,47 @@ spec fn indexes(places: Map<Id, Size>, elements: [Element]) -> Bool {
 }
 
 spec fn describe(branches: [Branch], elements: [Element]) -> Bool {
-  every at, branch in branches {
+  branches.size <= elements.size and every at, branch in branches {
     (branch.parent else -1) < at < branch.end <= elements.size
       and branch.is_hidden == is_within_hidden(elements, at)
       and branch.is_disabled == is_within_disabled(elements, at)
+      and (branch.heading else -1) <= at
+      and (branch.link else -1) <= at
+      and if branch.parent is some(parent) {
+        elements[at].parent == elements[parent].id
+          and branch.end <= branches[parent].end
+          and branch.link == if elements[at].role is :link { at } else { branches[parent].link }
+      } else {
+        elements[at].parent is none
+          and branch.link == if elements[at].role is :link { at } else { none }
+      }
+  }
+}
+
+// An element's run holds nothing but its descendants, and if it's hidden, so are they.
+spec fn nest(branches: [Branch]) -> Bool {
+  every outer, above in branches {
+    every at, branch in branches {
+      if outer < at < above.end {
+        outer <= (branch.parent else -1)
+          and branch.end <= above.end
+          and (branch.is_hidden or not above.is_hidden)
+      }
+    }
   }
 }
 
 spec fn suit(readings: [Reading], branches: [Branch]) -> Bool {
   readings.size <= branches.size and every at, reading in readings {
     (reading is :hidden) == branches[at].is_hidden
-      and if reading is :part_of(item) { item < at and readings[item] is :whole }
+      and (if reading is :part_of(item) {
+        item < at < branches[item].end and readings[item] is :whole
+      })
+      and every outer in 0..at {
+        if at < branches[outer].end and readings[outer] is :whole {
+          reading is :hidden or reading == :part_of(outer)
+        }
+      }
   }
 }
 
@@ -117,11 +147,15 @@ fn places_by_id(elements: [Element]) -> Map<Id, Size> {
 fn find_branches(elements: [Element], places: Map<Id, Size>) -> List<Branch> {
   proved require indexes(places, elements)
 
-  claim if succeeds { result.size == elements.size and describe(result, elements) }
+  claim if succeeds {
+    result.size == elements.size and describe(result, elements) and nest(result)
+  }
 
   var branches = List<Branch>()
   for at, element in elements {
-    invariant branches.size == at and describe(branches, elements)
+    invariant branches.size == at and describe(branches, elements) and nest(branches)
+    invariant if at > 0 { branches[at - 1].end == elements.size }
+    invariant every branch in branches { branch.end <= at or branch.end == elements.size }
 
     parent = parent_place(element, at, places)
 
@@ -129,7 +163,10 @@ fn find_branches(elements: [Element], places: Map<Id, Size>) -> List<Branch> {
     var open: Size? = Size.of(at - 1)
     while open != parent {
       decreases (open else -1) + 1
-      invariant branches.size == at and describe(branches, elements)
+      invariant branches.size == at and describe(branches, elements) and nest(branches)
+      invariant if open is some(last) { last < at and branches[last].end == elements.size }
+      invariant every later in ((open else -1) + 1)..at { branches[later].end <= at }
+      invariant every branch in branches { branch.end <= at or branch.end == elements.size }
 
       ended = open else fail TreeError.out_of_order(element.id)
       branches[ended].end = at
@@ -189,12 +226,15 @@ fn is_read_whole(element: Element, contents: Contents) -> Bool {
 }
 
 fn find_readings(elements: [Element], branches: [Branch]) -> List<Reading> {
-  claim result.size == elements.size
-  claim if branches.size == elements.size { suit(result, branches) }
+  proved require branches.size == elements.size and describe(branches, elements) and nest(branches)
+
+  claim result.size == elements.size and suit(result, branches)
 
   contents = find_contents(elements, branches)
   var readings = List<Reading>()
   for at, element in elements {
+    invariant readings.size == at and suit(readings, branches)
+
     reading: Reading = if branches[at].is_hidden {
       :hidden
     } else if branches[at].parent is some(parent) and whole_item(readings, parent) is some(item) {
@@ -236,6 +276,11 @@ internal spec fn Page.has_item_at(self, at: Int) -> Bool {
 
 internal spec fn Page.has_no_item_in(self, start: Int, end: Int) -> Bool {
   every at in start..end { not @has_item_at(at) }
+}
+
+// An element holds itself, and all that's inside it.
+internal spec fn Page.holds(self, outer: Int, at: Int) -> Bool {
+  0 <= outer < @elements.size and outer <= at < @branches[outer].end
 }
 
 // Returns true for a field that the user can reach and change.
@@ -298,4 +343,23 @@ pub proof fn items_are_exposed(page: Page, at: Size) {
   require page.has_item_at(at)
 
   claim not is_within_hidden(page.elements, at)
+}
+
+spec fn descends_from(elements: [Element], outer: Int, at: Int) -> Bool {
+  decreases max(at, 0)
+
+  if not 0 <= at < elements.size { return false }
+  at == outer or any above in 0..at {
+    elements[at].parent == elements[above].id and descends_from(elements, outer, above)
+  }
+}
+
+// Claims say "holds" where a toolkit would follow its `parent` ids, and the two agree.
+pub proof fn holding_is_descent(page: Page, outer: Size, at: Size) {
+  require outer < page.elements.size and at < page.elements.size
+  decreases at
+
+  claim page.holds(outer, at) == descends_from(page.elements, outer, at)
+
+  if page.branches[at].parent is some(parent) { holding_is_descent(page, outer, parent) }
 }
