@@ -1,32 +1,46 @@
 // Lays a table's cells out in rows and columns.
 //
 // A cell is a rectangle, and no slot is stored, so a span of a billion costs no more than one of 2.
+must not panic
+
 import ./element { Span }
+
+// This leaves room to add a span. It would take a billion of the widest cells to reach it.
+const max_columns = 1 << 62
+
+// The number of a row or a column, counting from 0.
+internal type Line = Int where 0 <= it <= max_columns
+
+internal data TooWide {}
 
 // A cell as the toolkit gave it. `place` is its element's place in the page.
 internal data CellShape { place: Size, row_span: Span, column_span: Span, is_hidden: Bool }
 internal data RowShape { cells: List<CellShape>, is_hidden: Bool }
 
-// `bottom` and `right` are just past the cell, and rows and columns count from 0.
-internal data Cell { place: Size, top: Int, bottom: Int, left: Int, right: Int }
+// `bottom` and `right` are just past the cell.
+internal data Cell { place: Size, top: Line, bottom: Line, left: Line, right: Line }
 
 // Only exposed cells are listed, in reading order. No two overlap.
 internal data Grid { rows: Int, columns: Int, cells: List<Cell> }
 
 // A run of columns that no cell is using.
-data Gap { left: Int, right: Int }
+data Gap { left: Line, right: Line } where left <= right
 
 fn is_left_of(a: Gap, b: Gap) -> Bool { a.left < b.left }
 
 // Hidden cells and rows are laid out with the rest, and only then closed up. Otherwise hiding one
 // would slide its neighbors under the wrong headers.
-internal fn lay_out(rows: [RowShape]) -> Grid {
+internal fn lay_out(rows: [RowShape]) -> Grid fails TooWide {
   exposed_above = count_exposed_above(rows)
-  var gaps = Heap.of([Gap { left: 0, right: Int.max_value() }], is_left_of)
+  var gaps = Heap.of([Gap { left: 0, right: max_columns }], is_left_of)
   var freed_at = List.filled(rows.size + 1, List<Gap>()), cells = List<Cell>()
   for top, row in rows {
+    invariant every cell in cells { cell.left <= cell.right }
+
     for gap in freed_at[top] { gaps.push(gap, is_left_of) }
     for shape in row.cells {
+      invariant every cell in cells { cell.left <= cell.right }
+
       taken = take_columns(edit gaps, shape.column_span)
       bottom = min(top + shape.row_span, rows.size)
       freed_at[bottom].push(taken)
@@ -41,13 +55,15 @@ internal fn lay_out(rows: [RowShape]) -> Grid {
     }
   }
 
-  columns = close_empty_columns(edit cells)
-  Grid { rows: exposed_above[rows.size], columns, cells }
+  (closed_up, columns) = close_empty_columns(cells)
+  Grid { rows: exposed_above[rows.size], columns, cells: closed_up }
 }
 
 // Counts the exposed rows above each row, and then in the whole table.
-fn count_exposed_above(rows: [RowShape]) -> List<Int> {
-  var counts: List<Int> = [0], count = 0
+fn count_exposed_above(rows: [RowShape]) -> List<Size> {
+  claim result.size == rows.size + 1
+
+  var counts: List<Size> = [0], count = 0
   for row in rows {
     if not row.is_hidden { count += 1 }
     counts.push(count)
@@ -58,7 +74,7 @@ fn count_exposed_above(rows: [RowShape]) -> List<Int> {
 
 // Takes the leftmost free columns, stopping short at a cell that hangs down from an earlier row.
 fn take_columns(edit gaps: Heap<Gap>, wanted: Span) -> Gap {
-  var gap = gaps.pop(is_left_of) else panic("the last gap has no end")
+  var gap = gaps.pop(is_left_of) else fail TooWide {}
   right = gap.left + wanted
   while gap.right < right and gaps.peek() is some(next) and next.left == gap.right {
     gap.right = next.right
@@ -69,26 +85,31 @@ fn take_columns(edit gaps: Heap<Gap>, wanted: Span) -> Gap {
   Gap { left: gap.left, right: min(gap.right, right) }
 }
 
-// Removes the columns that no cell is in, and returns how many are left.
-fn close_empty_columns(edit cells: List<Cell>) -> Int {
-  var from_left = List.filled_by(cells.size, index => index), reached = 0, removed = 0
+// Returns the cells without the columns that none of them is in, and how many columns are left.
+fn close_empty_columns(cells: [Cell]) -> (List<Cell>, Int) {
+  proved require every cell in cells { cell.left <= cell.right }
+
+  var from_left = List.filled_by(cells.size, index => index)
   from_left.sort_by_int(index => cells[index].left)
-  for index in from_left {
-    edit cell = cells[index]
+  var closed_up = copy cells, reached = 0, removed = 0
+  for at, index in from_left {
+    invariant closed_up.size == cells.size and 0 <= removed <= reached <= max_columns
+    invariant every later in at..from_left.size { removed <= cells[from_left[later]].left }
+
+    cell = cells[index]
     if cell.left > reached { removed += cell.left - reached }
     reached = max(reached, cell.right)
-    cell.left -= removed
-    cell.right -= removed
+    closed_up[index] = Cell { ..cell, left: cell.left - removed, right: cell.right - removed }
   }
 
-  reached - removed
+  (closed_up, reached - removed)
 }
 
 pub type Direction = up | down | left | right
 
 // Where the cursor is in a grid. A cell may cover several slots, and remembering which of them was
 // reached keeps the cursor in its own column or row as it passes through.
-internal data Spot { cell: Cell, row: Int, column: Int }
+internal data Spot { cell: Cell, row: Line, column: Line }
 
 // Returns the nearest cell in a direction, passing over any holes.
 internal fn Grid.step(self, start: Spot, direction: Direction) -> Spot? {

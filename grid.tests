@@ -54,6 +54,12 @@ test "the largest spans take no room" {
   expect grid.cells[2] == Cell { place: 3, top: 1, bottom: 2, left: 0xffff_ffff, right: 1 << 32 }
 }
 
+test "a cell is refused once the last column has been taken" {
+  var gaps = Heap.of([Gap { left: max_columns - 1, right: max_columns }], is_left_of)
+  expect take_columns(edit gaps, 0xffff_ffff) == Gap { left: max_columns - 1, right: max_columns }
+  expect take_columns(edit gaps, 1) fails TooWide {}
+}
+
 // Lays cells out by filling in slots one at a time.
 fn drawn_slowly(rows: [RowShape]) -> List<Text> {
   var slots = Map<(Int, Int), Text>(), width = 0

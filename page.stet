@@ -10,6 +10,7 @@ pub type TreeError =
   | duplicate_id(Id)
   | parent_not_listed_first(Id)  // This is the child's id.
   | out_of_order(Id)             // Something from outside its parent is listed between the two.
+  | table_too_wide(Id)           // Its cells need more than 2^62 columns.
 
 pub TreeError is Shown {
   fn text(self) -> Text {
@@ -17,6 +18,7 @@ pub TreeError is Shown {
       :duplicate_id(id) => "two elements have the id {id}"
       :parent_not_listed_first(id) => "the parent of element {id} isn't listed before it"
       :out_of_order(id) => "element {id} is listed apart from the rest of its parent's contents"
+      :table_too_wide(id) => "table {id} has too many columns to count"
     }
   }
 }

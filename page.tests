@@ -61,6 +61,11 @@ test "a list that isn't a tree in reading order is refused" {
 }
 
 test "an error names the element at fault" {
-  error = each(TreeError.duplicate_id(42), :parent_not_listed_first(42), :out_of_order(42))
+  error = each(
+    TreeError.duplicate_id(42),
+    :parent_not_listed_first(42),
+    :out_of_order(42),
+    :table_too_wide(42),
+  )
   expect "{error}".contains("42")
 }

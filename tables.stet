@@ -2,7 +2,7 @@
 import ./element { Role }
 import ./grid { Cell, CellShape, Grid, RowShape, Spot }
 import ./headers { Headers }
-import ./page { Page }
+import ./page { Page, TreeError }
 
 // `table` is the place of the table's element.
 internal data TableSpot { table: Size, spot: Spot }
@@ -12,12 +12,12 @@ data Table { grid: Grid, headers: Headers }
 // Both maps are keyed by an element's place.
 internal type Tables { tables: Map<Size, Table> = Map(), cells: Map<Size, (Size, Cell)> = Map() }
 
-internal fn Tables.new(page: Page) -> Tables {
+internal fn Tables.new(page: Page) -> Tables fails TreeError {
   var found = Tables {}
   for place, element in page.elements {
     if element.role is not :table or page.readings[place] is :hidden | :part_of(_) { continue }
-    laid_out =
-      grid.lay_out(parts(page, place, role => role is :row).map(row => row_shape(page, row)))
+    rows = parts(page, place, role => role is :row).map(row => row_shape(page, row))
+    laid_out = grid.lay_out(rows) catch _ { fail TreeError.table_too_wide(element.id) }
     for cell in laid_out.cells { found.cells[cell.place] = (place, cell) }
     found.tables[place] = Table { headers: Headers.new(page, laid_out.cells), grid: laid_out }
   }
