@@ -2,6 +2,8 @@
 //
 // A reference is never followed from an element that was itself reached by one, so circular labels
 // can't loop. And no element is read twice for one name, so its cost is bounded by the page's size.
+must not panic
+
 import unicode
 import ./element { Id }
 import ./page { Page, has_words }
@@ -12,6 +14,8 @@ type Wording { subject: Size, text: Text = "", used: Set<Size> = Set() }
 // Returns the text of the elements that label it, or else its label, or else what it shows, if its
 // role is one that's named by that.
 internal fn name(page: Page, at: Size) -> Text {
+  require at < page.elements.size
+
   claim terminates
 
   given = given_name(page, at)
@@ -21,6 +25,8 @@ internal fn name(page: Page, at: Size) -> Text {
 
 // Returns the name that the toolkit gave an element, by reference or by label.
 internal fn given_name(page: Page, at: Size) -> Text {
+  require at < page.elements.size
+
   claim terminates
 
   element = page.elements[at]
@@ -28,6 +34,8 @@ internal fn given_name(page: Page, at: Size) -> Text {
 }
 
 internal fn description(page: Page, at: Size) -> Text {
+  require at < page.elements.size
+
   claim terminates
 
   element = page.elements[at]
@@ -36,6 +44,8 @@ internal fn description(page: Page, at: Size) -> Text {
 
 // Returns what a field or a gauge holds. It's empty for a password, and for any other role.
 internal fn value(page: Page, at: Size) -> Text {
+  require at < page.elements.size
+
   claim terminates
 
   if page.elements[at].role.has_value() { shown_text(page, at) } else { "" }
@@ -43,6 +53,8 @@ internal fn value(page: Page, at: Size) -> Text {
 
 // Returns an element's text, without that of its children.
 internal fn own_text(page: Page, at: Size) -> Text {
+  require at < page.elements.size
+
   var wording = Wording { subject: at }
   wording.add(page.elements[at].text)
   wording.text
@@ -57,6 +69,8 @@ fn referenced_or(page: Page, at: Size, references: [Id], fallback: Str) -> Text 
 
 // Returns an element's text and then its children's, where a child's name replaces what it shows.
 fn shown_text(page: Page, subject: Size) -> Text {
+  require subject < page.elements.size
+
   var wording = Wording { subject, used: Set.of([subject]) }, at = subject + 1
   wording.add(page.elements[subject].text)
   while at < page.branches[subject].end {
@@ -79,6 +93,8 @@ fn shown_text(page: Page, subject: Size) -> Text {
 
 // The hidden parts of a visible element are left out, but a hidden element is read in full.
 fn is_left_out(page: Page, at: Size, top: Size) -> Bool {
+  require at < page.elements.size and top < page.elements.size
+
   page.branches[at].is_hidden and not page.branches[top].is_hidden
 }
 
@@ -96,6 +112,8 @@ fn Wording.add_referenced(edit self, page: Page, references: [Id]) {
 // Adds an element's label or text. Returns the place to read next, which is past its children if
 // they aren't wanted.
 fn Wording.add_element(edit self, page: Page, at: Size) -> Size {
+  require at < page.elements.size
+
   element = page.elements[at]
   end = page.branches[at].end
   if @used.has(at) { return end }

@@ -2,6 +2,10 @@
 //
 // An element is known by its place in reading order, so everything inside one follows it in a
 // single run. Nothing here recurses, since a page decides how deep its tree is.
+part proofs/page
+
+must not panic
+
 import unicode
 import ./element { Element, Id }
 import ./passwords { is_erased }
@@ -50,7 +54,8 @@ internal type Page {
   claim @branches.size == @elements.size and @readings.size == @elements.size
   claim indexes(@places, @elements)
   claim describe(@branches, @elements) and nest(@branches)
-  claim suit(@readings, @branches)
+  claim suit(@readings, @branches) and follow_roles(@readings, @elements)
+  claim fill_cells(@readings, @branches, @elements)
 
 // These two say what the toolkit means by its flags, in terms of its own list and nothing else.
 internal spec fn is_within_hidden(elements: [Element], at: Int) -> Bool {
@@ -119,6 +124,29 @@ spec fn suit(readings: [Reading], branches: [Branch]) -> Bool {
           reading is :hidden or reading == :part_of(outer)
         }
       }
+  }
+}
+
+spec fn follow_roles(readings: [Reading], elements: [Element]) -> Bool {
+  readings.size <= elements.size and every at, reading in readings {
+    match elements[at].role.kind {
+      :plain | :container | :landmark => reading is not :whole
+      :cell | :span => true
+      :graphic | :gauge | :button | :field => reading is not :own_text | :contents
+    }
+  }
+}
+
+spec fn has_item_in(readings: [Reading], start: Int, end: Int) -> Bool {
+  any at, reading in readings { start <= at < end and reading is :whole | :own_text }
+}
+
+// A cell that isn't an item holds one, so a move by cell always has somewhere to land.
+spec fn fill_cells(readings: [Reading], branches: [Branch], elements: [Element]) -> Bool {
+  readings.size == branches.size == elements.size and every at, reading in readings {
+    if reading is :contents and elements[at].role.kind is :cell {
+      has_item_in(readings, at, branches[at].end)
+    }
   }
 }
 
@@ -200,8 +228,14 @@ fn parent_place(element: Element, at: Size, places: Map<Id, Size>) -> Size? {
 data Contents { has_item: Bool = false, has_stop: Bool = false }
 
 fn find_contents(elements: [Element], branches: [Branch]) -> List<Contents> {
+  proved require branches.size == elements.size and describe(branches, elements)
+
+  claim are_borne_out(result, branches, elements)
+
   var contents = List.filled(elements.size, Contents {})
   for at, element in reverse elements {
+    invariant are_borne_out(contents, branches, elements)
+
     parent = branches[at].parent else continue
     if branches[at].is_hidden { continue }
     kind = element.role.kind
@@ -231,11 +265,13 @@ fn find_readings(elements: [Element], branches: [Branch]) -> List<Reading> {
   proved require branches.size == elements.size and describe(branches, elements) and nest(branches)
 
   claim result.size == elements.size and suit(result, branches)
+  claim follow_roles(result, elements) and fill_cells(result, branches, elements)
 
   contents = find_contents(elements, branches)
   var readings = List<Reading>()
   for at, element in elements {
-    invariant readings.size == at and suit(readings, branches)
+    invariant readings.size == at and suit(readings, branches) and follow_roles(readings, elements)
+    invariant pass_over_nothing(readings, contents, elements)
 
     reading: Reading = if branches[at].is_hidden {
       :hidden
@@ -252,11 +288,21 @@ fn find_readings(elements: [Element], branches: [Branch]) -> List<Reading> {
     readings.push(reading)
   }
 
+  prove every at, reading in readings {
+    if reading is :contents and contents[at].has_item {
+      has_item_in(readings, at, branches[at].end)
+    }
+  } by {
+    finding_an_item(readings, contents, branches, elements, at)
+  }
+
   readings
 }
 
 // Returns the whole item that an element is, or is a part of.
 fn whole_item(readings: [Reading], at: Size) -> Size? {
+  require at < readings.size
+
   match readings[at] {
     :whole => at
     :part_of(item) => item
@@ -266,11 +312,26 @@ fn whole_item(readings: [Reading], at: Size) -> Size? {
 
 internal fn has_words(text: Str) -> Bool { not unicode.trim(text).is_empty() }
 
-internal fn Page.place_of(self, id: Id) -> Size? { try @places.get(id) }
+internal fn Page.place_of(self, id: Id) -> Size? {
+  claim if result is some(at) { at < @elements.size and @elements[at].id == id }
+  claim every at, element in @elements {
+    if element.id == id { result == at }
+  }
 
-internal fn Page.is_item(self, at: Size) -> Bool { @readings[at] is :whole | :own_text }
+  try @places.get(id)
+}
 
-internal fn Page.whole_item(self, at: Size) -> Size? { whole_item(@readings, at) }
+internal fn Page.is_item(self, at: Size) -> Bool {
+  require at < @elements.size
+
+  @readings[at] is :whole | :own_text
+}
+
+internal fn Page.whole_item(self, at: Size) -> Size? {
+  require at < @elements.size
+
+  whole_item(@readings, at)
+}
 
 internal spec fn Page.has_item_at(self, at: Int) -> Bool {
   0 <= at < @elements.size and @is_item(at)
@@ -285,8 +346,15 @@ internal spec fn Page.holds(self, outer: Int, at: Int) -> Bool {
   0 <= outer < @elements.size and outer <= at < @branches[outer].end
 }
 
+// It isn't hidden, or read as part of another element.
+internal spec fn Page.is_reachable(self, at: Int) -> Bool {
+  0 <= at < @elements.size and @readings[at] is not :hidden | :part_of(_)
+}
+
 // Returns true for a field that the user can reach and change.
 internal fn Page.is_editable(self, at: Size) -> Bool {
+  require at < @elements.size
+
   element = @elements[at]
   element.role.kind is :field
     and @is_item(at)
@@ -308,6 +376,8 @@ internal fn Page.item_from(self, start: Size) -> Size? {
 
 // Returns the last item before `end`.
 internal fn Page.item_before(self, end: Size) -> Size? {
+  require end <= @elements.size
+
   claim if result is some(item) { item < end and @has_item_at(item) }
   claim every skipped in ((result else -1) + 1)..min(end, @elements.size) { not @is_item(skipped) }
 
@@ -320,7 +390,10 @@ internal fn Page.item_before(self, end: Size) -> Size? {
 
 // Returns the items that an element is, or holds.
 internal fn Page.items_in(self, top: Size) -> List<Size> {
-  claim every item in result { @has_item_at(item) }
+  require top < @elements.size
+
+  claim every item in result { @has_item_at(item) and @holds(top, item) }
+  claim @has_no_item_in(top, result.first() else @branches[top].end)
 
   var items = List<Size>()
   for at in top..@branches[top].end {
@@ -332,6 +405,8 @@ internal fn Page.items_in(self, top: Size) -> List<Size> {
 
 // Returns the item that an element is read as part of, or else the first item in it.
 internal fn Page.item_for(self, at: Size) -> Size? {
+  require at < @elements.size
+
   claim if @has_item_at(at) { result == at }
   claim if result is some(item) { @has_item_at(item) }
 

@@ -1,4 +1,6 @@
 // Puts items into words.
+must not panic
+
 import ./element { Checked, Element, Id, Role }
 import ./names
 import ./page { Page }
@@ -30,6 +32,8 @@ internal fn texts_read(phrases: [Phrase]) -> List<Text> {
 }
 
 internal fn describe_item(page: Page, at: Size) -> List<Phrase> {
+  require at < page.elements.size
+
   var phrases = List<Phrase>()
   if page.readings[at] is :whole {
     phrases = describe_element(page, at)
@@ -48,6 +52,8 @@ internal fn describe_item(page: Page, at: Size) -> List<Phrase> {
 
 // Describes an element as one thing, whatever is inside it.
 internal fn describe_element(page: Page, at: Size) -> List<Phrase> {
+  require at < page.elements.size
+
   element = page.elements[at]
   name = names.name(page, at)
   var phrases = List<Phrase>()
@@ -62,6 +68,8 @@ internal fn describe_element(page: Page, at: Size) -> List<Phrase> {
 
 // Says what kind of item a word belongs to, if it's more than text.
 internal fn describe_role(page: Page, at: Size) -> List<Phrase> {
+  require at < page.elements.size
+
   var phrases = List<Phrase>()
   if page.readings[at] is :whole { say(edit phrases, :role, role_text(page.elements[at])) }
   for span in spans_around(page, at) { say(edit phrases, :role, role_text(page.elements[span])) }
@@ -70,6 +78,8 @@ internal fn describe_role(page: Page, at: Size) -> List<Phrase> {
 
 // A link or a heading that's read as several items is mentioned with each of them.
 fn spans_around(page: Page, at: Size) -> List<Size> {
+  require at < page.elements.size
+
   nearest = [page.branches[at].link, page.branches[at].heading].filter_map(span => span)
   nearest.filter(span => page.readings[span] is not :whole)
 }
@@ -80,11 +90,15 @@ fn role_text(element: Element) -> Text {
 }
 
 fn spoken_value(page: Page, at: Size) -> Text {
+  require at < page.elements.size
+
   value = names.value(page, at)
   if value.is_empty() and page.elements[at].role is :text_box { "blank" } else { value }
 }
 
 fn say_states(edit phrases: List<Phrase>, page: Page, at: Size) {
+  require at < page.elements.size
+
   element = page.elements[at]
   say(edit phrases, :state, checked_text(element.role, element.checked))
   if element.is_expanded is some(is_expanded) {

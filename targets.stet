@@ -1,4 +1,6 @@
 // Finds the next or previous heading, link and so on.
+must not panic
+
 import ./element { Element, Level }
 import ./page { Page }
 
@@ -46,6 +48,8 @@ internal fn first_from(page: Page, start: Size, target: Target) -> Found? {
 
 // Finds the last target whose first item is before `end`.
 internal fn last_before(page: Page, end: Size, target: Target) -> Found? {
+  require end <= page.elements.size
+
   claim if result is some(found) { page.has_item_at(found.item) }
 
   for at in reverse 0..end {
@@ -57,6 +61,8 @@ internal fn last_before(page: Page, end: Size, target: Target) -> Found? {
 
 // Returns the innermost target whose first item is at this place.
 fn begun_by(page: Page, at: Size, target: Target) -> Size? {
+  require at < page.elements.size
+
   if not page.is_item(at) { return none }
   earlier_item = page.item_before(at) else -1
   var next: Size? = at

@@ -1,0 +1,50 @@
+// Why an element that's said to hold an item does hold one.
+part of page
+
+spec fn is_worth_reading(element: Element) -> Bool {
+  has_words(element.text) or element.role.kind is not :plain | :container | :landmark
+}
+
+spec fn are_borne_out(contents: [Contents], branches: [Branch], elements: [Element]) -> Bool {
+  contents.size == branches.size == elements.size and every at, found in contents {
+    (found.has_item or not found.has_stop)
+      and if found.has_item {
+        any inner, element in elements {
+          at < inner < branches[at].end
+            and not branches[inner].is_hidden
+            and is_worth_reading(element)
+        }
+      }
+  }
+}
+
+spec fn pass_over_nothing(readings: [Reading], contents: [Contents], elements: [Element]) -> Bool {
+  readings.size <= contents.size == elements.size and every at, reading in readings {
+    if reading is :contents and is_worth_reading(elements[at]) { contents[at].has_item }
+  }
+}
+
+proof fn finding_an_item(
+  readings: [Reading],
+  contents: [Contents],
+  branches: [Branch],
+  elements: [Element],
+  at: Int,
+) {
+  require 0 <= at < readings.size and readings.size == branches.size == elements.size
+  require describe(branches, elements) and nest(branches) and suit(readings, branches)
+  require are_borne_out(contents, branches, elements)
+  require pass_over_nothing(readings, contents, elements)
+  require readings[at] is :contents and contents[at].has_item
+  decreases readings.size - at
+
+  claim has_item_in(readings, at, branches[at].end)
+
+  prove every inner in (at + 1)..branches[at].end {
+    if readings[inner] is :contents and contents[inner].has_item {
+      has_item_in(readings, at, branches[at].end)
+    }
+  } by {
+    finding_an_item(readings, contents, branches, elements, inner)
+  }
+}
