@@ -3,6 +3,9 @@
 
 pub module
 
+// A panic would leave a blind user with no speech. This covers every module of the package.
+must not panic
+
 import ./element
 import ./grid
 import ./page

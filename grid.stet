@@ -1,8 +1,6 @@
 // Lays a table's cells out in rows and columns.
 //
 // A cell is a rectangle, and no slot is stored, so a span of a billion costs no more than one of 2.
-must not panic
-
 import ./element { Span }
 
 // This leaves room to add a span. It would take a billion of the widest cells to reach it.
@@ -28,17 +26,29 @@ data Gap { left: Line, right: Line } where left <= right
 
 fn is_left_of(a: Gap, b: Gap) -> Bool { a.left < b.left }
 
+spec fn are_exposed_in(cells: [Cell], rows: [RowShape]) -> Bool {
+  every cell in cells {
+    any row in rows {
+      any shape in row.cells { shape.place == cell.place and not shape.is_hidden }
+    }
+  }
+}
+
 // Hidden cells and rows are laid out with the rest, and only then closed up. Otherwise hiding one
 // would slide its neighbors under the wrong headers.
 internal fn lay_out(rows: [RowShape]) -> Grid fails TooWide {
+  claim if succeeds { are_exposed_in(result.cells, rows) }
+
   exposed_above = count_exposed_above(rows)
   var gaps = Heap.of([Gap { left: 0, right: max_columns }], is_left_of)
   var freed_at = List.filled(rows.size + 1, List<Gap>()), cells = List<Cell>()
   for top, row in rows {
+    invariant are_exposed_in(cells, rows)
     invariant every cell in cells { cell.left <= cell.right }
 
     for gap in freed_at[top] { gaps.push(gap, is_left_of) }
     for shape in row.cells {
+      invariant are_exposed_in(cells, rows)
       invariant every cell in cells { cell.left <= cell.right }
 
       taken = take_columns(edit gaps, shape.column_span)
@@ -89,11 +99,14 @@ fn take_columns(edit gaps: Heap<Gap>, wanted: Span) -> Gap {
 fn close_empty_columns(cells: [Cell]) -> (List<Cell>, Int) {
   proved require every cell in cells { cell.left <= cell.right }
 
+  claim result.0.size == cells.size and every at, cell in result.0 { cell.place == cells[at].place }
+
   var from_left = List.filled_by(cells.size, index => index)
   from_left.sort_by_int(index => cells[index].left)
   var closed_up = copy cells, reached = 0, removed = 0
   for at, index in from_left {
     invariant closed_up.size == cells.size and 0 <= removed <= reached <= max_columns
+    invariant every other, cell in closed_up { cell.place == cells[other].place }
     invariant every later in at..from_left.size { removed <= cells[from_left[later]].left }
 
     cell = cells[index]
@@ -113,8 +126,10 @@ internal data Spot { cell: Cell, row: Line, column: Line }
 
 // Returns the nearest cell in a direction, passing over any holes.
 internal fn Grid.step(self, start: Spot, direction: Direction) -> Spot? {
+  claim if result is some(spot) { @cells.has(spot.cell) }
+
   ahead = @cells.filter(cell => distance(start, direction, cell) is not none)
-  cell = try ahead.min_by(it => distance(start, direction, it) else panic("it's ahead"))
+  cell = try ahead.min_by(it => distance(start, direction, it) else never)
   match direction {
     :up | :down => Spot { cell, row: cell.top, column: start.column }
     :left | :right => Spot { cell, row: start.row, column: cell.left }

@@ -6,7 +6,19 @@ import ./page { Page }
 // that one search upward serves for both kinds.
 internal type Headers { of_columns: List<Cell>, of_rows: List<Cell> }
 
+spec fn are_on(cells: [Cell], page: Page) -> Bool {
+  every cell in cells { cell.place < page.elements.size }
+}
+
+internal spec fn Headers.fit(self, page: Page) -> Bool {
+  are_on(@of_columns, page) and are_on(@of_rows, page)
+}
+
 internal fn Headers.new(page: Page, cells: [Cell]) -> Headers {
+  proved require are_on(cells, page)
+
+  claim result.fit(page)
+
   of_columns = cells.filter(cell => page.elements[cell.place].role is :column_header)
   of_rows = cells.filter(cell => page.elements[cell.place].role is :row_header).map(transposed)
   Headers { of_columns: lowest_first(of_columns), of_rows: lowest_first(of_rows) }
@@ -21,6 +33,10 @@ fn lowest_first(cells: [Cell]) -> List<Cell> { cells.sorted_by(cell => (-cell.bo
 // Returns the places of the headers that a cell names. If it names none that exist, they're the row
 // headers to its left and then the column headers above it, outermost first.
 internal fn Headers.of(self, page: Page, cell: Cell) -> List<Size> {
+  proved require @fit(page) and cell.place < page.elements.size
+
+  claim every place in result { place < page.elements.size }
+
   element = page.elements[cell.place]
   named = element.headers.filter_map(id => page.place_of(id)).filter(place => place != cell.place)
   if not named.is_empty() { return named }
@@ -33,6 +49,10 @@ internal fn Headers.of(self, page: Page, cell: Cell) -> List<Size> {
 // data cell, a header is replaced by any nearer one over the same columns, as happens when a long
 // table repeats its header row.
 fn headers_above(headers: [Cell], cell: Cell, is_header: Bool) -> List<Size> {
+  claim every place in result {
+    any header in headers { header.place == place }
+  }
+
   var found = List<Size>(), stack_top = cell.top
   var stack = List<(Int, Int)>(), replaced = Set<(Int, Int)>()
   if is_header { stack.push((cell.left, cell.right)) }

@@ -31,7 +31,7 @@ fn Reader.next_word(edit self) -> Response {
   }
 
   item = @page.item_from(@place_after()) else return @refuse(:end_of_page)
-  @enter_by_word(item, words.of_item(@page, item), 0)
+  @enter_by_word(item)
 }
 
 fn Reader.previous_word(edit self) -> Response {
@@ -40,20 +40,23 @@ fn Reader.previous_word(edit self) -> Response {
   }
 
   item = @page.item_before(@place()) else return @refuse(:start_of_page)
-  texts = words.of_item(@page, item)
-  @enter_by_word(item, texts, texts.size - 1)
+  @enter_by_word(item, is_from_end: true)
 }
 
 fn Reader.move_in_item(edit self, word: Size, text: Str) -> Response {
+  proved require if @cursor is some(cursor) { word < words.of_item(@page, cursor.item).size }
+
   if edit @cursor is some(cursor) { cursor = Cursor { ..cursor, word, is_editing: false } }
   @respond([Phrase { kind: :word, text }])
 }
 
 // An item that has no words, such as a button without a name, is still a stop.
-fn Reader.enter_by_word(edit self, item: Size, texts: [Text], word: Int) -> Response {
+fn Reader.enter_by_word(edit self, item: Size, is_from_end: Bool = false) -> Response {
   proved require @page.has_item_at(item)
 
+  texts = words.of_item(@page, item)
   if texts.is_empty() { return @move_to(item) }
+  word = if is_from_end { texts.size - 1 } else { 0 }
   var phrases = @arrive(Cursor { item, word })
   say(edit phrases, :word, texts[word])
   @respond(phrases + speech.describe_role(@page, item))
@@ -65,7 +68,9 @@ fn Reader.find(self, id: Id) -> Found? {
 }
 
 fn Reader.jump(edit self, destination: Found?, otherwise: Obstacle) -> Response {
-  proved require if destination is some(found) { @page.has_item_at(found.item) }
+  proved require if destination is some(found) {
+    @page.has_item_at(found.item) and found.element < @page.elements.size
+  }
 
   found = destination else return @refuse(otherwise)
   element = @page.elements[found.element]
@@ -83,7 +88,7 @@ fn Reader.move_by_cell(edit self, direction: Direction) -> Response {
   start = @table_spot() else return @refuse(:not_in_cell)
   spot = @tables.grid(start.table).step(start.spot, direction) else return @refuse(:edge_of_table)
   items = @page.items_in(spot.cell.place)
-  first = items.first() else panic("an exposed cell is an item or holds one")
+  first = items[0]  // An exposed cell is an item or holds one.
   var phrases = @arrive(Cursor { item: first, spot: TableSpot { table: start.table, spot } })
   for item in items { phrases.append(speech.describe_item(@page, item)) }
   Response { ..@respond(phrases), outline: @page.elements[spot.cell.place].id }

@@ -2,8 +2,6 @@
 //
 // A reference is never followed from an element that was itself reached by one, so circular labels
 // can't loop. And no element is read twice for one name, so its cost is bounded by the page's size.
-must not panic
-
 import unicode
 import ./element { Id }
 import ./page { Page, has_words }

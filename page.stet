@@ -4,8 +4,6 @@
 // single run. Nothing here recurses, since a page decides how deep its tree is.
 part proofs/page
 
-must not panic
-
 import unicode
 import ./element { Element, Id }
 import ./passwords { is_erased }

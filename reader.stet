@@ -9,7 +9,7 @@ import ./passwords { is_erased }
 import ./recovery
 import ./response { Obstacle, Position, Response }
 import ./speech { Phrase, say }
-import ./surroundings { Frame }
+import ./surroundings { Surroundings }
 import ./tables { TableSpot, Tables }
 import ./targets { Found, Target }
 import ./words
@@ -45,20 +45,25 @@ pub type Reader {
   internal readonly page: Page,
   tables: Tables,
   cursor: Cursor? = none,
-  frames: List<Frame> = [],  // What the user was last told is around the cursor.
-
-  // What has been read since the cursor came into its cell. If that's a header, this decides
-  // whether it still has to be announced.
-  read_in_cell: Set<Text> = Set(),
+  around: Surroundings = Surroundings.new(),
 }
-  claim if @cursor is some(cursor) { can_hold(@page, cursor) }
+  claim @tables.fit(@page) and surroundings.are_on(@around.frames, @page)
+  claim if @cursor is some(cursor) { can_hold(@page, @tables, cursor) }
 
 // The place of the cursor's item, or -1 while it's ahead of the first.
 internal spec fn Reader.item_place(self) -> Int { @cursor?.item else -1 }
 
 // The cursor is always on an item, and only has the keys while that item is editable.
-spec fn can_hold(page: Page, cursor: Cursor) -> Bool {
-  page.has_item_at(cursor.item) and (not cursor.is_editing or page.is_editable(cursor.item))
+spec fn can_hold(page: Page, tables: Tables, cursor: Cursor) -> Bool {
+  page.has_item_at(cursor.item)
+    and (not cursor.is_editing or page.is_editable(cursor.item))
+    and can_have_word(page, cursor)
+    and (if cursor.spot is some(spot) { tables.can_hold(page, spot) })
+}
+
+spec fn can_have_word(page: Page, cursor: Cursor) -> Bool {
+  cursor.item < page.elements.size
+    and if cursor.word is some(word) { word < words.of_item(page, cursor.item).size }
 }
 
 // Takes the elements in reading order: each one, then all that's inside it, then its next sibling.
@@ -148,12 +153,8 @@ pub fn Reader.run(edit self, command: Command) -> Response {
 
   edited = @keys_go_to()
   answer = @carry_out(command)
-  @note_as_read(speech.texts_read(answer.phrases))
+  @around.note_as_read(speech.texts_read(answer.phrases))
   with_mode_notice(answer, edited)
-}
-
-fn Reader.note_as_read(edit self, texts: [Text]) {
-  if surroundings.innermost_cell(@frames) is not none { @read_in_cell.extend(texts) }
 }
 
 // Tells the user if their keys now go somewhere else.
@@ -182,7 +183,8 @@ fn Reader.carry_out(edit self, command: Command) -> Response {
     :cell(direction) => @move_by_cell(direction)
     :go_to(id) => @jump(@find(id), :not_exposed)
     :repeat => @repeat([])
-    :where_am_i => @repeat(surroundings.describe_change(@page, @tables, [], Set(), @frames))
+    :where_am_i =>
+      @repeat(surroundings.describe_change(@page, @tables, Surroundings.new(), @around.frames))
     :activate => @activate()
     :focus(id) => @follow_focus(id)
     :stop_editing => {
@@ -194,18 +196,12 @@ fn Reader.carry_out(edit self, command: Command) -> Response {
 
 // Moves the cursor, and says what's changed around it.
 fn Reader.arrive(edit self, cursor: Cursor) -> List<Phrase> {
-  proved require can_hold(@page, cursor)
+  proved require can_hold(@page, @tables, cursor)
 
-  claim @cursor == cursor and identical(@page, old @page)
+  claim @cursor == cursor and identical(@page, old @page) and identical(@tables, old @tables)
 
   @cursor = cursor
-  before = replace(edit @frames, surroundings.frames_around(@page, @tables, cursor.item))
-  changes = surroundings.describe_change(@page, @tables, before, @read_in_cell, @frames)
-  if surroundings.innermost_cell(@frames) != surroundings.innermost_cell(before) {
-    @read_in_cell.clear()
-  }
-
-  changes
+  @around.move_to(@page, @tables, cursor.item)
 }
 
 fn Reader.repeat(self, take preface: List<Phrase>) -> Response {

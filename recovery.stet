@@ -1,6 +1,4 @@
 // Decides where the cursor belongs after a page has changed.
-must not panic
-
 import ./page { Page }
 
 // Returns the item of `after` that best stands for an item of `before`, or none if it has no items.

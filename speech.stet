@@ -1,6 +1,4 @@
 // Puts items into words.
-must not panic
-
 import ./element { Checked, Element, Id, Role }
 import ./names
 import ./page { Page }

@@ -14,11 +14,65 @@ internal data Frame { place: Size, id: Id, role: Role, cell: CellFrame? }
 internal data CellFrame { table: Id, row: Int, column: Int, headers: List<Header> }
 internal data Header { place: Size, id: Id }
 
+// What the user has been told about where they are.
+internal type Surroundings {
+  internal readonly frames: List<Frame> = [],
+
+  // What has been read since the cursor came into its cell. If that's a header, this decides
+  // whether it still has to be announced.
+  internal readonly read_in_cell: Set<Text> = Set(),
+}
+
+internal fn Surroundings.new() -> Surroundings { Surroundings {} }
+
+// Says what changes on the way to an item. The surroundings may be those of an earlier page.
+internal fn Surroundings.move_to(
+  edit self,
+  page: Page,
+  tables: Tables,
+  item: Size,
+) -> List<Phrase> {
+  proved require tables.fit(page) and page.has_item_at(item)
+
+  claim are_on(@frames, page)
+
+  frames = frames_around(page, tables, item)
+  changes = describe_change(page, tables, self, frames)
+  if innermost_cell(frames) != innermost_cell(@frames) { @read_in_cell.clear() }
+  @frames = frames
+  changes
+}
+
+internal fn Surroundings.note_as_read(edit self, texts: [Text]) {
+  if innermost_cell(@frames) is not none { @read_in_cell.extend(texts) }
+}
+
+internal fn Surroundings.forget_what_was_read(edit self) { @read_in_cell.clear() }
+
+internal spec fn are_on(frames: [Frame], page: Page) -> Bool {
+  every frame in frames {
+    page.is_reachable(frame.place)
+      and frame.role == page.elements[frame.place].role
+      and if frame.cell is some(cell) { has_headers_on(cell, page) }
+  }
+}
+
+spec fn has_headers_on(cell: CellFrame, page: Page) -> Bool {
+  every header in cell.headers {
+    header.place < page.elements.size and header.id == page.elements[header.place].id
+  }
+}
+
 // Returns the containers and cells around an item, outermost first.
-internal fn frames_around(page: Page, tables: Tables, item: Size) -> List<Frame> {
+fn frames_around(page: Page, tables: Tables, item: Size) -> List<Frame> {
+  proved require tables.fit(page) and page.has_item_at(item)
+
+  claim are_on(result, page)
+
   var frames = List<Frame>(), next: Size? = item
   while next is some(place) {
     decreases (next else -1) + 1
+    invariant are_on(frames, page) and if next is some(outer) { page.holds(outer, item) }
 
     element = page.elements[place]
     cell = cell_frame(page, tables, place)
@@ -34,25 +88,28 @@ internal fn frames_around(page: Page, tables: Tables, item: Size) -> List<Frame>
 }
 
 fn cell_frame(page: Page, tables: Tables, place: Size) -> CellFrame? {
+  proved require tables.fit(page)
+
+  claim if result is some(cell) { has_headers_on(cell, page) }
+
   found = try tables.spot_of(place)
   table = page.elements[found.table].id
   headers = tables.headers_of(page, found).map(at => Header { place: at, id: page.elements[at].id })
   CellFrame { table, row: found.spot.row + 1, column: found.spot.column + 1, headers }
 }
 
-internal fn innermost_cell(frames: [Frame]) -> Id? {
-  frames.last_where(frame => frame.cell is not none)?.id
-}
+fn innermost_cell(frames: [Frame]) -> Id? { frames.last_where(frame => frame.cell is not none)?.id }
 
-// `after` belongs to `page`, while `before` may belong to an earlier one. `texts_read` is what the
-// user has heard of the cell that they were in.
+// `after` belongs to `page`, while `known` may belong to an earlier one.
 internal fn describe_change(
   page: Page,
   tables: Tables,
-  before: [Frame],
-  texts_read: Set<Text>,
+  known: Surroundings,
   after: [Frame],
 ) -> List<Phrase> {
+  proved require tables.fit(page) and are_on(after, page)
+
+  before = known.frames
   kept = count_kept(before, after)
   var phrases = List<Phrase>()
   for frame in reverse before[kept..] {
@@ -68,7 +125,7 @@ internal fn describe_change(
       if depth >= kept { say_coordinates(edit phrases, left_cell, cell) }
       for header in unheard(edit heard, cell.headers) {
         name = names.name(page, header.place)
-        was_just_read = cells_before.has(header.id) and words.are_all_in(name, texts_read)
+        was_just_read = cells_before.has(header.id) and words.are_all_in(name, known.read_in_cell)
         if not was_just_read { say(edit phrases, :header, name) }
       }
     } else if depth >= kept {
@@ -92,6 +149,8 @@ fn headers_in_force(frames: [Frame]) -> Set<Id> {
 
 // Returns the headers that haven't been heard, and counts them as heard from now on.
 fn unheard(edit heard: Set<Id>, headers: [Header]) -> List<Header> {
+  claim every header in result { headers.has(header) }
+
   var fresh = List<Header>()
   for header in headers {
     if heard.has(header.id) { continue }
@@ -121,6 +180,9 @@ fn count_kept(before: [Frame], after: [Frame]) -> Size {
 }
 
 fn container_text(page: Page, tables: Tables, frame: Frame) -> Text {
+  proved require tables.fit(page) and page.is_reachable(frame.place)
+  proved require frame.role == page.elements[frame.place].role
+
   name = names.given_name(page, frame.place)
   title: Text = if name.is_empty() { frame.role.spoken } else { "{name} {frame.role.spoken}" }
   match frame.role {
@@ -136,6 +198,8 @@ fn container_text(page: Page, tables: Tables, frame: Frame) -> Text {
 
 // Counts a list's exposed entries, without those of the lists inside it.
 fn count_list_items(page: Page, list: Size) -> Int {
+  require list < page.elements.size
+
   var count = 0, at = list + 1
   while at < page.branches[list].end {
     role = page.elements[at].role

@@ -12,20 +12,81 @@ data Table { grid: Grid, headers: Headers }
 // Both maps are keyed by an element's place.
 internal type Tables { tables: Map<Size, Table> = Map(), cells: Map<Size, (Size, Cell)> = Map() }
 
+// Every table that the cursor can be in is laid out, and has only cells that the cursor can reach.
+internal spec fn Tables.fit(self, page: Page) -> Bool {
+  @are_from(page) and every place in 0..page.elements.size {
+    if is_open_table(page, place) { @has(place) }
+  }
+}
+
+spec fn Tables.are_from(self, page: Page) -> Bool {
+  (every place, table in @tables {
+    is_open_table(page, place)
+      and table.headers.fit(page)
+      and every cell in table.grid.cells { is_open_cell(page, cell.place) }
+  })
+    and (every place, entry in @cells {
+      @has(entry.0) and entry.1.place == place and is_open_cell(page, place)
+    })
+}
+
+internal spec fn Tables.has(self, table: Size) -> Bool { @tables.has(table) }
+
+spec fn is_open_table(page: Page, at: Int) -> Bool {
+  page.is_reachable(at) and page.elements[at].role is :table
+}
+
+internal spec fn is_open_cell(page: Page, at: Int) -> Bool {
+  page.is_reachable(at) and page.elements[at].role.kind is :cell
+}
+
+internal spec fn Tables.can_hold(self, page: Page, at: TableSpot) -> Bool {
+  @has(at.table) and is_open_cell(page, at.spot.cell.place)
+}
+
 internal fn Tables.new(page: Page) -> Tables fails TreeError {
+  claim if succeeds { result.fit(page) }
+
   var found = Tables {}
   for place, element in page.elements {
+    invariant found.are_from(page)
+    invariant every done in 0..place {
+      if is_open_table(page, done) { found.has(done) }
+    }
+
     if element.role is not :table or page.readings[place] is :hidden | :part_of(_) { continue }
-    rows = parts(page, place, role => role is :row).map(row => row_shape(page, row))
-    laid_out = grid.lay_out(rows) catch _ { fail TreeError.table_too_wide(element.id) }
-    for cell in laid_out.cells { found.cells[cell.place] = (place, cell) }
-    found.tables[place] = Table { headers: Headers.new(page, laid_out.cells), grid: laid_out }
+    table = Table.new(page, place)
+    for cell in table.grid.cells {
+      invariant every at, entry in found.cells {
+        (entry.0 == place or found.has(entry.0)) and entry.1.place == at and is_open_cell(page, at)
+      }
+
+      found.cells[cell.place] = (place, cell)
+    }
+
+    found.tables[place] = table
   }
 
   found
 }
 
+fn Table.new(page: Page, place: Size) -> Table fails TreeError {
+  proved require is_open_table(page, place)
+
+  claim if succeeds {
+    result.headers.fit(page) and every cell in result.grid.cells { is_open_cell(page, cell.place) }
+  }
+
+  rows = parts(page, place, role => role is :row).map(row => row_shape(page, row))
+  laid_out = grid.lay_out(rows) catch _ { fail TreeError.table_too_wide(page.elements[place].id) }
+  Table { headers: Headers.new(page, laid_out.cells), grid: laid_out }
+}
+
 fn row_shape(page: Page, row: Size) -> RowShape {
+  proved require row < page.elements.size and page.whole_item(row) is none
+
+  claim every shape in result.cells { shape.is_hidden or is_open_cell(page, shape.place) }
+
   cells = parts(page, row, role => role.kind is :cell).map(place => CellShape {
     place,
     row_span: page.elements[place].row_span,
@@ -39,8 +100,20 @@ fn row_shape(page: Page, row: Size) -> RowShape {
 // Finds a table's rows or a row's cells. It looks inside wrappers, such as a group of rows, but not
 // inside another table, row or cell, or an item that's read whole.
 fn parts(page: Page, top: Size, is_wanted: fn(Role) -> Bool) -> List<Size> {
+  proved require top < page.elements.size and page.whole_item(top) is none
+
+  claim every at in result {
+    at < page.elements.size
+      and is_wanted(page.elements[at].role)
+      and page.readings[at] is not :part_of(_)
+  }
+
   var found = List<Size>(), at = top + 1
   while at < page.branches[top].end {
+    invariant top < at and every outer in (top + 1)..min(at, page.elements.size) {
+      if page.readings[outer] is :whole { page.branches[outer].end <= at }
+    }
+
     role = page.elements[at].role
     if is_wanted(role) { found.push(at) }
     is_closed = role is :table | :row or role.kind is :cell or page.readings[at] is :whole
@@ -51,13 +124,23 @@ fn parts(page: Page, top: Size, is_wanted: fn(Role) -> Bool) -> List<Size> {
 }
 
 fn Tables.table(self, place: Size) -> read Table {
-  @tables.get(place) else panic("every exposed table is laid out")
+  proved require @has(place)
+
+  @tables[place]
 }
 
-internal fn Tables.grid(self, table: Size) -> read Grid { @table(table).grid }
+internal fn Tables.grid(self, table: Size) -> read Grid {
+  proved require @has(table)
+
+  @table(table).grid
+}
 
 // Returns the places of a cell's headers.
 internal fn Tables.headers_of(self, page: Page, at: TableSpot) -> List<Size> {
+  proved require @fit(page) and @can_hold(page, at)
+
+  claim every place in result { place < page.elements.size }
+
   @table(at.table).headers.of(page, at.spot.cell)
 }
 
@@ -69,6 +152,10 @@ internal fn Tables.spot_of(self, place: Size) -> TableSpot? {
 
 // The same, for the innermost cell around an item.
 internal fn Tables.spot_around(self, page: Page, item: Size) -> TableSpot? {
+  proved require @fit(page) and item < page.elements.size
+
+  claim if result is some(found) { @can_hold(page, found) }
+
   var place = item
   loop {
     if @spot_of(place) is some(spot) { return spot }

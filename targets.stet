@@ -1,6 +1,4 @@
 // Finds the next or previous heading, link and so on.
-must not panic
-
 import ./element { Element, Level }
 import ./page { Page }
 
@@ -37,7 +35,7 @@ internal data Found { element: Size, item: Size }
 
 // Finds the first target whose first item is at or after `start`.
 internal fn first_from(page: Page, start: Size, target: Target) -> Found? {
-  claim if result is some(found) { page.has_item_at(found.item) }
+  claim if result is some(found) { page.has_item_at(found.item) and found.element <= found.item }
 
   for at in start..page.elements.size {
     if begun_by(page, at, target) is some(element) { return Found { element, item: at } }
@@ -50,7 +48,7 @@ internal fn first_from(page: Page, start: Size, target: Target) -> Found? {
 internal fn last_before(page: Page, end: Size, target: Target) -> Found? {
   require end <= page.elements.size
 
-  claim if result is some(found) { page.has_item_at(found.item) }
+  claim if result is some(found) { page.has_item_at(found.item) and found.element <= found.item }
 
   for at in reverse 0..end {
     if begun_by(page, at, target) is some(element) { return Found { element, item: at } }
@@ -63,11 +61,14 @@ internal fn last_before(page: Page, end: Size, target: Target) -> Found? {
 fn begun_by(page: Page, at: Size, target: Target) -> Size? {
   require at < page.elements.size
 
+  claim if result is some(element) { page.has_item_at(at) and element <= at }
+
   if not page.is_item(at) { return none }
   earlier_item = page.item_before(at) else -1
   var next: Size? = at
   while next is some(place) and place > earlier_item {
     decreases (next else -1) + 1
+    invariant (next else -1) <= at
 
     if target.matches(page.elements[place]) { return place }
     next = page.branches[place].parent

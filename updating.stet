@@ -30,44 +30,54 @@ pub fn Reader.update(edit self, take elements: List<Element>) -> Response fails 
 
   // Text that's spoken again replaces the old, which would otherwise pile up under a ticking clock.
   texts = speech.texts_read(answer.phrases)
-  if not texts.is_empty() { @read_in_cell.clear() }
-  @note_as_read(texts)
+  if not texts.is_empty() { @around.forget_what_was_read() }
+  @around.note_as_read(texts)
   with_mode_notice(answer, before.keys_go_to())
 }
 
 fn Reader.take_over(edit self, before: Reader) -> Response {
   cursor = before.cursor else return @respond([])
   item = recovery.relocate(before.page, cursor.item, @page) else {
-    var phrases = surroundings.describe_change(@page, @tables, before.frames, Set(), [])
+    var phrases = surroundings.describe_change(@page, @tables, before.around, [])
     say(edit phrases, :notice, Obstacle.empty_page.spoken)
     return @respond(phrases)
   }
 
-  @frames = before.frames
-  @read_in_cell = before.read_in_cell
-  if @page.elements[item].id != before.page.elements[cursor.item].id { return @move_to(item) }
+  var around = before.around
+  changes = around.move_to(@page, @tables, item)
+  @around = around
+  description = speech.describe_item(@page, item)
+  if @page.elements[item].id != before.page.elements[cursor.item].id {
+    @cursor = Cursor { item }
+    return @respond(changes + description)
+  }
 
   is_editing = cursor.is_editing and @page.is_editable(item)
   word = kept_word(before.page, cursor, @page, item)
-  changes = @arrive(Cursor { item, word, is_editing, spot: @kept_spot(before.page, cursor, item) })
+  @cursor = Cursor { item, word, is_editing, spot: @kept_spot(before, item) }
 
   // While the user types, the field changes with every key, and repeating it would drown them out.
-  description = speech.describe_item(@page, item)
   is_quiet = is_editing or description == speech.describe_item(before.page, cursor.item)
   @respond(if is_quiet { changes } else { changes + description })
 }
 
 // The cursor stays on its word if the text is the same up to there.
 fn kept_word(before: Page, cursor: Cursor, after: Page, item: Size) -> Size? {
+  proved require can_have_word(before, cursor) and item < after.elements.size
+
+  claim if result is some(word) { word < words.of_item(after, item).size }
+
   word = try cursor.word
   read_so_far = words.of_item(before, cursor.item).first_items(word + 1)
   if words.of_item(after, item).first_items(word + 1) == read_so_far { word } else { none }
 }
 
 // The cursor keeps its slot if its cell is still around it, and still covers that slot.
-fn Reader.kept_spot(self, before: Page, cursor: Cursor, item: Size) -> TableSpot? {
-  was = (try cursor.spot).spot
-  place = try recovery.surviving(before, was.cell.place, @page)
+fn Reader.kept_spot(self, before: Reader, item: Size) -> TableSpot? {
+  claim if result is some(spot) { @tables.can_hold(@page, spot) }
+
+  was = (try before.cursor?.spot).spot
+  place = try recovery.surviving(before.page, was.cell.place, @page)
   if not place <= item < @page.branches[place].end { return none }
   now = try @tables.spot_of(place)
   cell = now.spot.cell

@@ -1,6 +1,4 @@
 // Divides an item into the words that the cursor stops at.
-must not panic
-
 import unicode
 import ./names
 import ./page { Page }
@@ -8,6 +6,9 @@ import ./page { Page }
 // Returns the words of an item's name, and then those of its value.
 internal fn of_item(page: Page, item: Size) -> List<Text> {
   require item < page.elements.size
+
+  claim never panics
+  claim terminates
 
   if page.readings[item] is not :whole { return split(names.own_text(page, item)) }
   split(names.name(page, item)) + split(names.value(page, item))
