@@ -328,6 +328,11 @@ internal fn Page.is_item(self, at: Size) -> Bool {
 internal fn Page.whole_item(self, at: Size) -> Size? {
   require at < @elements.size
 
+  claim if result is some(item) { @is_part_of(at, item) }
+  claim every item in 0..@elements.size {
+    if @is_part_of(at, item) { result == item }
+  }
+
   whole_item(@readings, at)
 }
 
@@ -342,6 +347,19 @@ internal spec fn Page.has_no_item_in(self, start: Int, end: Int) -> Bool {
 // An element holds itself, and all that's inside it.
 internal spec fn Page.holds(self, outer: Int, at: Int) -> Bool {
   0 <= outer < @elements.size and outer <= at < @branches[outer].end
+}
+
+internal spec fn Page.starts_with(self, outer: Int, item: Int) -> Bool {
+  @holds(outer, item) and @has_item_at(item) and @has_no_item_in(outer, item)
+}
+
+// The element is an exposed part of an item that's read whole.
+internal spec fn Page.is_part_of(self, at: Int, item: Int) -> Bool {
+  @holds(item, at) and @readings[item] is :whole and not is_within_hidden(@elements, at)
+}
+
+internal spec fn Page.is_read_by(self, at: Int, item: Int) -> Bool {
+  @is_part_of(at, item) or @starts_with(at, item)
 }
 
 // It isn't hidden, or read as part of another element.
@@ -406,7 +424,10 @@ internal fn Page.item_for(self, at: Size) -> Size? {
   require at < @elements.size
 
   claim if @has_item_at(at) { result == at }
-  claim if result is some(item) { @has_item_at(item) }
+  claim if result is some(item) { @has_item_at(item) and @is_read_by(at, item) }
+  claim every item in 0..@elements.size {
+    if @is_read_by(at, item) { result == item }
+  }
 
   if @whole_item(at) is some(item) { return item }
   item = try @item_from(at)

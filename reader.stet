@@ -1,5 +1,5 @@
 // The cursor: where it is, where each command takes it, and what's said on the way.
-part moving, editing, updating
+part moving, editing, updating, promises
 
 import ./element { Element, Id }
 import ./grid { Direction, Spot }
@@ -11,7 +11,7 @@ import ./response { Obstacle, Position, Response }
 import ./speech { Phrase, say }
 import ./surroundings { Surroundings }
 import ./tables { TableSpot, Tables }
-import ./targets { Found, Target }
+import ./targets { Found, Target, none_starts_in, starts_at }
 import ./words
 
 pub type Command =
@@ -143,6 +143,12 @@ pub fn Reader.run(edit self, command: Command) -> Response {
       @page.has_no_item_in(0, @page.elements.size)
     }
   }
+
+  // A jump passes over no target, and is only refused if there's none in that direction.
+  claim if command is :next_of(target) { @jumped_ahead(old self, target, result) }
+  claim if command is :previous_of(target) { @jumped_back(old self, target, result) }
+  claim if command is :go_to(id) { @went_to(id, result) }
+  claim if result.obstacle is not none { @position() == (old self).position() }
 
   // Only the user's own choice sends keys to a control, and they can always be taken back.
   claim if @keys_go_to() is not none and command is not :activate | :focus(_) {
