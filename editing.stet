@@ -12,7 +12,7 @@ fn Reader.activate(edit self) -> Response {
   target = if is_control {
     item
   } else {
-    @page.branches[item].link else return @refuse(:nothing_to_activate)
+    @page.link_around(item) else return @refuse(:nothing_to_activate)
   }
 
   if @page.branches[target].is_disabled { return @refuse(:unavailable) }

@@ -371,11 +371,30 @@ internal spec fn Page.is_reachable(self, at: Int) -> Bool {
 internal fn Page.is_editable(self, at: Size) -> Bool {
   require at < @elements.size
 
+  claim result
+    == (@elements[at].role is :text_box | :password_box | :combo_box | :spin_button | :slider
+      and @is_reachable(at)
+      and not @elements[at].is_read_only
+      and not is_within_disabled(@elements, at))
+
   element = @elements[at]
   element.role.kind is :field
     and @is_item(at)
     and not element.is_read_only
     and not @branches[at].is_disabled
+}
+
+// Returns the nearest link that an element is, or is inside.
+internal fn Page.link_around(self, at: Size) -> Size? {
+  require at < @elements.size
+
+  claim if result is some(link) { @holds(link, at) and @elements[link].role is :link }
+  claim every outer in 0..=at {
+    if @holds(outer, at) and @elements[outer].role is :link { outer <= (result else -1) }
+  }
+
+  proof links_are_nearest(self, at)
+  @branches[at].link
 }
 
 // Returns the first item at or after `start`.

@@ -26,3 +26,47 @@ spec fn Reader.went_to(self, id: Id, answer: Response) -> Bool {
   if answer.obstacle is none { return @page.is_read_by(at, @item_place()) }
   every item in 0..@page.elements.size { not @page.is_read_by(at, item) }
 }
+
+// The keys go to the field that the focus is on or in, if it's editable, and otherwise nowhere.
+spec fn Reader.followed_focus(self, id: Id) -> Bool {
+  at = @page.place_of(id) else return @keys_go_to() is none
+  every field, element in @page.elements {
+    (@keys_go_to() == element.id) == (@page.is_editable(field) and @page.is_part_of(at, field))
+  }
+}
+
+// An editable field gets the keys. Any other control gets a click, or else the nearest link does.
+spec fn Reader.activated(self, before: Reader, answer: Response) -> Bool {
+  item = before.cursor?.item else return answer.action is none and @cursor is none
+  if @item_place() != item or item >= @page.elements.size { return false }
+  element = @page.elements[item]
+  if @page.is_editable(item) {
+    return @keys_go_to() == element.id and answer.action == :focus(element.id)
+  }
+
+  target = match element.role.kind {
+    :field => none
+    :button => some(item)
+    else => @page.link_around(item)
+  }
+
+  @keys_go_to() is none
+    and if target is some(at) and not is_within_disabled(@page.elements, at) {
+      answer.action == :click(@page.elements[at].id)
+    } else {
+      answer.action is none and answer.obstacle is not none
+    }
+}
+
+// The element is exposed, and the cursor is on it or inside it.
+spec fn Reader.is_in_exposed(self, id: Id) -> Bool {
+  @page.place_of(id) is some(at)
+    and @page.holds(at, @item_place())
+    and not is_within_hidden(@page.elements, at)
+}
+
+spec fn Reader.may_act_on(self, id: Id) -> Bool {
+  @is_in_exposed(id)
+    and @page.place_of(id) is some(at)
+    and not is_within_disabled(@page.elements, at)
+}

@@ -156,6 +156,22 @@ pub fn Reader.run(edit self, command: Command) -> Response {
   }
 
   claim if command is :stop_editing { @keys_go_to() is none }
+  claim if command is :focus(id) { @followed_focus(id) }
+  claim if command is :activate { @activated(old self, result) }
+
+  // Editing ends with any move that's made, and otherwise carries on.
+  claim if command is not :activate | :focus(_) | :stop_editing {
+    if command is :repeat | :where_am_i or result.obstacle is not none {
+      @keys_go_to() == (old self).keys_go_to()
+    } else {
+      @keys_go_to() is none
+    }
+  }
+
+  // Nothing is clicked or focused unasked, or if it's hidden, disabled or away from the cursor.
+  claim if result.action is some(:click(id) | :focus(id)) {
+    command is :activate and @may_act_on(id)
+  }
 
   edited = @keys_go_to()
   answer = @carry_out(command)

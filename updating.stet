@@ -24,6 +24,12 @@ pub fn Reader.update(edit self, take elements: List<Element>) -> Response fails 
 
   // An update never redirects what the user is typing.
   claim if @keys_go_to() is not none { @keys_go_to() == (old self).keys_go_to() }
+  claim if succeeds { result.action is none }
+
+  // Nor does it interrupt that, while the field is still editable.
+  claim if (old self).keys_go_to() is some(id) and @page.place_of(id) is some(at) {
+    if @page.is_editable(at) { @keys_go_to() == id }
+  }
 
   before = replace(edit self, Reader.new(elements))
   answer = @take_over(before)

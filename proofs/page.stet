@@ -1,4 +1,4 @@
-// Why an element that's said to hold an item does hold one.
+// The longer steps in page.stet's proofs.
 part of page
 
 spec fn is_worth_reading(element: Element) -> Bool {
@@ -24,6 +24,7 @@ spec fn pass_over_nothing(readings: [Reading], contents: [Contents], elements: [
   }
 }
 
+// An element that's said to hold an item does hold one.
 proof fn finding_an_item(
   readings: [Reading],
   contents: [Contents],
@@ -47,4 +48,21 @@ proof fn finding_an_item(
   } by {
     finding_an_item(readings, contents, branches, elements, inner)
   }
+}
+
+proof fn links_are_nearest(page: Page, at: Size) {
+  require at < page.elements.size
+  decreases at
+
+  claim if page.branches[at].link is some(link) {
+    page.holds(link, at) and page.elements[link].role is :link
+  }
+
+  claim every outer in 0..=at {
+    if page.holds(outer, at) and page.elements[outer].role is :link {
+      outer <= (page.branches[at].link else -1)
+    }
+  }
+
+  if page.branches[at].parent is some(parent) { links_are_nearest(page, parent) }
 }
