@@ -124,9 +124,44 @@ pub type Direction = up | down | left | right
 // reached keeps the cursor in its own column or row as it passes through.
 internal data Spot { cell: Cell, row: Line, column: Line }
 
+// A cell that's in line with a spot, and wholly to one side of the spot's own cell.
+spec fn Spot.faces(self, direction: Direction, other: Cell) -> Bool {
+  match direction {
+    :up => other.left <= @column < other.right and other.bottom <= @cell.top
+    :down => other.left <= @column < other.right and other.top >= @cell.bottom
+    :left => other.top <= @row < other.bottom and other.right <= @cell.left
+    :right => other.top <= @row < other.bottom and other.left >= @cell.right
+  }
+}
+
+internal spec fn Grid.ends_at(self, start: Spot, direction: Direction) -> Bool {
+  every cell in @cells { not start.faces(direction, cell) }
+}
+
+// A step passes over no cell, and stays in its column or row.
+internal spec fn Grid.is_step(self, start: Spot, direction: Direction, end: Spot) -> Bool {
+  @cells.has(end.cell)
+    and start.faces(direction, end.cell)
+    and (if direction is :up | :down { end.column == start.column } else { end.row == start.row })
+    and every other in @cells {
+      if start.faces(direction, other) {
+        match direction {
+          :up => other.bottom <= end.cell.bottom
+          :down => other.top >= end.cell.top
+          :left => other.right <= end.cell.right
+          :right => other.left >= end.cell.left
+        }
+      }
+    }
+}
+
 // Returns the nearest cell in a direction, passing over any holes.
 internal fn Grid.step(self, start: Spot, direction: Direction) -> Spot? {
-  claim if result is some(spot) { @cells.has(spot.cell) }
+  claim if result is some(end) {
+    @is_step(start, direction, end)
+  } else {
+    @ends_at(start, direction)
+  }
 
   ahead = @cells.filter(cell => distance(start, direction, cell) is not none)
   cell = try ahead.min_by(it => distance(start, direction, it) else never)

@@ -70,3 +70,16 @@ spec fn Reader.may_act_on(self, id: Id) -> Bool {
     and @page.place_of(id) is some(at)
     and not is_within_disabled(@page.elements, at)
 }
+
+// The cursor goes to the first item of the next cell in the same table, and that cell is outlined.
+spec fn Reader.moved_by_cell(self, before: Reader, direction: Direction, answer: Response) -> Bool {
+  start = before.table_spot() else return answer.obstacle == :not_in_cell
+  if not before.tables.has(start.table) { return false }
+  grid = before.tables.grid(start.table)
+  if answer.obstacle is not none { return grid.ends_at(start.spot, direction) }
+  @table_spot() is some(end)
+    and end.table == start.table
+    and grid.is_step(start.spot, direction, end.spot)
+    and @page.starts_with(end.spot.cell.place, @item_place())
+    and answer.outline == @page.elements[end.spot.cell.place].id
+}

@@ -58,7 +58,9 @@ spec fn can_hold(page: Page, tables: Tables, cursor: Cursor) -> Bool {
   page.has_item_at(cursor.item)
     and (not cursor.is_editing or page.is_editable(cursor.item))
     and can_have_word(page, cursor)
-    and (if cursor.spot is some(spot) { tables.can_hold(page, spot) })
+    and (if cursor.spot is some(spot) {
+      tables.can_hold(page, spot) and page.holds(spot.spot.cell.place, cursor.item)
+    })
 }
 
 spec fn can_have_word(page: Page, cursor: Cursor) -> Bool {
@@ -115,7 +117,7 @@ pub fn Reader.name_of(self, id: Id) -> Text? { names.name(@page, try @page.place
 
 pub fn Reader.run(edit self, command: Command) -> Response {
   claim terminates
-  claim identical(@page, old @page)
+  claim identical(@page, old @page) and identical(@tables, old @tables)
   claim result.position == @position() and result.keys_go_to == @keys_go_to()
 
   // A step passes over no item, and is only refused if there's none in that direction.
@@ -136,6 +138,14 @@ pub fn Reader.run(edit self, command: Command) -> Response {
     }
   }
 
+  claim if command is :first {
+    if result.obstacle is none {
+      @item_place() >= 0 and @page.has_no_item_in(0, @item_place())
+    } else {
+      @page.has_no_item_in(0, @page.elements.size)
+    }
+  }
+
   claim if command is :last {
     if result.obstacle is none {
       @item_place() >= 0 and @page.has_no_item_in(@item_place() + 1, @page.elements.size)
@@ -148,7 +158,11 @@ pub fn Reader.run(edit self, command: Command) -> Response {
   claim if command is :next_of(target) { @jumped_ahead(old self, target, result) }
   claim if command is :previous_of(target) { @jumped_back(old self, target, result) }
   claim if command is :go_to(id) { @went_to(id, result) }
+  claim if command is :cell(direction) { @moved_by_cell(old self, direction, result) }
   claim if result.obstacle is not none { @position() == (old self).position() }
+
+  // The outline is around the cursor, and is never on something hidden.
+  claim if result.outline is some(id) { @is_in_exposed(id) } else { @position() is none }
 
   // Only the user's own choice sends keys to a control, and they can always be taken back.
   claim if @keys_go_to() is not none and command is not :activate | :focus(_) {

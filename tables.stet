@@ -154,10 +154,22 @@ internal fn Tables.spot_of(self, place: Size) -> TableSpot? {
 internal fn Tables.spot_around(self, page: Page, item: Size) -> TableSpot? {
   proved require @fit(page) and item < page.elements.size
 
-  claim if result is some(found) { @can_hold(page, found) }
+  claim if result is some(found) {
+    @can_hold(page, found) and page.holds(found.spot.cell.place, item)
+  }
+
+  claim if result is some(found) { @spot_of(found.spot.cell.place) == found }
+  claim every inner in ((result?.spot.cell.place else -1) + 1)..=item {
+    if page.holds(inner, item) { @spot_of(inner) is none }
+  }
 
   var place = item
   loop {
+    invariant page.holds(place, item)
+    invariant every inner in (place + 1)..=item {
+      if page.holds(inner, item) { @spot_of(inner) is none }
+    }
+
     if @spot_of(place) is some(spot) { return spot }
     place = try page.branches[place].parent
   }

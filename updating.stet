@@ -24,7 +24,9 @@ pub fn Reader.update(edit self, take elements: List<Element>) -> Response fails 
 
   // An update never redirects what the user is typing.
   claim if @keys_go_to() is not none { @keys_go_to() == (old self).keys_go_to() }
-  claim if succeeds { result.action is none }
+  claim if succeeds {
+    result.action is none and result.outline == @position()?.element
+  }
 
   // Nor does it interrupt that, while the field is still editable.
   claim if (old self).keys_go_to() is some(id) and @page.place_of(id) is some(at) {
@@ -80,7 +82,9 @@ fn kept_word(before: Page, cursor: Cursor, after: Page, item: Size) -> Size? {
 
 // The cursor keeps its slot if its cell is still around it, and still covers that slot.
 fn Reader.kept_spot(self, before: Reader, item: Size) -> TableSpot? {
-  claim if result is some(spot) { @tables.can_hold(@page, spot) }
+  claim if result is some(spot) {
+    @tables.can_hold(@page, spot) and @page.holds(spot.spot.cell.place, item)
+  }
 
   was = (try before.cursor?.spot).spot
   place = try recovery.surviving(before.page, was.cell.place, @page)
