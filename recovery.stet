@@ -1,11 +1,64 @@
 // Decides where the cursor belongs after a page has changed.
-import ./page { Page }
+import ./page { Page, is_within_hidden }
+
+// These say which item stands for one of an earlier page, as NOTES.md does.
+internal spec fn stands_for(before: Page, item: Int, after: Page, found: Int) -> Bool {
+  if any same in 0..after.elements.size { reads_survivor(before, item, after, same) } {
+    return reads_survivor(before, item, after, found)
+  }
+
+  if any outer in 0..item { is_absorbed(before, item, outer, after) } {
+    return any outer in 0..item {
+      before.holds(outer, item)
+        and new_place(before, outer, after) is some(same)
+        and after.is_part_of(same, found)
+        and every inner in (outer + 1)..item { not is_absorbed(before, item, inner, after) }
+    }
+  }
+
+  // Nothing that has come in the item's place is skipped.
+  gap = past_last_survivor(before, item, after)
+  after.has_item_at(found)
+    and if found >= gap {
+      after.has_no_item_in(gap, found)
+    } else {
+      after.has_no_item_in(found + 1, after.elements.size)
+    }
+}
+
+spec fn new_place(before: Page, at: Int, after: Page) -> Size? {
+  if not 0 <= at < before.elements.size or is_within_hidden(before.elements, at) { return none }
+  same = try after.place_of(before.elements[at].id)
+  if is_within_hidden(after.elements, same) { none } else { same }
+}
+
+spec fn reads_survivor(before: Page, item: Int, after: Page, found: Int) -> Bool {
+  new_place(before, item, after) is some(same) and after.is_read_by(same, found)
+}
+
+// An element around the item is still there, and is now read whole, or as part of another.
+spec fn is_absorbed(before: Page, item: Int, outer: Int, after: Page) -> Bool {
+  before.holds(outer, item)
+    and new_place(before, outer, after) is some(same)
+    and after.whole_item(same) is not none
+}
+
+spec fn past_last_survivor(before: Page, end: Int, after: Page) -> Int {
+  decreases max(end, 0)
+
+  if end <= 0 { return 0 }
+  if new_place(before, end - 1, after) is some(same) { return same + 1 }
+  past_last_survivor(before, end - 1, after)
+}
 
 // Returns the item of `after` that best stands for an item of `before`, or none if it has no items.
 internal fn relocate(before: Page, item: Size, after: Page) -> Size? {
   require item < before.elements.size
 
-  claim if result is some(found) { after.has_item_at(found) }
+  claim if result is some(found) {
+    after.has_item_at(found) and stands_for(before, item, after, found)
+  }
+
   claim if result is none {
     every at in 0..after.elements.size { not after.is_item(at) }
   }
@@ -23,6 +76,9 @@ internal fn relocate(before: Page, item: Size, after: Page) -> Size? {
   // A cell that has been emptied, for example, is now an item itself.
   var inner = item
   while before.branches[inner].parent is some(outer) {
+    invariant before.holds(inner, item)
+    invariant every passed in inner..item { not is_absorbed(before, item, passed, after) }
+
     if surviving(before, outer, after) is some(same) and after.whole_item(same) is some(found) {
       return found
     }
@@ -38,7 +94,11 @@ internal fn relocate(before: Page, item: Size, after: Page) -> Size? {
 fn gap_left_by(before: Page, item: Size, after: Page) -> Size {
   require item < before.elements.size
 
+  claim result == past_last_survivor(before, item, after)
+
   for earlier in reverse 0..item {
+    invariant past_last_survivor(before, earlier, after) == past_last_survivor(before, item, after)
+
     if surviving(before, earlier, after) is some(same) { return same + 1 }
   }
 
@@ -48,6 +108,8 @@ fn gap_left_by(before: Page, item: Size, after: Page) -> Size {
 // Returns an element's new place, if it was exposed and still is.
 internal fn surviving(before: Page, at: Size, after: Page) -> Size? {
   require at < before.elements.size
+
+  claim result == new_place(before, at, after)
 
   same = try after.place_of(before.elements[at].id)
   if before.branches[at].is_hidden or after.branches[same].is_hidden { none } else { same }

@@ -22,6 +22,13 @@ pub fn Reader.update(edit self, take elements: List<Element>) -> Response fails 
     }
   }
 
+  // Otherwise it goes to the one item that stands for its own. If it had none, it stays off the
+  // page.
+  claim if succeeds and @position() is not none {
+    (old self).position() is not none
+      and recovery.stands_for((old self).page, (old self).item_place(), @page, @item_place())
+  }
+
   // An update never redirects what the user is typing.
   claim if @keys_go_to() is not none { @keys_go_to() == (old self).keys_go_to() }
   claim if succeeds {
