@@ -2,12 +2,19 @@
 //
 // A reference is never followed from an element that was itself reached by one, so circular labels
 // can't loop. And no element is read twice for one name, so its cost is bounded by the page's size.
+part name_promises, proofs/names
+
 import unicode
 import ./element { Id }
-import ./page { Page, has_words }
+import ./page { Page, has_words, is_within_hidden }
 
-// The text that's being gathered for one element.
-type Wording { subject: Size, text: Text = "", used: Set<Size> = Set() }
+// Where a piece of a name comes from. Pieces are chosen before any is spelled out, so that claims
+// can say whose words are used.
+data Source { place: Size, part: Part }
+type Part = text | label | description
+
+// The pieces that are being gathered for one element.
+type Wording { subject: Size, sources: List<Source> = [], used: Set<Size> = Set() }
 
 // Returns the text of the elements that label it, or else its label, or else what it shows, if its
 // role is one that's named by that.
@@ -15,10 +22,31 @@ internal fn name(page: Page, at: Size) -> Text {
   require at < page.elements.size
 
   claim terminates
+  claim result == spell(page, name_sources(page, at))
 
-  given = given_name(page, at)
-  is_named_by_contents = page.elements[at].role.kind is :plain | :cell | :span | :graphic | :button
-  if given.is_empty() and is_named_by_contents { shown_text(page, at) } else { given }
+  spell(page, name_sources(page, at))
+}
+
+fn name_sources(page: Page, at: Size) -> List<Source> {
+  require at < page.elements.size
+
+  // An element that it refers to supplies its words, even if it's hidden.
+  claim supply(page, at, page.elements[at].labelled_by, result)
+
+  // No other hidden words get in.
+  claim every source in result { may_name(page, at, source.place) }
+
+  // Without a label, none of the words that it shows is missed.
+  claim if is_unlabelled(page, at) and is_named_by_contents(page, at) { show_all(page, at, result) }
+
+  given = referenced_or(page, at, page.elements[at].labelled_by, :label)
+  if given.is_empty() and is_named_by_contents(page, at) { shown(page, at) } else { given }
+}
+
+fn is_named_by_contents(page: Page, at: Size) -> Bool {
+  require at < page.elements.size
+
+  page.elements[at].role.kind is :plain | :cell | :span | :graphic | :button
 }
 
 // Returns the name that the toolkit gave an element, by reference or by label.
@@ -27,8 +55,7 @@ internal fn given_name(page: Page, at: Size) -> Text {
 
   claim terminates
 
-  element = page.elements[at]
-  referenced_or(page, at, element.labelled_by, element.label)
+  spell(page, referenced_or(page, at, page.elements[at].labelled_by, :label))
 }
 
 internal fn description(page: Page, at: Size) -> Text {
@@ -36,8 +63,7 @@ internal fn description(page: Page, at: Size) -> Text {
 
   claim terminates
 
-  element = page.elements[at]
-  referenced_or(page, at, element.described_by, element.description)
+  spell(page, referenced_or(page, at, page.elements[at].described_by, :description))
 }
 
 // Returns what a field or a gauge holds. It's empty for a password, and for any other role.
@@ -46,47 +72,100 @@ internal fn value(page: Page, at: Size) -> Text {
 
   claim terminates
 
-  if page.elements[at].role.has_value() { shown_text(page, at) } else { "" }
+  if page.elements[at].role.has_value() { spell(page, shown(page, at)) } else { "" }
 }
 
 // Returns an element's text, without that of its children.
 internal fn own_text(page: Page, at: Size) -> Text {
   require at < page.elements.size
 
-  var wording = Wording { subject: at }
-  wording.add(page.elements[at].text)
-  wording.text
+  spell(page, [Source { place: at, part: :text }])
 }
 
-fn referenced_or(page: Page, at: Size, references: [Id], fallback: Str) -> Text {
+// Joins the words of some pieces, with one space between them.
+fn spell(page: Page, sources: [Source]) -> Text {
+  proved require every source in sources { source.place < page.elements.size }
+
+  var text = Text()
+  for source in sources {
+    for word in unicode.words(text_of(page, source)) {
+      if not text.is_empty() { text.push(' ') }
+      text.add(word)
+    }
+  }
+
+  text
+}
+
+fn text_of(page: Page, source: Source) -> Str {
+  require source.place < page.elements.size
+
+  element = page.elements[source.place]
+  match source.part {
+    :text => element.text
+    :label => element.label
+    :description => element.description
+  }
+}
+
+fn referenced_or(page: Page, at: Size, references: [Id], fallback: Part) -> List<Source> {
+  require at < page.elements.size
+
+  claim supply(page, at, references, result)
+  claim every source in result {
+    source.place == at or lead_to(page, references, source.place)
+  }
+
+  claim if references.is_empty() {
+    own = Source { place: at, part: fallback }
+    result == if has_words(text_of(page, own)) { [own] } else { [] }
+  }
+
   var wording = Wording { subject: at }
   wording.add_referenced(page, references)
-  if wording.text.is_empty() { wording.add(fallback) }
-  wording.text
+  proof reading_every_reference(wording, page, references)
+  if wording.sources.is_empty() { wording.add(page, Source { place: at, part: fallback }) }
+  wording.sources
 }
 
 // Returns an element's text and then its children's, where a child's name replaces what it shows.
-fn shown_text(page: Page, subject: Size) -> Text {
+fn shown(page: Page, subject: Size) -> List<Source> {
   require subject < page.elements.size
 
+  claim every source in result { may_name(page, subject, source.place) }
+  claim show_all(page, subject, result)
+
   var wording = Wording { subject, used: Set.of([subject]) }, at = subject + 1
-  wording.add(page.elements[subject].text)
+  wording.add(page, Source { place: subject, part: :text })
   while at < page.branches[subject].end {
+    invariant subject < at <= page.branches[subject].end and wording.subject == subject
+    invariant every source in wording.sources { may_name(page, subject, source.place) }
+    invariant wording.used.has(subject)
+      and have_words_of(page, wording.sources, Source { place: subject, part: :text })
+    invariant wording.has_words_since(page, Set.of([subject]))
+    invariant wording.has_shown_children(page, at)
+
     element = page.elements[at]
-    size_before = wording.text.size
+    size_before = wording.sources.size
     is_skipped = is_left_out(page, at, subject)
     if not is_skipped and not element.role.has_value() and not wording.used.has(at) {
       wording.add_referenced(page, element.labelled_by)
     }
 
-    at = if is_skipped or wording.text.size > size_before {
+    at = if is_skipped or wording.sources.size > size_before {
       page.branches[at].end
     } else {
       wording.add_element(page, at)
     }
   }
 
-  wording.text
+  prove every inner in (subject + 1)..page.branches[subject].end {
+    if is_shown_in(page, subject, inner) { wording.used.has(inner) }
+  } by {
+    reading_what_is_shown(wording, page, inner)
+  }
+
+  wording.sources
 }
 
 // The hidden parts of a visible element are left out, but a hidden element is read in full.
@@ -97,11 +176,36 @@ fn is_left_out(page: Page, at: Size, top: Size) -> Bool {
 }
 
 fn Wording.add_referenced(edit self, page: Page, references: [Id]) {
-  for id in references {
+  claim @grew_by(old self, page, references) and @has_children_since(page, old @used, 0, 0)
+  claim every id in references {
+    if page.place_of(id) is some(top) { @used.has(top) }
+  }
+
+  claim if references.is_empty() { identical(self, old self) }
+
+  for done, id in references {
+    invariant @grew_by(old self, page, references) and @has_children_since(page, old @used, 0, 0)
+    invariant every earlier in 0..done {
+      if page.place_of(references[earlier]) is some(top) { @used.has(top) }
+    }
+
+    invariant if done == 0 { identical(self, old self) }
+
     // Real pages often refer to an element that has gone, and the other references still count.
     top = page.place_of(id) else continue
     var at = top
     while at < page.branches[top].end {
+      invariant top <= at <= page.branches[top].end and (at == top or @used.has(top))
+      invariant every outer in top..at {
+        if page.holds(outer, at) { counts_in(page, top, outer) }
+      }
+
+      invariant @grew_by(old self, page, references)
+        and @has_children_since(page, old @used, at, page.branches[top].end)
+      invariant every earlier in 0..done {
+        if page.place_of(references[earlier]) is some(other) { @used.has(other) }
+      }
+
       at = if is_left_out(page, at, top) { page.branches[at].end } else { @add_element(page, at) }
     }
   }
@@ -119,18 +223,12 @@ fn Wording.add_element(edit self, page: Page, at: Size) -> Size {
 
   // A field inside a label gives its value, as in "Repeat 3 times", but not to its own name.
   is_labelled = if element.role.has_value() { at == @subject } else { has_words(element.label) }
-  if is_labelled {
-    @add(element.label)
-    return end
-  }
-
-  @add(element.text)
-  at + 1
+  @add(page, Source { place: at, part: if is_labelled { :label } else { :text } })
+  if is_labelled { end } else { at + 1 }
 }
 
-fn Wording.add(edit self, text: Str) {
-  for word in unicode.words(text) {
-    if not @text.is_empty() { @text.push(' ') }
-    @text.add(word)
-  }
+fn Wording.add(edit self, page: Page, source: Source) {
+  require source.place < page.elements.size
+
+  if has_words(text_of(page, source)) { @sources.push(source) }
 }

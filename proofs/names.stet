@@ -1,0 +1,94 @@
+// Why a name misses nothing: once an element is used, its children are used too, or are still
+// ahead.
+part of names
+
+spec fn Wording.has_words_since(self, page: Page, used_before: Set<Size>) -> Bool {
+  every at in @used {
+    used_before.has(at) or have_element(page, @subject, @sources, at)
+  }
+}
+
+spec fn Wording.grew_by(self, before: Wording, page: Page, references: [Id]) -> Bool {
+  @subject == before.subject
+    and (every at in before.used { @used.has(at) })
+    and (every source in before.sources { @sources.has(source) })
+    and (every source in @sources {
+      before.sources.has(source) or lead_to(page, references, source.place)
+    })
+    and @has_words_since(page, before.used)
+}
+
+// The children from `start` to `end` are still to be read.
+spec fn Wording.has_children_since(
+  self,
+  page: Page,
+  used_before: Set<Size>,
+  start: Int,
+  end: Int,
+) -> Bool {
+  every child, branch in page.branches {
+    if branch.parent is some(parent)
+        and @used.has(parent)
+        and not used_before.has(parent)
+        and not gives_label(page, @subject, parent)
+        and counts_in(page, parent, child) {
+      @used.has(child) or parent < start <= child < end
+    }
+  }
+}
+
+spec fn Wording.has_shown_children(self, page: Page, start: Int) -> Bool {
+  every child, branch in page.branches {
+    if branch.parent is some(parent)
+        and @used.has(parent)
+        and (parent == @subject or not gives_label(page, @subject, parent))
+        and counts_in(page, parent, child)
+        and counts_in(page, @subject, parent)
+        and page.elements[child].labelled_by.is_empty() {
+      @used.has(child) or parent < start <= child
+    }
+  }
+}
+
+proof fn reading_every_reference(wording: Wording, page: Page, references: [Id]) {
+  require wording.has_children_since(page, Set(), 0, 0) and wording.has_words_since(page, Set())
+  require every id in references {
+    if page.place_of(id) is some(top) { wording.used.has(top) }
+  }
+
+  claim supply(page, wording.subject, references, wording.sources)
+
+  prove every top in 0..page.elements.size {
+    every at in 0..page.elements.size {
+      if wording.used.has(top) and is_read_in(page, wording.subject, top, at) {
+        wording.used.has(at)
+      }
+    }
+  } by {
+    reading_a_reference(wording, page, top, at)
+  }
+}
+
+proof fn reading_a_reference(wording: Wording, page: Page, top: Size, at: Size) {
+  require wording.has_children_since(page, Set(), 0, 0)
+  require wording.used.has(top) and is_read_in(page, wording.subject, top, at)
+  decreases at
+
+  claim wording.used.has(at)
+
+  if at > top and page.branches[at].parent is some(parent) {
+    reading_a_reference(wording, page, top, parent)
+  }
+}
+
+proof fn reading_what_is_shown(wording: Wording, page: Page, at: Size) {
+  require is_shown_in(page, wording.subject, at) and wording.used.has(wording.subject)
+  require wording.has_shown_children(page, page.branches[wording.subject].end)
+  decreases at
+
+  claim wording.used.has(at)
+
+  if at > wording.subject and page.branches[at].parent is some(parent) {
+    reading_what_is_shown(wording, page, parent)
+  }
+}
