@@ -90,7 +90,13 @@ fn Reader.move_by_cell(edit self, direction: Direction) -> Response {
   items = @page.items_in(spot.cell.place)
   first = items[0]  // An exposed cell is an item or holds one.
   var phrases = @arrive(Cursor { item: first, spot: TableSpot { table: start.table, spot } })
-  for item in items { phrases.append(speech.describe_item(@page, item)) }
+  spec headers = headers_among(phrases)
+  for item in items {
+    invariant headers_among(phrases) == headers
+
+    phrases.append(speech.describe_item(@page, item))
+  }
+
   Response { ..@respond(phrases), outline: @page.elements[spot.cell.place].id }
 }
 

@@ -22,6 +22,7 @@ internal fn name(page: Page, at: Size) -> Text {
   require at < page.elements.size
 
   claim terminates
+  claim never panics
   claim result == spell(page, name_sources(page, at))
 
   spell(page, name_sources(page, at))

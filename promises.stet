@@ -83,3 +83,7 @@ spec fn Reader.moved_by_cell(self, before: Reader, direction: Direction, answer:
     and @page.starts_with(end.spot.cell.place, @item_place())
     and answer.outline == @page.elements[end.spot.cell.place].id
 }
+
+spec fn Reader.announced_headers(self, before: Reader, answer: Response) -> Bool {
+  headers_among(answer.phrases) == before.around.changed(@page, headers_of(@around.frames))
+}

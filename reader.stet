@@ -8,8 +8,8 @@ import ./page { Page, TreeError, is_within_disabled, is_within_hidden }
 import ./passwords { is_erased }
 import ./recovery
 import ./response { Obstacle, Position, Response }
-import ./speech { Phrase, say }
-import ./surroundings { Surroundings }
+import ./speech { Phrase, headers_among, say }
+import ./surroundings { Surroundings, headers_of, surround }
 import ./tables { TableSpot, Tables }
 import ./targets { Found, Target, none_starts_in, starts_at }
 import ./words
@@ -48,7 +48,11 @@ pub type Reader {
   around: Surroundings = Surroundings.new(),
 }
   claim @tables.fit(@page) and surroundings.are_on(@around.frames, @page)
-  claim if @cursor is some(cursor) { can_hold(@page, @tables, cursor) }
+  claim if @cursor is some(cursor) {
+    can_hold(@page, @tables, cursor) and surround(@around.frames, @page, @tables, cursor.item)
+  } else {
+    @around.frames.is_empty()
+  }
 
 // The place of the cursor's item, or -1 while it's ahead of the first.
 internal spec fn Reader.item_place(self) -> Int { @cursor?.item else -1 }
@@ -164,6 +168,10 @@ pub fn Reader.run(edit self, command: Command) -> Response {
   // The outline is around the cursor, and is never on something hidden.
   claim if result.outline is some(id) { @is_in_exposed(id) } else { @position() is none }
 
+  // Just the headers that changed are announced, unless the user asks for them all.
+  claim if command is not :where_am_i { @announced_headers(old self, result) }
+  claim @around.has_only_read((old self).around, result.phrases)
+
   // Only the user's own choice sends keys to a control, and they can always be taken back.
   claim if @keys_go_to() is not none and command is not :activate | :focus(_) {
     @keys_go_to() == (old self).keys_go_to()
@@ -189,7 +197,7 @@ pub fn Reader.run(edit self, command: Command) -> Response {
 
   edited = @keys_go_to()
   answer = @carry_out(command)
-  @around.note_as_read(speech.texts_read(answer.phrases))
+  @around.note_as_read(answer.phrases)
   with_mode_notice(answer, edited)
 }
 
@@ -207,6 +215,8 @@ fn with_mode_notice(take answer: Response, edited_before: Id?) -> Response {
 }
 
 fn Reader.carry_out(edit self, command: Command) -> Response {
+  claim @around.has_only_read(old @around, [])
+
   match command {
     :next => @move_or_refuse(@page.item_from(@place_after()), :end_of_page)
     :previous => @move_or_refuse(@page.item_before(@place()), :start_of_page)
@@ -235,6 +245,8 @@ fn Reader.arrive(edit self, cursor: Cursor) -> List<Phrase> {
   proved require can_hold(@page, @tables, cursor)
 
   claim @cursor == cursor and identical(@page, old @page) and identical(@tables, old @tables)
+  claim headers_among(result) == (old @around).changed(@page, headers_of(@around.frames))
+  claim @around.has_only_read(old @around, [])
 
   @cursor = cursor
   @around.move_to(@page, @tables, cursor.item)

@@ -19,18 +19,29 @@ pub type PhraseKind =
 
 pub data Phrase { kind: PhraseKind, text: Text }
 
+internal spec fn headers_among(phrases: [Phrase]) -> [Phrase] {
+  phrases.filter(phrase => phrase.kind is :header)
+}
+
 // Adds a phrase, unless there's nothing to say.
 internal fn say(edit phrases: List<Phrase>, kind: PhraseKind, take text: Text) {
+  claim headers_among(phrases)
+    == if kind is :header and not (old text).is_empty() {
+      headers_among(old phrases) + [Phrase { kind, text: old text }]
+    } else {
+      headers_among(old phrases)
+    }
+
   if not text.is_empty() { phrases.push(Phrase { kind, text }) }
 }
 
-// Returns the page's own words, without what was said about them.
-internal fn texts_read(phrases: [Phrase]) -> List<Text> {
-  phrases.filter(phrase => phrase.kind is :name | :value | :word).map(phrase => phrase.text)
-}
+// Returns true for the page's own words, and false for what's said about them.
+internal fn Phrase.is_content(self) -> Bool { @kind is :name | :value | :word }
 
 internal fn describe_item(page: Page, at: Size) -> List<Phrase> {
   require at < page.elements.size
+
+  claim headers_among(result).size == 0
 
   var phrases = List<Phrase>()
   if page.readings[at] is :whole {
@@ -52,6 +63,8 @@ internal fn describe_item(page: Page, at: Size) -> List<Phrase> {
 internal fn describe_element(page: Page, at: Size) -> List<Phrase> {
   require at < page.elements.size
 
+  claim headers_among(result).size == 0
+
   element = page.elements[at]
   name = names.name(page, at)
   var phrases = List<Phrase>()
@@ -67,6 +80,8 @@ internal fn describe_element(page: Page, at: Size) -> List<Phrase> {
 // Says what kind of item a word belongs to, if it's more than text.
 internal fn describe_role(page: Page, at: Size) -> List<Phrase> {
   require at < page.elements.size
+
+  claim headers_among(result).size == 0
 
   var phrases = List<Phrase>()
   if page.readings[at] is :whole { say(edit phrases, :role, role_text(page.elements[at])) }
@@ -96,6 +111,8 @@ fn spoken_value(page: Page, at: Size) -> Text {
 
 fn say_states(edit phrases: List<Phrase>, page: Page, at: Size) {
   require at < page.elements.size
+
+  claim headers_among(phrases) == headers_among(old phrases)
 
   element = page.elements[at]
   say(edit phrases, :state, checked_text(element.role, element.checked))

@@ -1,8 +1,10 @@
 // Says what's changed around the cursor, by comparing where it was with where it is.
+part header_promises
+
 import ./element { Id, Role }
 import ./names
 import ./page { Page }
-import ./speech { Phrase, say }
+import ./speech { Phrase, headers_among, say }
 import ./tables { Tables }
 import ./words
 
@@ -34,7 +36,9 @@ internal fn Surroundings.move_to(
 ) -> List<Phrase> {
   proved require tables.fit(page) and page.has_item_at(item)
 
-  claim are_on(@frames, page)
+  claim are_on(@frames, page) and surround(@frames, page, tables, item)
+  claim headers_among(result) == (old self).changed(page, headers_of(@frames))
+  claim @has_only_read(old self, [])
 
   frames = frames_around(page, tables, item)
   changes = describe_change(page, tables, self, frames)
@@ -43,8 +47,14 @@ internal fn Surroundings.move_to(
   changes
 }
 
-internal fn Surroundings.note_as_read(edit self, texts: [Text]) {
-  if innermost_cell(@frames) is not none { @read_in_cell.extend(texts) }
+internal fn Surroundings.note_as_read(edit self, phrases: [Phrase]) {
+  claim @frames == old @frames
+  claim every text in @read_in_cell { (old @read_in_cell).has(text) or are_content(phrases, text) }
+
+  if innermost_cell(@frames) is none { return }
+  for phrase in phrases {
+    if phrase.is_content() { @read_in_cell.add(phrase.text) }
+  }
 }
 
 internal fn Surroundings.forget_what_was_read(edit self) { @read_in_cell.clear() }
@@ -67,12 +77,21 @@ spec fn has_headers_on(cell: CellFrame, page: Page) -> Bool {
 fn frames_around(page: Page, tables: Tables, item: Size) -> List<Frame> {
   proved require tables.fit(page) and page.has_item_at(item)
 
-  claim are_on(result, page)
+  claim are_on(result, page) and surround(result, page, tables, item)
 
   var frames = List<Frame>(), next: Size? = item
   while next is some(place) {
     decreases (next else -1) + 1
     invariant are_on(frames, page) and if next is some(outer) { page.holds(outer, item) }
+    invariant every frame in frames {
+      page.holds(frame.place, item) and frame.is_true_to(page, tables)
+    }
+
+    invariant every passed in ((next else -1) + 1)..page.elements.size {
+      if page.holds(passed, item) and tables.spot_of(passed) is not none {
+        any frame in frames { frame.place == passed }
+      }
+    }
 
     element = page.elements[place]
     cell = cell_frame(page, tables, place)
@@ -109,21 +128,35 @@ internal fn describe_change(
 ) -> List<Phrase> {
   proved require tables.fit(page) and are_on(after, page)
 
+  claim headers_among(result) == known.changed(page, headers_of(after))
+
   before = known.frames
   kept = count_kept(before, after)
   var phrases = List<Phrase>()
   for frame in reverse before[kept..] {
+    invariant headers_among(phrases).size == 0
+
     if frame.cell is none { say(edit phrases, :left, "out of {frame.role.spoken}") }
   }
 
   // If the cursor is still in a table, only the outermost cell that it left can belong to that one.
   left_cell = before[kept..].first_where(frame => frame.cell is not none)?.cell
-  cells_before = Set.of(before.filter(frame => frame.cell is not none).map(frame => frame.id))
+  cells_before = cells_among(before)
   var heard = headers_in_force(before)
   for depth, frame in after {
+    invariant headers_among(phrases) == known.changed(page, headers_of(after[..depth]))
+    invariant are_ids_of(heard, headers_of(before), headers_of(after[..depth]))
+
     if frame.cell is some(cell) {
       if depth >= kept { say_coordinates(edit phrases, left_cell, cell) }
-      for header in unheard(edit heard, cell.headers) {
+      spec outer = headers_of(after[..depth])
+      for at, header in cell.headers {
+        invariant headers_among(phrases) == known.changed(page, outer + cell.headers[..at])
+        invariant are_ids_of(heard, headers_of(before), outer + cell.headers[..at])
+
+        prove outer + cell.headers[..at + 1] == outer + cell.headers[..at] + [header]
+        if heard.has(header.id) { continue }
+        heard.add(header.id)
         name = names.name(page, header.place)
         was_just_read = cells_before.has(header.id) and words.are_all_in(name, known.read_in_cell)
         if not was_just_read { say(edit phrases, :header, name) }
@@ -137,31 +170,40 @@ internal fn describe_change(
   phrases
 }
 
-fn headers_in_force(frames: [Frame]) -> Set<Id> {
-  var heard = Set<Id>()
+fn cells_among(frames: [Frame]) -> Set<Id> {
+  claim every id: Id {
+    result.has(id) == any frame in frames { frame.id == id and frame.cell is not none }
+  }
+
+  var cells = Set<Id>()
   for frame in frames {
+    if frame.cell is not none { cells.add(frame.id) }
+  }
+
+  cells
+}
+
+fn headers_in_force(frames: [Frame]) -> Set<Id> {
+  claim are_ids_of(result, headers_of(frames), [])
+
+  var heard = Set<Id>()
+  for depth, frame in frames {
+    invariant are_ids_of(heard, headers_of(frames[..depth]), [])
+
     cell = frame.cell else continue
-    for header in cell.headers { heard.add(header.id) }
+    for at, header in cell.headers {
+      invariant are_ids_of(heard, headers_of(frames[..depth]), cell.headers[..at])
+
+      heard.add(header.id)
+    }
   }
 
   heard
 }
 
-// Returns the headers that haven't been heard, and counts them as heard from now on.
-fn unheard(edit heard: Set<Id>, headers: [Header]) -> List<Header> {
-  claim every header in result { headers.has(header) }
-
-  var fresh = List<Header>()
-  for header in headers {
-    if heard.has(header.id) { continue }
-    heard.add(header.id)
-    fresh.push(header)
-  }
-
-  fresh
-}
-
 fn say_coordinates(edit phrases: List<Phrase>, left_cell: CellFrame?, cell: CellFrame) {
+  claim headers_among(phrases) == headers_among(old phrases)
+
   is_new_table = left_cell?.table != cell.table
   if is_new_table or left_cell?.row != cell.row { say(edit phrases, :coordinate, "row {cell.row}") }
   if is_new_table or left_cell?.column != cell.column {

@@ -29,6 +29,12 @@ pub fn Reader.update(edit self, take elements: List<Element>) -> Response fails 
       and recovery.stands_for((old self).page, (old self).item_place(), @page, @item_place())
   }
 
+  // Just the headers that changed are announced, as they are on a move.
+  claim if succeeds {
+    @announced_headers(old self, result)
+      and @around.has_only_read((old self).around, result.phrases)
+  }
+
   // An update never redirects what the user is typing.
   claim if @keys_go_to() is not none { @keys_go_to() == (old self).keys_go_to() }
   claim if succeeds {
@@ -44,9 +50,8 @@ pub fn Reader.update(edit self, take elements: List<Element>) -> Response fails 
   answer = @take_over(before)
 
   // Text that's spoken again replaces the old, which would otherwise pile up under a ticking clock.
-  texts = speech.texts_read(answer.phrases)
-  if not texts.is_empty() { @around.forget_what_was_read() }
-  @around.note_as_read(texts)
+  if answer.phrases.any(phrase => phrase.is_content()) { @around.forget_what_was_read() }
+  @around.note_as_read(answer.phrases)
   with_mode_notice(answer, before.keys_go_to())
 }
 
@@ -58,21 +63,22 @@ fn Reader.take_over(edit self, before: Reader) -> Response {
     return @respond(phrases)
   }
 
-  var around = before.around
-  changes = around.move_to(@page, @tables, item)
-  @around = around
-  description = speech.describe_item(@page, item)
-  if @page.elements[item].id != before.page.elements[cursor.item].id {
-    @cursor = Cursor { item }
-    return @respond(changes + description)
+  is_same = @page.elements[item].id == before.page.elements[cursor.item].id
+  is_editing = is_same and cursor.is_editing and @page.is_editable(item)
+  @cursor = if is_same {
+    word = kept_word(before.page, cursor, @page, item)
+    Cursor { item, word, is_editing, spot: @kept_spot(before, item) }
+  } else {
+    Cursor { item }
   }
 
-  is_editing = cursor.is_editing and @page.is_editable(item)
-  word = kept_word(before.page, cursor, @page, item)
-  @cursor = Cursor { item, word, is_editing, spot: @kept_spot(before, item) }
+  @around = before.around
+  changes = @around.move_to(@page, @tables, item)
 
   // While the user types, the field changes with every key, and repeating it would drown them out.
-  is_quiet = is_editing or description == speech.describe_item(before.page, cursor.item)
+  description = speech.describe_item(@page, item)
+  is_quiet =
+    is_editing or (is_same and description == speech.describe_item(before.page, cursor.item))
   @respond(if is_quiet { changes } else { changes + description })
 }
 

@@ -16,6 +16,9 @@ internal fn of_item(page: Page, item: Size) -> List<Text> {
 
 // Returns true if each word of a text is in one of some others.
 internal fn are_all_in(text: Str, others: Set<Text>) -> Bool {
+  claim never panics
+  claim terminates
+
   var known = Set<Text>()
   for other in others { known.extend(split(other)) }
   split(text).all(word => known.has(word))

@@ -1,0 +1,72 @@
+// Which headers a move has to announce, in the terms that the claims use.
+part of surroundings
+
+// The headers of the cells among some frames, in the order that they're announced.
+internal spec fn headers_of(frames: [Frame]) -> [Header] {
+  last = frames.last() else return []
+  outer = headers_of(frames[..frames.size - 1])
+  if last.cell is some(cell) { outer + cell.headers } else { outer }
+}
+
+spec fn include(headers: [Header], id: Id) -> Bool {
+  any header in headers { header.id == id }
+}
+
+// The user is stepping off this header, and has heard every word of its name there.
+spec fn Surroundings.has_read(self, header: Id, name: Text) -> Bool {
+  (any frame in @frames { frame.id == header and frame.cell is not none })
+    and words.are_all_in(name, @read_in_cell)
+}
+
+// The names of the headers that have changed, each once.
+internal spec fn Surroundings.changed(self, page: Page, headers: [Header]) -> [Phrase] {
+  claim if every header in headers { include(headers_of(@frames), header.id) } { result.size == 0 }
+
+  last = headers.last() else return []
+  earlier = headers[..headers.size - 1]
+  announced = @changed(page, earlier)
+  if include(headers_of(@frames), last.id) or include(earlier, last.id) { return announced }
+  if last.place >= page.elements.size { return announced }
+  name = names.name(page, last.place)
+  if name.is_empty() or @has_read(last.id, name) { return announced }
+  announced + [Phrase { kind: :header, text: name }]
+}
+
+// Nothing counts as read unless it has been spoken since the cursor came into its cell.
+internal spec fn Surroundings.has_only_read(self, before: Surroundings, said: [Phrase]) -> Bool {
+  every text in @read_in_cell {
+    are_content(said, text)
+      or (before.read_in_cell.has(text)
+        and innermost_cell(before.frames) == innermost_cell(@frames))
+  }
+}
+
+spec fn are_content(phrases: [Phrase], text: Text) -> Bool {
+  any phrase in phrases { phrase.is_content() and phrase.text == text }
+}
+
+// The frames have each table cell that's around an item, with just that cell's headers.
+internal spec fn surround(frames: [Frame], page: Page, tables: Tables, item: Int) -> Bool {
+  (every frame in frames {
+    page.holds(frame.place, item) and frame.is_true_to(page, tables)
+  })
+    and every outer in 0..page.elements.size {
+      if page.holds(outer, item) and tables.spot_of(outer) is not none {
+        any frame in frames { frame.place == outer }
+      }
+    }
+}
+
+spec fn Frame.is_true_to(self, page: Page, tables: Tables) -> Bool {
+  if @place >= page.elements.size or @id != page.elements[@place].id { return false }
+  found = tables.spot_of(@place) else return @cell is none
+  @cell is some(cell)
+    and tables.fit(page)
+    and cell.headers.map(header => header.place) == tables.headers_of(page, found)
+}
+
+spec fn are_ids_of(ids: Set<Id>, some_headers: [Header], more_headers: [Header]) -> Bool {
+  every id: Id {
+    ids.has(id) == (include(some_headers, id) or include(more_headers, id))
+  }
+}
