@@ -77,6 +77,17 @@ fn table(columns: Int, row_span: browse.Span) -> List<Element> {
   elements
 }
 
+// All that's read in the header is remembered, and compared with its name on the way out.
+fn crowded_header() -> List<Element> {
+  List.filled_by(size, id => match id {
+    0 => Element { id, role: :table }
+    1 => Element { id, parent: 0, role: :row }
+    2 => Element { id, parent: 1, role: :row_header }
+    _ if id == size - 1 => Element { id, parent: 1, role: :cell }
+    else => Element { id, parent: 2, role: :text, text: "line {id}" }
+  })
+}
+
 fn one_long_text() -> List<Element> {
   [Element { id: 0, role: :text_box, text: "word ".repeat(size) }]
 }
@@ -138,7 +149,9 @@ fn main() {
   try_page("crowded link", crowded_link())
   try_page("long table", table(9, 1))
   try_page("staircase of spans", table(1, 0xffff_ffff))
+  try_page("crowded header", crowded_header())
   try_page("one long text", one_long_text())
   read_through("long article", long_article(), size)
+  read_through("crowded header", crowded_header(), size - 3)
   read_through("long table", table(9, 1), size / 10 * 9)
 }
