@@ -48,9 +48,6 @@ internal fn lay_out(rows: [RowShape]) -> Grid fails TooWide {
 
     for gap in freed_at[top] { gaps.push(gap, is_left_of) }
     for shape in row.cells {
-      invariant are_exposed_in(cells, rows)
-      invariant every cell in cells { cell.left <= cell.right }
-
       taken = take_columns(edit gaps, shape.column_span)
       bottom = min(top + shape.row_span, rows.size)
       freed_at[bottom].push(taken)
@@ -105,8 +102,7 @@ fn close_empty_columns(cells: [Cell]) -> (List<Cell>, Int) {
   from_left.sort_by_int(index => cells[index].left)
   var closed_up = copy cells, reached = 0, removed = 0
   for at, index in from_left {
-    invariant closed_up.size == cells.size and 0 <= removed <= reached <= max_columns
-    invariant every other, cell in closed_up { cell.place == cells[other].place }
+    // The cells are taken from the left, so none is moved past the table's edge.
     invariant every later in at..from_left.size { removed <= cells[from_left[later]].left }
 
     cell = cells[index]

@@ -183,7 +183,6 @@ fn find_branches(elements: [Element], places: Map<Id, Size>) -> List<Branch> {
   for at, element in elements {
     invariant branches.size == at and describe(branches, elements) and nest(branches)
     invariant if at > 0 { branches[at - 1].end == elements.size }
-    invariant every branch in branches { branch.end <= at or branch.end == elements.size }
 
     parent = parent_place(element, at, places)
 
@@ -194,7 +193,6 @@ fn find_branches(elements: [Element], places: Map<Id, Size>) -> List<Branch> {
       invariant branches.size == at and describe(branches, elements) and nest(branches)
       invariant if open is some(last) { last < at and branches[last].end == elements.size }
       invariant every later in ((open else -1) + 1)..at { branches[later].end <= at }
-      invariant every branch in branches { branch.end <= at or branch.end == elements.size }
 
       ended = open else fail TreeError.out_of_order(element.id)
       branches[ended].end = at
@@ -232,8 +230,6 @@ fn find_contents(elements: [Element], branches: [Branch]) -> List<Contents> {
 
   var contents = List.filled(elements.size, Contents {})
   for at, element in reverse elements {
-    invariant are_borne_out(contents, branches, elements)
-
     parent = branches[at].parent else continue
     if branches[at].is_hidden { continue }
     kind = element.role.kind

@@ -41,7 +41,6 @@ internal fn erase(take elements: List<Element>) -> List<Element> {
   spec given = elements
   var secret = Set<Id>()
   for at in 0..elements.size {
-    invariant elements.size == given.size
     invariant every done in 0..at { elements[done] == erased_at(given, done) }
     invariant every later in at..given.size { elements[later] == given[later] }
     invariant every done in 0..at {

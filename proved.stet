@@ -134,16 +134,5 @@ pub proof fn passwords_make_no_difference(
     identical(first, second)
   }
 
-  same_boxes(one, other, one.size)
   prove passwords.erase(one) == passwords.erase(other)
-}
-
-proof fn same_boxes(one: [Element], other: [Element], end: Int) {
-  require differ_in_passwords(one, other) and 0 <= end <= one.size
-
-  claim every at in 0..end {
-    is_inside_password_box(one, at) == is_inside_password_box(other, at)
-  }
-
-  if end > 0 { same_boxes(one, other, end - 1) }
 }

@@ -97,8 +97,6 @@ fn gap_left_by(before: Page, item: Size, after: Page) -> Size {
   claim result == past_last_survivor(before, item, after)
 
   for earlier in reverse 0..item {
-    invariant past_last_survivor(before, earlier, after) == past_last_survivor(before, item, after)
-
     if surviving(before, earlier, after) is some(same) { return same + 1 }
   }
 

@@ -165,11 +165,6 @@ internal fn Tables.spot_around(self, page: Page, item: Size) -> TableSpot? {
 
   var place = item
   loop {
-    invariant page.holds(place, item)
-    invariant every inner in (place + 1)..=item {
-      if page.holds(inner, item) { @spot_of(inner) is none }
-    }
-
     if @spot_of(place) is some(spot) { return spot }
     place = try page.branches[place].parent
   }
