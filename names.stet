@@ -23,6 +23,8 @@ internal fn name(page: Page, at: Size) -> Text {
 
   claim terminates
   claim never panics
+
+  // This carries the claims of `name_sources` over to the name, whatever this body becomes.
   claim result == spell(page, name_sources(page, at))
 
   spell(page, name_sources(page, at))

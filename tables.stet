@@ -139,6 +139,8 @@ internal fn Tables.grid(self, table: Size) -> read Grid {
 internal fn Tables.headers_of(self, page: Page, at: TableSpot) -> List<Size> {
   proved require @fit(page) and @can_hold(page, at)
 
+  claim never panics
+  claim terminates
   claim every place in result { place < page.elements.size }
 
   @table(at.table).headers.of(page, at.spot.cell)
