@@ -161,9 +161,13 @@ pub fn Reader.run(edit self, command: Command) -> Response {
   // A jump passes over no target, and is only refused if there's none in that direction.
   claim if command is :next_of(target) { @jumped_ahead(old self, target, result) }
   claim if command is :previous_of(target) { @jumped_back(old self, target, result) }
-  claim if command is :go_to(id) { @went_to(id, result) }
+  claim if command is :go_to(id) | :focus(id) { @went_to(id, result) }
   claim if command is :cell(direction) { @moved_by_cell(old self, direction, result) }
-  claim if result.obstacle is not none { @position() == (old self).position() }
+
+  // The cursor stays put for a refusal, and for a command that isn't a move.
+  claim if result.obstacle is not none or command is :repeat | :where_am_i | :stop_editing {
+    @position() == (old self).position()
+  }
 
   // The outline is around the cursor, and is never on something hidden.
   claim if result.outline is some(id) { @is_in_exposed(id) } else { @position() is none }
