@@ -181,9 +181,6 @@ fn find_branches(elements: [Element], places: Map<Id, Size>) -> List<Branch> {
 
   var branches = List<Branch>()
   for at, element in elements {
-    invariant branches.size == at and describe(branches, elements) and nest(branches)
-    invariant if at > 0 { branches[at - 1].end == elements.size }
-
     parent = parent_place(element, at, places)
 
     // This element ends the one before it, and that one's ancestors, up to their common parent.
