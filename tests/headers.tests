@@ -115,6 +115,25 @@ test "a later header row replaces an earlier one, but not a title above both" {
     == ["Fares Month", "", "Night"]
 }
 
+fn hiding(id: Int, elements: [Element]) -> List<Element> {
+  elements.map(it => Element { ..it, is_hidden: it.id == id })
+}
+
+test "a section whose rows are hidden doesn't lend its header to the next" {
+  sections = table_of(["^Fruit+", "apple 1", "^Greens+", "leek 2"])
+  expect headers_heard(hiding(20, sections), [:go_to(42)]) == ["Greens"]
+}
+
+test "hiding one of a stack of headers leaves the others" {
+  stacked = table_of(["^Peak ^a", "^Single ^b", "^Adult ^c", "1 2"])
+  expect headers_heard(hiding(each(20, 21), stacked), [:go_to(41)]) == ["Peak Adult"]
+}
+
+test "a repeated header row that's hidden replaces nothing" {
+  repeated = table_of(["^Day", "1", "^Day", "2"])
+  expect headers_heard(hiding(30, repeated), [:go_to(41)]) == ["Day"]
+}
+
 test "two headers with the same words are still different headers" {
   expect headers_heard(table_of(["^Min ^Min", "1 2"]), [:go_to(21), :next]) == ["Min", "Min"]
 }
