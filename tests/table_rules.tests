@@ -1,6 +1,7 @@
 // Tries the rules about tables on random ones.
 import browse { Command, Direction, Element, PhraseKind, Reader, Response }
 import random
+import ./helpers
 import ./model { pick }
 import ./table_model { Area, Slot }
 
@@ -108,4 +109,43 @@ fn expect_arrival(page: [Element], response: Response, left: Area, reached: Area
   if row != left.rows[0] { coordinates.push("row {row + 1}") }
   if column != left.columns[0] { coordinates.push("column {column + 1}") }
   expect said(response, [:coordinate]).first_items(coordinates.size) == coordinates
+}
+
+// Returns a table in which nothing is hidden, and each cell has its own word.
+fn plain_table(edit rng: random.Rng) -> List<Element> {
+  var rows = List<Text>()
+  for y in 0..=rng.below(7) {
+    var row = Text()
+    for x in 0..rng.below(6) {
+      row.add(pick<Text>(edit rng, ["", "", "^", ">"]) + "r{y}c{x}")
+      row.add(pick<Text>(edit rng, [" ", " ", " ", " ", "+ ", "| "]))
+    }
+
+    rows.push(row)
+  }
+
+  helpers.table_of(rows.map(row => row[..]))
+}
+
+fn headers_at(page: [Element], cell: Int) -> List<Text> {
+  said(Reader.new(copy page).run(:go_to(cell)), [:header])
+}
+
+// This compares the package with itself, so that it can't share a mistake with the model.
+test "hiding data changes no cell's headers, and hiding a header takes no other away" (seed: u32) {
+  var rng = random.new(seed)
+  full = plain_table(edit rng)
+  for hidden in full[1..] {
+    page = full.map(it => Element { ..it, is_hidden: it.id == hidden.id })
+    gone =
+      page.filter(it => it.role is :column_header | :row_header and model.is_hidden(page, it.id))
+    for cell in page.filter(it => model.cells.has(it.role) and not model.is_hidden(page, it.id)) {
+      kept = headers_at(full, cell.id).filter(name => not gone.any(it => it.text == name))
+      now = headers_at(page, cell.id)
+
+      // A header may come back, if the one that replaced it has gone.
+      expect now.filter(name => gone.is_empty() or kept.has(name)) == kept
+      expect not gone.any(it => now.has(it.text))
+    }
+  }
 }
