@@ -32,7 +32,7 @@
 - A move by cell reads all of the cell, passes over holes, and keeps its column or row through a cell that spans several. In the direction of the move, it lands on the cell's first slot.
 - Moves by cell stay in one table until some other move lands on an item, even if they land on a nested table.
 - Hiding a cell or a row doesn't shift the others. Hidden rows, and columns that no exposed cell is in, aren't counted.
-- A hidden header only applies to a cell that lists it in `headers`.
+- A hidden header only applies to a cell that lists it in `headers`, and replaces no other. Apart from that, hiding a cell or a row changes no cell's headers.
 - A row span ends with its table, and a column span stops at a cell that hangs down from above.
 - A later header row replaces an earlier one over the same columns, and likewise for rows. Two headers with the same words are still different headers.
 - What was read of a header is forgotten when the cursor moves to another cell, even one nested inside it, and when an update speaks the current item.

@@ -15,11 +15,15 @@ internal data TooWide {}
 internal data CellShape { place: Size, row_span: Span, column_span: Span, is_hidden: Bool }
 internal data RowShape { cells: List<CellShape>, is_hidden: Bool }
 
-// `bottom` and `right` are just past the cell.
-internal data Cell { place: Size, top: Line, bottom: Line, left: Line, right: Line }
+// Where a cell would be if nothing were hidden. `bottom` and `right` are just past it.
+internal data Area { place: Size, top: Line, bottom: Line, left: Line, right: Line }
 
-// Only exposed cells are listed, in reading order. No two overlap.
-internal data Grid { rows: Int, columns: Int, cells: List<Cell> }
+// Where the user finds a cell, once the hidden rows and columns have been closed up.
+internal data Cell { place: Size, top: Line, bottom: Line, left: Line, right: Line, area: Area }
+
+// Both lists are in reading order, and no two of their entries overlap. `cells` has only the
+// exposed cells, while `areas` has them all.
+internal data Grid { rows: Int, columns: Int, cells: List<Cell>, areas: List<Area> }
 
 // A run of columns that no cell is using.
 data Gap { left: Line, right: Line } where left <= right
@@ -34,16 +38,26 @@ spec fn are_exposed_in(cells: [Cell], rows: [RowShape]) -> Bool {
   }
 }
 
+spec fn are_in(areas: [Area], rows: [RowShape]) -> Bool {
+  every area in areas {
+    any row in rows {
+      any shape in row.cells { shape.place == area.place }
+    }
+  }
+}
+
 // Hidden cells and rows are laid out with the rest, and only then closed up. Otherwise hiding one
 // would slide its neighbors under the wrong headers.
 internal fn lay_out(rows: [RowShape]) -> Grid fails TooWide {
-  claim if succeeds { are_exposed_in(result.cells, rows) }
+  claim if succeeds {
+    are_exposed_in(result.cells, rows) and are_in(result.areas, rows)
+  }
 
   exposed_above = count_exposed_above(rows)
   var gaps = Heap.of([Gap { left: 0, right: max_columns }], is_left_of)
-  var freed_at = List.filled(rows.size + 1, List<Gap>()), cells = List<Cell>()
+  var freed_at = List.filled(rows.size + 1, List<Gap>()), cells = List<Cell>(), areas = List<Area>()
   for top, row in rows {
-    invariant are_exposed_in(cells, rows)
+    invariant are_exposed_in(cells, rows) and are_in(areas, rows)
     invariant every cell in cells { cell.left <= cell.right }
 
     for gap in freed_at[top] { gaps.push(gap, is_left_of) }
@@ -51,6 +65,8 @@ internal fn lay_out(rows: [RowShape]) -> Grid fails TooWide {
       taken = take_columns(edit gaps, shape.column_span)
       bottom = min(top + shape.row_span, rows.size)
       freed_at[bottom].push(taken)
+      area = Area { place: shape.place, top, bottom, left: taken.left, right: taken.right }
+      areas.push(area)
       if shape.is_hidden { continue }
       cells.push(Cell {
         place: shape.place,
@@ -58,12 +74,13 @@ internal fn lay_out(rows: [RowShape]) -> Grid fails TooWide {
         bottom: exposed_above[bottom],
         left: taken.left,
         right: taken.right,
+        area,
       })
     }
   }
 
   (closed_up, columns) = close_empty_columns(cells)
-  Grid { rows: exposed_above[rows.size], columns, cells: closed_up }
+  Grid { rows: exposed_above[rows.size], columns, cells: closed_up, areas }
 }
 
 // Counts the exposed rows above each row, and then in the whole table.

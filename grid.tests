@@ -51,7 +51,9 @@ test "hiding a cell or a row leaves the others under their own headers" {
 test "the largest spans take no room" {
   grid = lay_out([row([shape(1, 0xffff_ffff, 0xffff_ffff), shape(2)]), row([shape(3)])])
   expect grid.rows == 2 and grid.columns == 0x1_0000_0000
-  expect grid.cells[2] == Cell { place: 3, top: 1, bottom: 2, left: 0xffff_ffff, right: 1 << 32 }
+  area = Area { place: 3, top: 1, bottom: 2, left: 0xffff_ffff, right: 1 << 32 }
+  expect grid.cells[2]
+    == Cell { place: 3, top: 1, bottom: 2, left: 0xffff_ffff, right: 1 << 32, area }
 }
 
 test "a cell is refused once the last column has been taken" {

@@ -1,12 +1,15 @@
 // Finds the headers of a table's cells, much as HTML does.
-import ./grid { Cell }
+//
+// They're found in the table as it would be if nothing were hidden. Closing up a section's hidden
+// rows would stack its header on the next section's, and both would apply.
+import ./grid { Area, Cell }
 import ./page { Page }
 
-// A table's exposed header cells, nearest to its far edge first. The row headers are transposed, so
+// A table's header cells, nearest to its far edge first. The row headers are transposed, so
 // that one search upward serves for both kinds.
-internal type Headers { of_columns: List<Cell>, of_rows: List<Cell> }
+internal type Headers { of_columns: List<Area>, of_rows: List<Area> }
 
-spec fn are_on(cells: [Cell], page: Page) -> Bool {
+spec fn are_on(cells: [Area], page: Page) -> Bool {
   every cell in cells { cell.place < page.elements.size }
 }
 
@@ -14,7 +17,7 @@ internal spec fn Headers.fit(self, page: Page) -> Bool {
   are_on(@of_columns, page) and are_on(@of_rows, page)
 }
 
-internal fn Headers.new(page: Page, cells: [Cell]) -> Headers {
+internal fn Headers.new(page: Page, cells: [Area]) -> Headers {
   proved require are_on(cells, page)
 
   claim result.fit(page)
@@ -24,11 +27,11 @@ internal fn Headers.new(page: Page, cells: [Cell]) -> Headers {
   Headers { of_columns: lowest_first(of_columns), of_rows: lowest_first(of_rows) }
 }
 
-fn transposed(cell: Cell) -> Cell {
-  Cell { place: cell.place, top: cell.left, bottom: cell.right, left: cell.top, right: cell.bottom }
+fn transposed(cell: Area) -> Area {
+  Area { place: cell.place, top: cell.left, bottom: cell.right, left: cell.top, right: cell.bottom }
 }
 
-fn lowest_first(cells: [Cell]) -> List<Cell> { cells.sorted_by(cell => (-cell.bottom, -cell.left)) }
+fn lowest_first(cells: [Area]) -> List<Area> { cells.sorted_by(cell => (-cell.bottom, -cell.left)) }
 
 // Returns the places of the headers that a cell names. If it names none that exist, they're the row
 // headers to its left and then the column headers above it, outermost first.
@@ -41,14 +44,17 @@ internal fn Headers.of(self, page: Page, cell: Cell) -> List<Size> {
   named = element.headers.filter_map(id => page.place_of(id)).filter(place => place != cell.place)
   if not named.is_empty() { return named }
 
-  headers_above(@of_rows, transposed(cell), element.role is :row_header)
-    + headers_above(@of_columns, cell, element.role is :column_header)
+  headers_above(page, @of_rows, transposed(cell.area), element.role is :row_header)
+    + headers_above(page, @of_columns, cell.area, element.role is :column_header)
 }
 
 // Headers that are stacked with nothing between them all apply. But once the search has passed a
 // data cell, a header is replaced by any nearer one over the same columns, as happens when a long
-// table repeats its header row.
-fn headers_above(headers: [Cell], cell: Cell, is_header: Bool) -> List<Size> {
+// table repeats its header row. A hidden header holds its stack together, but doesn't apply, and
+// replaces nothing.
+fn headers_above(page: Page, headers: [Area], cell: Area, is_header: Bool) -> List<Size> {
+  proved require are_on(headers, page)
+
   claim every place in result {
     any header in headers { header.place == place }
   }
@@ -67,7 +73,10 @@ fn headers_above(headers: [Cell], cell: Cell, is_header: Bool) -> List<Size> {
     }
 
     stack_top = min(stack_top, header.top)
-    if replaced.has((header.left, header.right)) { continue }
+    if page.branches[header.place].is_hidden or replaced.has((header.left, header.right)) {
+      continue
+    }
+
     stack.push((header.left, header.right))
     found.push(header.place)
   }

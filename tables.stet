@@ -79,13 +79,15 @@ fn Table.new(page: Page, place: Size) -> Table fails TreeError {
 
   rows = parts(page, place, role => role is :row).map(row => row_shape(page, row))
   laid_out = grid.lay_out(rows) catch _ { fail TreeError.table_too_wide(page.elements[place].id) }
-  Table { headers: Headers.new(page, laid_out.cells), grid: laid_out }
+  Table { headers: Headers.new(page, laid_out.areas), grid: laid_out }
 }
 
 fn row_shape(page: Page, row: Size) -> RowShape {
   proved require row < page.elements.size and page.whole_item(row) is none
 
-  claim every shape in result.cells { shape.is_hidden or is_open_cell(page, shape.place) }
+  claim every shape in result.cells {
+    shape.place < page.elements.size and (shape.is_hidden or is_open_cell(page, shape.place))
+  }
 
   cells = parts(page, row, role => role.kind is :cell).map(place => CellShape {
     place,

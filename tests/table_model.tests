@@ -64,6 +64,18 @@ pub fn areas(page: [Element]) -> Map<Int, Area> {
   found
 }
 
+// Returns the area of each of a table's cells, as it would be if nothing were hidden.
+fn full_areas(page: [Element], table: Int) -> Map<Int, Area> {
+  var found = Map<Int, Area>()
+  for (x, y), cell in fill_slots(page, parts(page, table).filter(it => it.role is :row)) {
+    edit area = found.get_or_insert(cell.id, Area { cell, table, rows: [], columns: [] })
+    area.rows.push_unique(y)
+    area.columns.push_unique(x)
+  }
+
+  found
+}
+
 // Returns the outermost tables, rows and cells inside an element.
 fn parts(page: [Element], parent: Int) -> List<Element> {
   var found = List<Element>()
@@ -98,21 +110,24 @@ fn fill_slots(page: [Element], rows: [Element]) -> Map<(Int, Int), Element> {
 pub fn headers_of(page: [Element], areas: Map<Int, Area>, area: Area) -> List<Int> {
   listed = area.cell.headers.filter(id => id != area.cell.id and page.any(it => it.id == id))
   if not listed.is_empty() { return listed }
-  others = areas.values().filter(it => it.table == area.table)
-  headers_above(others.map(turned), turned(area), :row_header)
-    + headers_above(others, area, :column_header)
+  full = full_areas(page, area.table)
+  (others, own, exposed) = (full.values(), full[area.cell.id], areas.keys())
+  headers_above(others.map(turned), turned(own), :row_header, exposed)
+    + headers_above(others, own, :column_header, exposed)
 }
 
 fn turned(area: Area) -> Area { Area { ..area, rows: area.columns, columns: area.rows } }
 
 // A header is replaced by a later one over the same columns, if a row without headers is between.
-fn headers_above(others: [Area], area: Area, role: Role) -> List<Int> {
+// A hidden one neither applies nor replaces another.
+fn headers_above(others: [Area], area: Area, role: Role, exposed: [Int]) -> List<Int> {
   above = others.filter(it => {
     it.cell.role == role and it.rows[0] < area.rows[0] and it.columns.any(x => area.columns.has(x))
   })
 
-  later = if area.cell.role == role { above + [area] } else { above }
-  kept = above.filter(header => not later.any(other => {
+  shown = above.filter(it => exposed.has(it.cell.id))
+  later = if area.cell.role == role { shown + [area] } else { shown }
+  kept = shown.filter(header => not later.any(other => {
     between = List.filled_by(other.rows[0], y => y).filter(y => y > header.rows[0])
     other.columns == header.columns and between.any(y => not above.any(it => it.rows.has(y)))
   }))
