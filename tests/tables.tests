@@ -31,6 +31,14 @@ test "the cursor keeps its column through a wide cell, and over a hole" {
   ]
 }
 
+test "editing a field in a wide cell doesn't cost the cursor its column" {
+  elements = table_of(["a b", "+", "c d"])
+  var reader =
+    Reader.new(elements[..6] + [Element { id: 2, parent: 21, role: :text_box }] + elements[6..])
+  _ = hear(edit reader, [:go_to(12), :cell(:down), :activate, :focus(2), :stop_editing])
+  expect reader.run(:cell(:down)).outline == 32
+}
+
 test "the cursor keeps its row through a tall cell" {
   var reader = Reader.new(table_of(["a tall| b", "c d"]))
   _ = reader.run(:go_to(21))

@@ -100,6 +100,37 @@ test "the cursor keeps its column in a wide cell" {
   expect reader.run(:cell(:down)).outline == 32
 }
 
+test "the cursor keeps its column in a wide cell, when a row is added above" {
+  elements = table_of(["a b", "wide+", "c d"])
+  var reader = Reader.new(elements)
+  _ = hear(edit reader, [:go_to(12), :cell(:down)])
+  _ = reader.update(elements[..1] + [Element { id: 2, parent: 1, role: :row }] + elements[1..])
+  expect reader.run(:cell(:down)).outline == 32
+}
+
+test "the cursor keeps its row in a tall cell, when a row is added above" {
+  elements = table_of(["a tall| b", "c d"])
+  var reader = Reader.new(elements)
+  _ = hear(edit reader, [:go_to(21), :cell(:right)])
+  _ = reader.update(elements[..1] + [Element { id: 2, parent: 1, role: :row }] + elements[1..])
+  expect reader.run(:cell(:right)).outline == 22
+}
+
+test "the cursor keeps its column in a wide cell, when what it's on there is replaced" {
+  elements = table_of(["a b", "+", "c d"])
+  var reader = Reader.new(elements)
+  _ = hear(edit reader, [:go_to(12), :cell(:down)])
+  _ = reader.update(elements[..6] + [Element { id: 2, parent: 21, role: :link }] + elements[6..])
+  expect reader.run(:cell(:down)).outline == 32
+}
+
+test "the cursor goes to a cell's first column, if its own has gone" {
+  var reader = Reader.new(table_of(["a b c", "wide++", "d e f"]))
+  _ = hear(edit reader, [:go_to(13), :cell(:down)])
+  _ = reader.update(table_of(["a b c", "wide+", "d e f"]))
+  expect reader.run(:cell(:down)).outline == 31
+}
+
 test "an update that's refused changes nothing" {
   var reader = Reader.new(texts([1, 2]))
   _ = reader.run(:next)
