@@ -137,6 +137,13 @@ pub type Direction = up | down | left | right
 // reached keeps the cursor in its own column or row as it passes through.
 internal data Spot { cell: Cell, row: Line, column: Line }
 
+// The spot is as far down and across its cell as an earlier one was, if the cell reaches that far.
+internal spec fn Spot.is_like(self, was: Spot) -> Bool {
+  (down, across) = (was.row - was.cell.top, was.column - was.cell.left)
+  (if 0 <= down < @cell.bottom - @cell.top { @row == @cell.top + down })
+    and (if 0 <= across < @cell.right - @cell.left { @column == @cell.left + across })
+}
+
 // A cell that's in line with a spot, and wholly to one side of the spot's own cell.
 spec fn Spot.faces(self, direction: Direction, other: Cell) -> Bool {
   match direction {

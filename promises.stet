@@ -1,5 +1,14 @@
-// What the commands promise, in the terms that the claims on `Reader.run` use.
+// What commands and updates promise, in the terms that their claims use.
 part of reader
+
+// A command isn't a move if it's refused, or only confirms the focus of the field being edited.
+spec fn Reader.is_move(self, command: Command, answer: Response) -> Bool {
+  answer.obstacle is none and match command {
+    :repeat | :where_am_i | :activate | :stop_editing => false
+    :focus(id) => @keys_go_to() != id
+    else => true
+  }
+}
 
 // Each of these compares a reader with what it was before a command.
 spec fn Reader.jumped_ahead(self, before: Reader, target: Target, answer: Response) -> Bool {
@@ -82,6 +91,18 @@ spec fn Reader.moved_by_cell(self, before: Reader, direction: Direction, answer:
     and grid.is_step(start.spot, direction, end.spot)
     and @page.starts_with(end.spot.cell.place, @item_place())
     and answer.outline == @page.elements[end.spot.cell.place].id
+}
+
+// If the cursor is still in the cell that a move by cell took it to, it's in the same part of it.
+spec fn Reader.kept_slot(self, before: Reader) -> Bool {
+  was = before.cursor?.spot?.spot else return true
+  place = recovery.new_place(before.page, was.cell.place, @page) else return true
+  if not @page.holds(place, @item_place()) { return true }
+  now = @tables.spot_of(place) else return true
+  @table_spot() is some(kept)
+    and kept.table == now.table
+    and kept.spot.cell == now.spot.cell
+    and kept.spot.is_like(was)
 }
 
 spec fn Reader.announced_headers(self, before: Reader, answer: Response) -> Bool {

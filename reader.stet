@@ -169,6 +169,9 @@ pub fn Reader.run(edit self, command: Command) -> Response {
     @position() == (old self).position()
   }
 
+  // Only a move changes where the next move by cell starts from.
+  claim if not (old self).is_move(command, result) { @table_spot() == (old self).table_spot() }
+
   // The outline is around the cursor, and is never on something hidden.
   claim if result.outline is some(id) { @is_in_exposed(id) } else { @position() is none }
 

@@ -26,7 +26,7 @@ internal spec fn stands_for(before: Page, item: Int, after: Page, found: Int) ->
     }
 }
 
-spec fn new_place(before: Page, at: Int, after: Page) -> Size? {
+internal spec fn new_place(before: Page, at: Int, after: Page) -> Size? {
   if not 0 <= at < before.elements.size or is_within_hidden(before.elements, at) { return none }
   same = try after.place_of(before.elements[at].id)
   if is_within_hidden(after.elements, same) { none } else { same }

@@ -29,6 +29,9 @@ pub fn Reader.update(edit self, take elements: List<Element>) -> Response fails 
       and recovery.stands_for((old self).page, (old self).item_place(), @page, @item_place())
   }
 
+  // It keeps its row and column, even if the table has changed around them.
+  claim if succeeds { @kept_slot(old self) }
+
   // Just the headers that changed are announced, as they are on a move.
   claim if succeeds {
     @announced_headers(old self, result)
