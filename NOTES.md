@@ -30,6 +30,7 @@
 - From a whole item, the next word is its first, and the previous word is the last of the item before. An item without words counts as one word.
 - Words end at spaces, and after punctuation other than a period, a comma, a colon, an underscore or an apostrophe. Punctuation and signs are kept. There's no dictionary, so Chinese and Thai go by character.
 - A move by cell reads all of the cell, passes over holes, and keeps its column or row through a cell that spans several. In the direction of the move, it lands on the cell's first slot.
+- An update that leaves the cursor in the same cell keeps it as far down and across that cell as it was. If the cell no longer reaches that far, it goes to the cell's first row or column.
 - Moves by cell stay in one table until some other move lands on an item, even if they land on a nested table.
 - Hiding a cell or a row doesn't shift the others. Hidden rows, and columns that no exposed cell is in, aren't counted.
 - A hidden header only applies to a cell that lists it in `headers`, and replaces no other. Apart from that, hiding a cell or a row changes no cell's headers.

@@ -2,9 +2,10 @@
 part of reader
 
 fn Reader.activate(edit self) -> Response {
-  item = @cursor?.item else return @refuse(:nothing_to_activate)
+  cursor = @cursor else return @refuse(:nothing_to_activate)
+  item = cursor.item
   if @page.is_editable(item) {
-    @cursor = Cursor { item, is_editing: true }
+    @cursor = Cursor { ..cursor, word: none, is_editing: true }
     return Response { ..@respond([]), action: :focus(@page.elements[item].id) }
   }
 

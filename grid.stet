@@ -144,6 +144,19 @@ internal spec fn Spot.is_like(self, was: Spot) -> Bool {
     and (if 0 <= across < @cell.right - @cell.left { @column == @cell.left + across })
 }
 
+// Returns the same slot of a cell that has been laid out again. If the cell no longer has that row
+// or column, its first one is used.
+internal fn Spot.carried_to(self, cell: Cell) -> Spot {
+  claim result.cell == cell and result.is_like(self)
+
+  (down, across) = (@row - @cell.top, @column - @cell.left)
+  Spot {
+    cell,
+    row: if 0 <= down < cell.bottom - cell.top { cell.top + down } else { cell.top },
+    column: if 0 <= across < cell.right - cell.left { cell.left + across } else { cell.left },
+  }
+}
+
 // A cell that's in line with a spot, and wholly to one side of the spot's own cell.
 spec fn Spot.faces(self, direction: Direction, other: Cell) -> Bool {
   match direction {

@@ -94,12 +94,12 @@ spec fn Reader.moved_by_cell(self, before: Reader, direction: Direction, answer:
 }
 
 // If the cursor is still in the cell that a move by cell took it to, it's in the same part of it.
-spec fn Reader.kept_slot(self, before: Reader) -> Bool {
+spec fn Reader.keeps_slot(self, before: Reader, item: Int, spot: TableSpot?) -> Bool {
   was = before.cursor?.spot?.spot else return true
   place = recovery.new_place(before.page, was.cell.place, @page) else return true
-  if not @page.holds(place, @item_place()) { return true }
+  if not @page.holds(place, item) { return true }
   now = @tables.spot_of(place) else return true
-  @table_spot() is some(kept)
+  spot is some(kept)
     and kept.table == now.table
     and kept.spot.cell == now.spot.cell
     and kept.spot.is_like(was)

@@ -2,7 +2,7 @@
 part moving, editing, updating, promises
 
 import ./element { Element, Id }
-import ./grid { Direction, Spot }
+import ./grid { Direction }
 import ./names
 import ./page { Page, TreeError, is_within_disabled, is_within_hidden }
 import ./passwords { is_erased }

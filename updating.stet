@@ -30,7 +30,7 @@ pub fn Reader.update(edit self, take elements: List<Element>) -> Response fails 
   }
 
   // It keeps its row and column, even if the table has changed around them.
-  claim if succeeds { @kept_slot(old self) }
+  claim if succeeds { @keeps_slot(old self, @item_place(), @cursor?.spot) }
 
   // Just the headers that changed are announced, as they are on a move.
   claim if succeeds {
@@ -68,13 +68,8 @@ fn Reader.take_over(edit self, before: Reader) -> Response {
 
   is_same = @page.elements[item].id == before.page.elements[cursor.item].id
   is_editing = is_same and cursor.is_editing and @page.is_editable(item)
-  @cursor = if is_same {
-    word = kept_word(before.page, cursor, @page, item)
-    Cursor { item, word, is_editing, spot: @kept_spot(before, item) }
-  } else {
-    Cursor { item }
-  }
-
+  word = if is_same { kept_word(before.page, cursor, @page, item) } else { none }
+  @cursor = Cursor { item, word, is_editing, spot: @kept_spot(before, item) }
   @around = before.around
   changes = @around.move_to(@page, @tables, item)
 
@@ -96,17 +91,17 @@ fn kept_word(before: Page, cursor: Cursor, after: Page, item: Size) -> Size? {
   if words.of_item(after, item).first_items(word + 1) == read_so_far { word } else { none }
 }
 
-// The cursor keeps its slot if its cell is still around it, and still covers that slot.
+// The cursor keeps its slot if its cell is still around it.
 fn Reader.kept_spot(self, before: Reader, item: Size) -> TableSpot? {
   claim if result is some(spot) {
     @tables.can_hold(@page, spot) and @page.holds(spot.spot.cell.place, item)
   }
 
+  claim @keeps_slot(before, item, result)
+
   was = (try before.cursor?.spot).spot
   place = try recovery.surviving(before.page, was.cell.place, @page)
   if not place <= item < @page.branches[place].end { return none }
   now = try @tables.spot_of(place)
-  cell = now.spot.cell
-  is_covered = cell.top <= was.row < cell.bottom and cell.left <= was.column < cell.right
-  if is_covered { TableSpot { ..now, spot: Spot { ..was, cell } } } else { now }
+  TableSpot { ..now, spot: was.carried_to(now.spot.cell) }
 }
