@@ -82,6 +82,39 @@ test "a header that an update has just spoken isn't repeated" {
   expect hear(edit reader, [:next]) == ["column 2, 30"]
 }
 
+// The cursor is on York's adult fare.
+fn on_a_fare() -> Reader {
+  var reader = Reader.new(fares())
+  _ = reader.run(:go_to(22))
+  reader
+}
+
+// A toolkit that sorts or pages a table may keep its elements, and give them new words.
+fn with_first_row(row: Str) -> List<Element> { table_of(["^To ^Adult ^Child", row, ">Hull 20 10"]) }
+
+test "an update that speaks the cell also announces a header that it has reworded" {
+  var reader = on_a_fare()
+  expect reader.update(with_first_row(">Bath 50 25")).speech() == "Bath, 50"
+  expect hear(edit reader, [:cell(:right)]) == ["column 3, Child, 25"]
+}
+
+test "otherwise a reworded header doesn't interrupt, and waits for the next move" {
+  var reader = on_a_fare()
+  for _ in 0..2 {
+    expect reader.update(with_first_row(">Bath 30 25")).phrases.is_empty()
+  }
+
+  expect hear(edit reader, [:repeat, :next_word, :cell(:right), :cell(:left)])
+    == ["30", "30", "column 3, Bath, Child, 25", "column 2, Adult, 30"]
+}
+
+test "a reworded header isn't announced if it's changed back, or the user has asked for it" {
+  var reader = on_a_fare()
+  _ = reader.update(with_first_row(">Bath 30 15"))
+  _ = if each(false, true) { reader.update(fares()) } else { reader.run(:where_am_i) }
+  expect hear(edit reader, [:cell(:right)]) == ["column 3, Child, 15"]
+}
+
 test "only a cell counts as a header that the cursor has stepped off" {
   elements = table_of(["+"]) + [
     Element { id: 2, parent: 11, role: :group, text: "Pounds", label: "Pounds" },
