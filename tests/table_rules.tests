@@ -10,23 +10,29 @@ fn said(response: Response, kinds: [PhraseKind]) -> List<Text> {
 }
 
 // What the user knows of the table that they're in.
-type Listener { cells: List<Int> = [], headers: List<Int> = [], words_read: List<Text> = [] }
+type Listener {
+  cells: List<Int> = [],
+  headers: Map<Int, Text> = Map(),  // Each one's name, as the user last heard it.
+  words_read: List<Text> = [],
+}
 
+// A header's new words are only due once the cursor lands on an item.
 fn Listener.expect_changed_headers(
   edit self,
   reader: Reader,
   page: [Element],
   areas: Map<Int, Area>,
   response: Response,
+  has_landed: Bool,
 ) {
   around = table_model.cells_around(page, areas, response.position?.element)
-  var headers = List<Int>(), changed = List<Text>()
+  var headers = Map<Int, Text>(), changed = List<Text>()
   for id in around.flat_map(area => table_model.headers_of(page, areas, area)) {
-    headers.push_unique(id)
+    name = reader.name_of(id) else panic("a header is on the page")
+    headers[id] = if has_landed { name } else { @headers.get(id) else name }
   }
 
-  for id in headers.filter(it => not @headers.has(it)) {
-    name = reader.name_of(id) else panic("a header is on the page")
+  for id, name in headers.filter((id, name) => @headers.get(id) != name) {
     was_just_read = @cells.has(id) and name.words().all(word => @words_read.any(it => it == word))
     if name != "" and not was_just_read { changed.push(name) }
   }
@@ -39,6 +45,10 @@ fn Listener.expect_changed_headers(
 
 fn words_in(response: Response) -> List<Text> {
   said(response, [:name, :value, :word]).join(" ").words().map(word => Text(word))
+}
+
+fn describes_an_item(response: Response) -> Bool {
+  not said(response, [:name, :role, :value]).is_empty()
 }
 
 test "a walk around changing tables announces each header that changed, and no other" (seed: u32) {
@@ -55,15 +65,18 @@ test "a walk around changing tables announces each header that changed, and no o
         model.random_command(edit rng),
       ])
 
+      was_on = reader.position()?.element
       response = reader.run(command)
-      listener.expect_changed_headers(reader, page, areas, response)
+      has_landed = response.position?.element != was_on
+        or (describes_an_item(response) and command is not :repeat)
+      listener.expect_changed_headers(reader, page, areas, response, has_landed)
       listener.words_read.append(words_in(response))
     }
 
     page = model.changed_page(edit rng, original)
     areas = table_model.areas(page)
     response = reader.update(page)
-    listener.expect_changed_headers(reader, page, areas, response)
+    listener.expect_changed_headers(reader, page, areas, response, describes_an_item(response))
     if not words_in(response).is_empty() { listener.words_read = words_in(response) }
   }
 }
