@@ -3,7 +3,7 @@
 ## Open questions
 - SPEC.md doesn't say what an "item" is. Here it's a control, an image, a separator, a heading, a link, a cell or a piece of text, and README.md says when one of those is read as part of another.
 - SPEC.md doesn't say whether a header has "changed" when the cursor steps from the header itself into a cell under it. Here it hasn't, if every word of its name has been read since the cursor came into it. Otherwise it's announced in full.
-- SPEC.md doesn't say whether a header has "changed" when an update rewords it while the cursor is in a cell under it. Here it hasn't, so that a counter in a header doesn't keep interrupting. `:where_am_i` gives its new words.
+- SPEC.md doesn't say when to announce a header that an update rewords while the cursor is in a cell under it. Here it waits until a move lands on an item, or an update speaks one, so that a counter in a header doesn't keep interrupting. So a user who presses a row's Delete button without moving isn't told that the row is now another. The alternative is to announce it at once.
 - SPEC.md names no language. Roles, states and notices are spoken in English.
 
 ## Rules that must always hold

@@ -18,18 +18,39 @@ spec fn Surroundings.has_read(self, header: Id, name: Text) -> Bool {
     and words.are_all_in(name, @read_in_cell)
 }
 
-// The names of the headers that have changed, each once.
-internal spec fn Surroundings.changed(self, page: Page, headers: [Header]) -> [Phrase] {
-  claim if every header in headers { include(headers_of(@frames), header.id) } { result.size == 0 }
-
+// The names of the headers that have changed, each once. One has changed if it didn't apply before,
+// or, unless this is quiet, if the user knows it by other words.
+internal spec fn Surroundings.changed(
+  self,
+  page: Page,
+  headers: [Header],
+  is_quiet: Bool,
+) -> [Phrase] {
   last = headers.last() else return []
   earlier = headers[..headers.size - 1]
-  announced = @changed(page, earlier)
-  if include(headers_of(@frames), last.id) or include(earlier, last.id) { return announced }
-  if last.place >= page.elements.size { return announced }
+  announced = @changed(page, earlier, is_quiet)
+  if include(earlier, last.id) or last.place >= page.elements.size { return announced }
   name = names.name(page, last.place)
+  if @heard.get(last.id) is some(known) and (is_quiet or known == name) { return announced }
   if name.is_empty() or @has_read(last.id, name) { return announced }
   announced + [Phrase { kind: :header, text: name }]
+}
+
+// The user then knows just these headers, each by its present name unless that was held back.
+internal spec fn Surroundings.learn(
+  self,
+  heard: Map<Id, Text>,
+  page: Page,
+  headers: [Header],
+  is_quiet: Bool,
+) -> Bool {
+  (every id: Id { heard.has(id) == include(headers, id) }) and every id, name in heard {
+    if is_quiet and @heard.get(id) is some(known) {
+      name == known
+    } else {
+      page.place_of(id) is some(at) and name == names.name(page, at)
+    }
+  }
 }
 
 // Nothing counts as read unless it has been spoken since the cursor came into its cell.
@@ -63,10 +84,4 @@ spec fn Frame.is_true_to(self, page: Page, tables: Tables) -> Bool {
   @cell is some(cell)
     and tables.fit(page)
     and cell.headers.map(header => header.place) == tables.headers_of(page, found)
-}
-
-spec fn are_ids_of(ids: Set<Id>, some_headers: [Header], more_headers: [Header]) -> Bool {
-  every id: Id {
-    ids.has(id) == (include(some_headers, id) or include(more_headers, id))
-  }
 }

@@ -105,6 +105,28 @@ spec fn Reader.keeps_slot(self, before: Reader, item: Int, spot: TableSpot?) -> 
     and kept.spot.is_like(was)
 }
 
-spec fn Reader.announced_headers(self, before: Reader, answer: Response) -> Bool {
-  headers_among(answer.phrases) == before.around.changed(@page, headers_of(@around.frames))
+spec fn Reader.announced_headers(
+  self,
+  known: Surroundings,
+  answer: Response,
+  is_quiet: Bool,
+) -> Bool {
+  headers = headers_of(@around.frames)
+  headers_among(answer.phrases) == known.changed(@page, headers, is_quiet)
+    and known.learn(@around.heard, @page, headers, is_quiet)
+}
+
+// Every move lands on an item, apart from one between the words of the same item.
+spec fn Reader.landed(self, before: Reader, command: Command, answer: Response) -> Bool {
+  before.is_move(command, answer)
+    and (command is not :next_word | :previous_word or @item_place() != before.item_place())
+}
+
+// An update doesn't speak the cursor's item if it's being edited, or would sound just as it did.
+spec fn Reader.is_quiet_after(self, before: Reader) -> Bool {
+  was = before.cursor else return false
+  now = @cursor else return false
+  now.is_editing
+    or (@position()?.element == before.position()?.element
+      and speech.describe_item(@page, now.item) == speech.describe_item(before.page, was.item))
 }

@@ -51,7 +51,7 @@ pub type Reader {
   claim if @cursor is some(cursor) {
     can_hold(@page, @tables, cursor) and surround(@around.frames, @page, @tables, cursor.item)
   } else {
-    @around.frames.is_empty()
+    @around.frames.is_empty() and @around.heard.is_empty()
   }
 
 // The place of the cursor's item, or -1 while it's ahead of the first.
@@ -176,7 +176,16 @@ pub fn Reader.run(edit self, command: Command) -> Response {
   claim if result.outline is some(id) { @is_in_exposed(id) } else { @position() is none }
 
   // Just the headers that changed are announced, unless the user asks for them all.
-  claim if command is not :where_am_i { @announced_headers(old self, result) }
+  claim if @landed(old self, command, result) {
+    @announced_headers((old self).around, result, false)
+  } else if command is :where_am_i {
+    @announced_headers(Surroundings.new(), result, false)
+  } else {
+    headers_among(result.phrases).size == 0
+      and @around.frames == (old @around).frames
+      and identical(@around.heard, (old @around).heard)
+  }
+
   claim @around.has_only_read((old self).around, result.phrases)
 
   // Only the user's own choice sends keys to a control, and they can always be taken back.
@@ -236,8 +245,10 @@ fn Reader.carry_out(edit self, command: Command) -> Response {
     :cell(direction) => @move_by_cell(direction)
     :go_to(id) => @jump(@find(id), :not_exposed)
     :repeat => @repeat([])
-    :where_am_i =>
-      @repeat(surroundings.describe_change(@page, @tables, Surroundings.new(), @around.frames))
+    :where_am_i => {
+      preface = @around.describe_all(@page, @tables)
+      @repeat(preface)
+    }
     :activate => @activate()
     :focus(id) => @follow_focus(id)
     :stop_editing => {
@@ -252,7 +263,8 @@ fn Reader.arrive(edit self, cursor: Cursor) -> List<Phrase> {
   proved require can_hold(@page, @tables, cursor)
 
   claim @cursor == cursor and identical(@page, old @page) and identical(@tables, old @tables)
-  claim headers_among(result) == (old @around).changed(@page, headers_of(@around.frames))
+  claim headers_among(result) == (old @around).changed(@page, headers_of(@around.frames), false)
+  claim (old @around).learn(@around.heard, @page, headers_of(@around.frames), false)
   claim @around.has_only_read(old @around, [])
 
   @cursor = cursor

@@ -20,6 +20,10 @@ internal data Header { place: Size, id: Id }
 internal type Surroundings {
   internal readonly frames: List<Frame> = [],
 
+  // The headers of those frames, each with the name that the user knows it by. An update may have
+  // reworded it since.
+  internal readonly heard: Map<Id, Text> = Map(),
+
   // What has been read since the cursor came into its cell. If that's a header, this decides
   // whether it still has to be announced.
   internal readonly read_in_cell: Set<Text> = Set(),
@@ -27,28 +31,45 @@ internal type Surroundings {
 
 internal fn Surroundings.new() -> Surroundings { Surroundings {} }
 
-// Says what changes on the way to an item. The surroundings may be those of an earlier page.
+// Says what changes on the way to an item. The surroundings may be those of an earlier page. If
+// it's quiet, a header that has only been reworded is left for a later move.
 internal fn Surroundings.move_to(
   edit self,
   page: Page,
   tables: Tables,
   item: Size,
+  is_quiet: Bool = false,
 ) -> List<Phrase> {
   proved require tables.fit(page) and page.has_item_at(item)
 
   claim are_on(@frames, page) and surround(@frames, page, tables, item)
-  claim headers_among(result) == (old self).changed(page, headers_of(@frames))
+  claim headers_among(result) == (old self).changed(page, headers_of(@frames), is_quiet)
+  claim (old self).learn(@heard, page, headers_of(@frames), is_quiet)
   claim @has_only_read(old self, [])
 
   frames = frames_around(page, tables, item)
-  changes = describe_change(page, tables, self, frames)
+  (changes, heard) = describe_change(page, tables, self, frames, is_quiet)
   if innermost_cell(frames) != innermost_cell(@frames) { @read_in_cell.clear() }
   @frames = frames
+  @heard = heard
   changes
 }
 
+// Says all that's around the cursor, whatever the user has been told.
+internal fn Surroundings.describe_all(edit self, page: Page, tables: Tables) -> List<Phrase> {
+  proved require tables.fit(page) and are_on(@frames, page)
+
+  claim @frames == old @frames and identical(@read_in_cell, old @read_in_cell)
+  claim headers_among(result) == Surroundings.new().changed(page, headers_of(@frames), false)
+  claim Surroundings.new().learn(@heard, page, headers_of(@frames), false)
+
+  (phrases, heard) = describe_change(page, tables, Surroundings.new(), @frames)
+  @heard = heard
+  phrases
+}
+
 internal fn Surroundings.note_as_read(edit self, phrases: [Phrase]) {
-  claim @frames == old @frames
+  claim @frames == old @frames and identical(@heard, old @heard)
   claim every text in @read_in_cell { (old @read_in_cell).has(text) or are_content(phrases, text) }
 
   if innermost_cell(@frames) is none { return }
@@ -119,16 +140,19 @@ fn cell_frame(page: Page, tables: Tables, place: Size) -> CellFrame? {
 
 fn innermost_cell(frames: [Frame]) -> Id? { frames.last_where(frame => frame.cell is not none)?.id }
 
-// `after` belongs to `page`, while `known` may belong to an earlier one.
+// Returns what to say, and the name that the user will then know each header by. `after` belongs to
+// `page`, while `known` may belong to an earlier one.
 internal fn describe_change(
   page: Page,
   tables: Tables,
   known: Surroundings,
   after: [Frame],
-) -> List<Phrase> {
+  is_quiet: Bool = false,
+) -> (List<Phrase>, Map<Id, Text>) {
   proved require tables.fit(page) and are_on(after, page)
 
-  claim headers_among(result) == known.changed(page, headers_of(after))
+  claim headers_among(result.0) == known.changed(page, headers_of(after), is_quiet)
+  claim known.learn(result.1, page, headers_of(after), is_quiet)
 
   before = known.frames
   kept = count_kept(before, after)
@@ -142,22 +166,30 @@ internal fn describe_change(
   // If the cursor is still in a table, only the outermost cell that it left can belong to that one.
   left_cell = before[kept..].first_where(frame => frame.cell is not none)?.cell
   cells_before = cells_among(before)
-  var heard = headers_in_force(before)
+  var heard = Map<Id, Text>()
   for depth, frame in after {
-    invariant headers_among(phrases) == known.changed(page, headers_of(after[..depth]))
-    invariant are_ids_of(heard, headers_of(before), headers_of(after[..depth]))
+    invariant headers_among(phrases) == known.changed(page, headers_of(after[..depth]), is_quiet)
+    invariant known.learn(heard, page, headers_of(after[..depth]), is_quiet)
 
     if frame.cell is some(cell) {
       if depth >= kept { say_coordinates(edit phrases, left_cell, cell) }
       spec outer = headers_of(after[..depth])
       for at, header in cell.headers {
-        invariant headers_among(phrases) == known.changed(page, outer + cell.headers[..at])
-        invariant are_ids_of(heard, headers_of(before), outer + cell.headers[..at])
+        invariant headers_among(phrases)
+          == known.changed(page, outer + cell.headers[..at], is_quiet)
+        invariant known.learn(heard, page, outer + cell.headers[..at], is_quiet)
 
         prove outer + cell.headers[..at + 1] == outer + cell.headers[..at] + [header]
         if heard.has(header.id) { continue }
-        heard.add(header.id)
-        name = names.name(page, header.place)
+        known_as = known.heard.get(header.id)
+        name = if is_quiet and known_as is some(earlier) {
+          earlier
+        } else {
+          names.name(page, header.place)
+        }
+
+        heard[header.id] = name
+        if known_as == name { continue }
         was_just_read = cells_before.has(header.id) and words.are_all_in(name, known.read_in_cell)
         if not was_just_read { say(edit phrases, :header, name) }
       }
@@ -167,7 +199,7 @@ internal fn describe_change(
     }
   }
 
-  phrases
+  (phrases, heard)
 }
 
 fn cells_among(frames: [Frame]) -> Set<Id> {
@@ -181,24 +213,6 @@ fn cells_among(frames: [Frame]) -> Set<Id> {
   }
 
   cells
-}
-
-fn headers_in_force(frames: [Frame]) -> Set<Id> {
-  claim are_ids_of(result, headers_of(frames), [])
-
-  var heard = Set<Id>()
-  for depth, frame in frames {
-    invariant are_ids_of(heard, headers_of(frames[..depth]), [])
-
-    cell = frame.cell else continue
-    for at, header in cell.headers {
-      invariant are_ids_of(heard, headers_of(frames[..depth]), cell.headers[..at])
-
-      heard.add(header.id)
-    }
-  }
-
-  heard
 }
 
 fn say_coordinates(edit phrases: List<Phrase>, left_cell: CellFrame?, cell: CellFrame) {

@@ -32,9 +32,10 @@ pub fn Reader.update(edit self, take elements: List<Element>) -> Response fails 
   // It keeps its row and column, even if the table has changed around them.
   claim if succeeds { @keeps_slot(old self, @item_place(), @cursor?.spot) }
 
-  // Just the headers that changed are announced, as they are on a move.
+  // Just the headers that changed are announced, as they are on a move. But one that has only
+  // been reworded, such as a counter, waits for the next move if the item isn't spoken.
   claim if succeeds {
-    @announced_headers(old self, result)
+    @announced_headers((old self).around, result, @is_quiet_after(old self))
       and @around.has_only_read((old self).around, result.phrases)
   }
 
@@ -61,7 +62,7 @@ pub fn Reader.update(edit self, take elements: List<Element>) -> Response fails 
 fn Reader.take_over(edit self, before: Reader) -> Response {
   cursor = before.cursor else return @respond([])
   item = recovery.relocate(before.page, cursor.item, @page) else {
-    var phrases = surroundings.describe_change(@page, @tables, before.around, [])
+    var phrases = surroundings.describe_change(@page, @tables, before.around, []).0
     say(edit phrases, :notice, Obstacle.empty_page.spoken)
     return @respond(phrases)
   }
@@ -70,13 +71,14 @@ fn Reader.take_over(edit self, before: Reader) -> Response {
   is_editing = is_same and cursor.is_editing and @page.is_editable(item)
   word = if is_same { kept_word(before.page, cursor, @page, item) } else { none }
   @cursor = Cursor { item, word, is_editing, spot: @kept_spot(before, item) }
-  @around = before.around
-  changes = @around.move_to(@page, @tables, item)
 
   // While the user types, the field changes with every key, and repeating it would drown them out.
   description = speech.describe_item(@page, item)
   is_quiet =
     is_editing or (is_same and description == speech.describe_item(before.page, cursor.item))
+
+  @around = before.around
+  changes = @around.move_to(@page, @tables, item, is_quiet)
   @respond(if is_quiet { changes } else { changes + description })
 }
 
