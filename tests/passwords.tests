@@ -16,6 +16,17 @@ test "what's inside a password box isn't a name or a header, whatever it's label
   expect hear(edit reader, [:last]) == ["table with 1 row and 1 column, row 1, column 1, PIN, a"]
 }
 
+test "a password's characters aren't counted as the items of a list around it" {
+  var reader = Reader.new([
+    Element { id: 1, role: :list },
+    Element { id: 2, parent: 1, role: :password_box, label: "PIN" },
+    Element { id: 3, parent: 2, role: :list_item, text: "1" },
+    Element { id: 4, parent: 2, role: :list_item, text: "2" },
+  ])
+
+  expect hear(edit reader, [:next]) == ["list with 0 items, PIN, password box"]
+}
+
 // Puts a password wherever a toolkit might, and gives each box a child for each character.
 fn with_password(page: [Element], password: Str) -> List<Element> {
   references = List.filled_by(password.size, id => id)
