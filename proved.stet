@@ -89,13 +89,14 @@ proof fn passing_no_item(page: Page, start: Int, end: Int) {
   if start < end { passing_no_item(page, start, end - 1) }
 }
 
-// The lists differ only in a password box's text, and in the words of what's inside such a box.
+// The lists differ only in a password box's text, and in the roles and words of what's inside one.
 spec fn differ_in_passwords(one: [Element], other: [Element]) -> Bool {
   one.size == other.size and every at, element in other {
     element
       == if is_inside_password_box(one, at) {
         Element {
           ..one[at],
+          role: element.role,
           text: element.text,
           label: element.label,
           labelled_by: element.labelled_by,

@@ -1,4 +1,4 @@
-import browse { Element, Reader }
+import browse { Element, Reader, Role }
 import random
 import ./helpers { hear }
 import ./model
@@ -28,7 +28,7 @@ test "a password's characters aren't counted as the items of a list around it" {
 }
 
 // Puts a password wherever a toolkit might, and gives each box a child for each character.
-fn with_password(page: [Element], password: Str) -> List<Element> {
+fn with_password(page: [Element], password: Str, role: Role) -> List<Element> {
   references = List.filled_by(password.size, id => id)
   var changed = List<Element>()
   for element in page {
@@ -45,7 +45,7 @@ fn with_password(page: [Element], password: Str) -> List<Element> {
       changed.push(Element { ..element, text: password })
       for at, character in password.char_list() {
         id = 100 * (element.id + 1) + at
-        changed.push(Element { id, parent: element.id, role: :image, label: "{character}" })
+        changed.push(Element { id, parent: element.id, role, label: "{character}" })
       }
     } else {
       changed.push(element)
@@ -58,7 +58,12 @@ fn with_password(page: [Element], password: Str) -> List<Element> {
 test "no response depends on a password, even as it's typed" (seed: u32) {
   var rng = random.new(seed)
   var page = model.random_page(edit rng)
-  var one = Reader.new(with_password(page, "")), other = Reader.new(with_password(page, "hun"))
+
+  // Half of the time, the characters have a role that something around the box counts.
+  counted = model.pick<Role>(edit rng, [:list_item, :row, :cell])
+  role = if rng.below(2) == 0 { counted } else { model.pick(edit rng, Role.all) }
+  var one = Reader.new(with_password(page, "", role))
+  var other = Reader.new(with_password(page, "hun", role))
   for typed in 4..=8 {
     for element in page { expect one.name_of(element.id) == other.name_of(element.id) }
     for _ in 0..20 {
@@ -67,7 +72,7 @@ test "no response depends on a password, even as it's typed" (seed: u32) {
     }
 
     page = model.changed_page(edit rng, page)
-    expect one.update(with_password(page, ""))
-      == other.update(with_password(page, "hunter 2"[..typed]))
+    expect one.update(with_password(page, "", role))
+      == other.update(with_password(page, "hunter 2"[..typed], role))
   }
 }
