@@ -11,14 +11,23 @@ internal spec fn is_inside_password_box(elements: [Element], at: Int) -> Bool {
   }
 }
 
-// A password box loses only its text. What's inside one loses its labels and descriptions too,
-// since a toolkit may draw each character as an element of its own.
+// A password box loses only its text. What's inside one loses its labels, descriptions and roles
+// too, since a toolkit may draw each character as an element of its own, and some roles are
+// counted.
 spec fn erased_at(given: [Element], at: Int) -> Element {
   require 0 <= at < given.size
 
   element = given[at]
   if is_inside_password_box(given, at) {
-    Element { ..element, text: "", label: "", labelled_by: [], description: "", described_by: [] }
+    Element {
+      ..element,
+      role: :generic,
+      text: "",
+      label: "",
+      labelled_by: [],
+      description: "",
+      described_by: [],
+    }
   } else if element.role is :password_box {
     Element { ..element, text: "" }
   } else {
@@ -58,6 +67,7 @@ internal fn erase(take elements: List<Element>) -> List<Element> {
     secret.add(element.id)
     element.text = ""
     if is_inside {
+      element.role = :generic
       element.label = ""
       element.labelled_by = []
       element.description = ""

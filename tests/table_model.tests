@@ -82,6 +82,8 @@ fn parts(page: [Element], parent: Int) -> List<Element> {
   for child in page.filter(it => it.parent == parent) {
     if child.role is :table | :row or model.cells.has(child.role) {
       found.push(child)
+    } else if child.role is :password_box {
+      continue
     } else if model.is_hidden(page, child.id) or not model.is_one_item(page, child) {
       found.append(parts(page, child.id))
     }
