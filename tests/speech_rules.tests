@@ -1,0 +1,66 @@
+// Tries what's said of items and containers on random pages. The claims only cover a response's
+// headers, so they'd all hold if it described the wrong item, or nothing.
+import browse { Element, PhraseKind, Reader, Response }
+import random
+import ./model
+
+fn said(response: Response, kind: PhraseKind) -> List<Text> {
+  response.phrases.filter(it => it.kind == kind).map(it => it.text)
+}
+
+// Gives each element words of its own, and each container a label.
+fn told_apart(page: [Element]) -> List<Element> {
+  page.map(it => if model.is_container(it.role) {
+    Element { ..it, label: "container{it.id}", labelled_by: [] }
+  } else {
+    Element { ..it, text: if it.text.is_blank() { it.text } else { "text{it.id}" } }
+  })
+}
+
+test "a step onto an item starts with that item's own words" (seed: u32) {
+  var rng = random.new(seed)
+  page = told_apart(model.random_page(edit rng))
+  var reader = Reader.new(page)
+  for id in model.items_under(page, none) {
+    item = model.lineage(page, id)[0]
+    name = reader.name_of(id) else panic("an item is on the page")
+    words = if model.is_one_item(page, item) { name } else { item.text }
+    response = reader.run(:next)
+    if words != "" { expect said(response, :name).first() == words }
+  }
+}
+
+// Returns the containers around the cursor, outermost first.
+fn containers(page: [Element], reader: Reader) -> List<Element> {
+  position = reader.position() else return []
+  model.lineage(page, position.element).filter(it => model.is_container(it.role)).reversed()
+}
+
+fn expect_change(response: Response, before: [Element], after: [Element]) {
+  var kept = 0
+  while kept < min(before.size, after.size)
+      and (before[kept].id, before[kept].role) == (after[kept].id, after[kept].role) {
+    kept += 1
+  }
+
+  expect said(response, :left) == before[kept..].reversed().map(it => "out of {it.role.spoken}")
+  expect said(response, :entered).map(text => Text(text.cut(' ').0))
+    == after[kept..].map(it => it.label)
+}
+
+test "just the containers that were left or entered are announced, in order" (seed: u32) {
+  var rng = random.new(seed)
+  var page = told_apart(model.random_page(edit rng))
+  var reader = Reader.new(page)
+  for step in 1..=80 {
+    before = containers(page, reader)
+    response = if step % 8 == 0 {
+      page = told_apart(model.changed_page(edit rng, page))
+      reader.update(page)
+    } else {
+      reader.run(model.random_command(edit rng))
+    }
+
+    expect_change(response, before, containers(page, reader))
+  }
+}
