@@ -2,6 +2,10 @@
 
 ## Open questions
 - SPEC.md doesn't say what an "item" is. Here it's a control, an image, a separator, a heading, a link, a cell or a piece of text, and README.md says when one of those is read as part of another.
+- SPEC.md doesn't say whether a control inside another control is an item. Here it isn't. So a text box inside a radio button can't be typed in, a submenu inside its menu item can't be reached, and a combo box's exposed options are all read as its value. The alternative is to make each an item, as a link inside a heading is.
+- SPEC.md doesn't say what `:activate` acts on after a jump or a focus has read and outlined a link of several items. Here it's the first item, so if that's a Remove button, the user hears "link" and clicks Remove. The alternative is to click the link until the cursor moves again.
+- SPEC.md doesn't say whether to speak the states and description of something that isn't read as one item. Here a container gives its description, and a link or a heading its states. A row, a list item, a paragraph, and a cell whose text is in a child give neither, so their being selected or invalid isn't heard. The alternative is to speak them on the way in.
+- SPEC.md says that circular labels never cause a hang, but sets no limit on one response. Here there's none, so a page of thousands of elements that are all labelled by what holds them can stall one command for seconds, or much longer. The alternative is to cut a response short at some length.
 - SPEC.md doesn't say whether a header has "changed" when the cursor steps from the header itself into a cell under it. Here it hasn't, if every word of its name has been read since the cursor came into it. Otherwise it's announced in full.
 - SPEC.md doesn't say when to announce a header that an update rewords while the cursor is in a cell under it. Here it waits until a move lands on an item, or an update speaks one, so that a counter in a header doesn't keep interrupting. So a user who presses a row's Delete button without moving isn't told that the row is now another. The alternative is to announce it at once.
 - SPEC.md names no language. Roles, states and notices are spoken in English.
@@ -17,6 +21,7 @@
 
 ## Other rules
 - No move wraps around the page or a table.
+- Only whitespace is blank. A text or a label of nothing but a zero-width space counts as words.
 - Pieces of a name are joined with one space, so a toolkit shouldn't split a word between elements.
 - A label's own `labelled_by` isn't followed, a reference to an unknown id is passed over, and no element is used twice in one name.
 - A hidden label is read in full, and a visible one without its hidden parts.
@@ -25,7 +30,7 @@
 - A label on plain text, a paragraph, a list item or a row only counts toward another element's name.
 - An image inside a link or a heading that's one item is read as part of its name, and jumps by image don't stop at it.
 - A container that holds no items is never announced or jumped to.
-- Each item in a heading or a link that has several mentions it. A jump reads such a heading or link in full, and leaves the cursor on its first item.
+- Each item in a heading or a link that has several mentions it, though only the innermost of each kind. A jump reads such a heading or link in full, and leaves the cursor on its first item.
 - A jump backward from the middle of a table, a list or a landmark goes to the start of that one.
 - From a whole item, the next word is its first, and the previous word is the last of the item before. An item without words counts as one word.
 - Words end at spaces, and after punctuation other than a period, a comma, a colon, an underscore or an apostrophe. Punctuation and signs are kept. There's no dictionary, so Chinese and Thai go by character.
@@ -38,6 +43,7 @@
 - A later header row replaces an earlier one over the same columns, and likewise for rows. Two headers with the same words are still different headers.
 - What was read of a header is forgotten when the cursor moves to another cell, even one nested inside it, and when an update speaks the current item.
 - A container's `is_disabled` covers everything inside it.
+- An update that only renumbers the cursor's cell doesn't announce its new row or column.
 - Moving onto a field doesn't start editing, and any move that's made ends it. So does focus on anything else, even an unknown element.
 - If the cursor's element is still there after an update but isn't an item, the cursor goes to the item that it's now part of, or else to the first item in it.
 - When an item goes, the cursor goes to a surviving element around it that's now one item, or else to the first item after the nearest earlier element that's still there, or else to the last item.
