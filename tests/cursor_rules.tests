@@ -1,5 +1,5 @@
 // Tries the rules about keys, clicks and updates on random pages.
-import browse { Action, Command, Element, Reader }
+import browse { Action, Command, Element, Reader, Response }
 import random
 import ./model { pick }
 
@@ -14,31 +14,68 @@ fn editable(page: [Element], item: Int?) -> Int? {
   if model.fields.has(element.role) and is_open { element.id } else { none }
 }
 
-fn activation(page: [Element], item: Int?) -> Action? {
+fn click(page: [Element], id: Int) -> Action? {
+  if is_disabled(page, id) { none } else { :click(id) }
+}
+
+// `link` is the one that the user has just heard read as one, if any.
+fn activation(page: [Element], item: Int?, link: Int?) -> Action? {
+  if link is some(id) { return click(page, id) }
   if editable(page, item) is some(field) { return :focus(field) }
   lineage = model.lineage(page, try item)
   if model.fields.has(lineage[0].role) { return none }
   target = try lineage.first_where(it => model.controls.has(it.role) or it.role is :link)
-  if is_disabled(page, target.id) { none } else { :click(target.id) }
+  click(page, target.id)
+}
+
+// Returns the link that the user last heard read as one, if they've heard no item or word since.
+fn link_heard(page: [Element], before: Int?, response: Response) -> Int? {
+  if response.phrases.all(it => it.kind is :notice) { return before }
+  link = model.lineage(page, try response.outline)[0]
+  is_read_as_one = link.role is :link and link.id != response.position?.element
+  if is_read_as_one { link.id } else { none }
 }
 
 test "keys and clicks go just where the user sent them" (seed: u32) {
   var rng = random.new(seed)
   page = model.random_page(edit rng)
-  var reader = Reader.new(page)
+  var reader = Reader.new(page), link: Int? = none
   for element in page {
     for command in [:focus(element.id), model.random_command(edit rng), Command.activate] {
       (was_on, was_editing) = (reader.position()?.element, reader.keys_go_to())
       response = reader.run(command)
-      expect response.action == if command is :activate { activation(page, was_on) } else { none }
+      expect response.action
+        == if command is :activate { activation(page, was_on, link) } else { none }
       expect response.keys_go_to == match command {
-        :activate => editable(page, was_on)
+        :activate => if link is none { editable(page, was_on) } else { none }
         :focus(id) if page.any(it => it.id == id) => editable(page, model.whole_item(page, id))
         :focus(_) | :stop_editing => none
         :repeat | :where_am_i => was_editing
         else => if response.obstacle is none { none } else { was_editing }
       }
+
+      link = link_heard(page, link, response)
     }
+  }
+}
+
+// This goes by what the user hears, and not by whether the link is still around the cursor.
+test "whatever updates do, a link that was heard last is clicked, or nothing is" (seed: u32) {
+  var rng = random.new(seed)
+  original = model.random_page(edit rng)
+  for element in original {
+    var page = original, reader = Reader.new(original)
+    var link = link_heard(page, none, reader.run(:go_to(element.id)))
+    while link is some(id) {
+      expect reader.run(:activate).action == click(page, id)
+      page = pick(edit rng, [page, model.changed_page(edit rng, page), model.with_new_id(page, id)])
+      heard = reader.update(page).speech()
+      var asker = copy reader
+      if reader.position() is none or heard.ends_with(asker.run(:repeat).speech()) { link = none }
+      expect link is none or page.any(it => it.id == id)
+    }
+
+    expect reader.run(:activate).action == activation(page, reader.position()?.element, none)
   }
 }
 

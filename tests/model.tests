@@ -83,6 +83,15 @@ pub fn random_page(edit rng: random.Rng) -> List<Element> {
   page
 }
 
+// Puts another element that's just the same in one's place.
+pub fn with_new_id(page: [Element], id: Int) -> List<Element> {
+  page.map(it => Element {
+    ..it,
+    id: if it.id == id { -2 - id } else { it.id },
+    parent: if it.parent == id { -2 - id } else { it.parent },
+  })
+}
+
 // Hides, shows, rewords and removes a few elements, or now and then replaces them all.
 pub fn changed_page(edit rng: random.Rng, page: [Element]) -> List<Element> {
   if rng.below(5) == 0 { return random_page(edit rng) }
