@@ -3,7 +3,6 @@
 ## Open questions
 - SPEC.md doesn't say what an "item" is. Here it's a control, an image, a separator, a heading, a link, a cell or a piece of text, and README.md says when one of those is read as part of another.
 - SPEC.md doesn't say whether a control inside another control is an item. Here it isn't. So a text box inside a radio button can't be typed in, a submenu inside its menu item can't be reached, and a combo box's exposed options are all read as its value. The alternative is to make each an item, as a link inside a heading is.
-- SPEC.md doesn't say what `:activate` acts on after a jump or a focus has read and outlined a link of several items. Here it's the first item, so if that's a Remove button, the user hears "link" and clicks Remove. The alternative is to click the link until the cursor moves again.
 - SPEC.md doesn't say whether to speak the states and description of something that isn't read as one item. Here a container gives its description, and a link or a heading its states. A row, a list item, a paragraph, and a cell whose text is in a child give neither, so their being selected or invalid isn't heard. The alternative is to speak them on the way in.
 - SPEC.md says that circular labels never cause a hang, but sets no limit on one response. Here there's none, so a page of thousands of elements that are all labelled by what holds them can stall one command for seconds, or much longer. The alternative is to cut a response short at some length.
 - SPEC.md doesn't say whether a header has "changed" when the cursor steps from the header itself into a cell under it. Here it hasn't, if every word of its name has been read since the cursor came into it. Otherwise it's announced in full.
@@ -18,6 +17,7 @@
 5. When what I was reading disappears, I'm put on something that's still there, if anything is.
 6. My keys only go to an editable control that I chose and am still on, and I can always get them back.
 7. My password is never spoken.
+8. When I've just heard a link read as one, activating clicks that link or nothing.
 
 ## Other rules
 - No move wraps around the page or a table.
@@ -31,6 +31,7 @@
 - An image inside a link or a heading that's one item is read as part of its name, and jumps by image don't stop at it.
 - A container that holds no items is never announced or jumped to.
 - Each item in a heading or a link that has several mentions it, though only the innermost of each kind. A jump reads such a heading or link in full, and leaves the cursor on its first item.
+- An update that takes away a link that was read as one, or takes the cursor's item out of it, speaks the item, even if that sounds the same.
 - A jump backward from the middle of a table, a list or a landmark goes to the start of that one.
 - From a whole item, the next word is its first, and the previous word is the last of the item before. An item without words counts as one word.
 - Words end at spaces, and after punctuation other than a period, a comma, a colon, an underscore or an apostrophe. Punctuation and signs are kept. There's no dictionary, so Chinese and Thai go by character.

@@ -4,13 +4,14 @@ part of reader
 fn Reader.activate(edit self) -> Response {
   cursor = @cursor else return @refuse(:nothing_to_activate)
   item = cursor.item
-  if @page.is_editable(item) {
+  if cursor.link is none and @page.is_editable(item) {
     @cursor = Cursor { ..cursor, word: none, is_editing: true }
     return Response { ..@respond([]), action: :focus(@page.elements[item].id) }
   }
 
-  is_control = @page.elements[item].role.is_control()
-  target = if is_control {
+  target = if cursor.link is some(link) {
+    link
+  } else if @page.elements[item].role.is_control() {
     item
   } else {
     @page.link_around(item) else return @refuse(:nothing_to_activate)

@@ -46,7 +46,10 @@ fn Reader.previous_word(edit self) -> Response {
 fn Reader.move_in_item(edit self, word: Size, text: Str) -> Response {
   proved require if @cursor is some(cursor) { word < words.of_item(@page, cursor.item).size }
 
-  if edit @cursor is some(cursor) { cursor = Cursor { ..cursor, word, is_editing: false } }
+  if edit @cursor is some(cursor) {
+    cursor = Cursor { ..cursor, word, is_editing: false, link: none }
+  }
+
   @respond([Phrase { kind: :word, text }])
 }
 
@@ -79,7 +82,8 @@ fn Reader.jump(edit self, destination: Found?, otherwise: Obstacle) -> Response 
   }
 
   // Someone who skims by headings or links wants all of each, and not just its first item.
-  changes = @arrive(Cursor { item: found.item })
+  link = if element.role is :link { some(found.element) } else { none }
+  changes = @arrive(Cursor { item: found.item, link })
   answer = @respond(changes + speech.describe_element(@page, found.element))
   Response { ..answer, outline: element.id }
 }

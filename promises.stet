@@ -44,16 +44,20 @@ spec fn Reader.followed_focus(self, id: Id) -> Bool {
   }
 }
 
-// An editable field gets the keys. Any other control gets a click, or else the nearest link does.
+// The place of the link that the user has heard read as one, if that still counts.
+spec fn Reader.link_heard(self) -> Size? { @cursor?.link }
+
+// A link that was read as one gets a click. Otherwise an editable field gets the keys, and any
+// other control gets a click, or else the nearest link does.
 spec fn Reader.activated(self, before: Reader, answer: Response) -> Bool {
   item = before.cursor?.item else return answer.action is none and @cursor is none
   if @item_place() != item or item >= @page.elements.size { return false }
   element = @page.elements[item]
-  if @page.is_editable(item) {
+  if before.link_heard() is none and @page.is_editable(item) {
     return @keys_go_to() == element.id and answer.action == :focus(element.id)
   }
 
-  target = match element.role.kind {
+  target = before.link_heard() else match element.role.kind {
     :field => none
     :button => some(item)
     else => @page.link_around(item)
@@ -122,11 +126,19 @@ spec fn Reader.landed(self, before: Reader, command: Command, answer: Response) 
     and (command is not :next_word | :previous_word or @item_place() != before.item_place())
 }
 
-// An update doesn't speak the cursor's item if it's being edited, or would sound just as it did.
+// An update doesn't speak the cursor's item if it's being edited, or if it would sound just as it
+// did and is still in any link that was read as one.
 spec fn Reader.is_quiet_after(self, before: Reader) -> Bool {
   was = before.cursor else return false
   now = @cursor else return false
   now.is_editing
     or (@position()?.element == before.position()?.element
-      and speech.describe_item(@page, now.item) == speech.describe_item(before.page, was.item))
+      and speech.describe_item(@page, now.item) == speech.describe_item(before.page, was.item)
+      and (was.link is none or @still_in_link(before) is not none))
+}
+
+// The new place of the link that was read as one, if it's still a link around the cursor.
+spec fn Reader.still_in_link(self, before: Reader) -> Size? {
+  link = try recovery.new_place(before.page, try before.link_heard(), @page)
+  if @page.holds(link, @item_place()) and @page.elements[link].role is :link { link } else { none }
 }

@@ -27,7 +27,7 @@ pub type Command =
   | go_to(Id)   // For a link within the page, or the element under the mouse.
   | repeat      // Describes the current item again.
   | where_am_i  // The same, after all that's around it.
-  | activate    // Clicks the current item, or starts to edit it.
+  | activate    // Clicks the item or the link that was just read, or starts to edit a field.
   | focus(Id)   // Reports that the keyboard's focus has moved, as it does for Tab or a click.
   | stop_editing
 
@@ -35,6 +35,10 @@ data Cursor {
   item: Size,
   word: Size? = none,
   is_editing: Bool = false,  // This is here so that it can't outlast a move.
+
+  // The link of several items that was read as one on the way here. It's what the user means to
+  // click, until they hear the item alone.
+  link: Size? = none,
 
   // Where the last move by cell ended. The next one starts from there, and so stays in the same
   // table even if the item is in another that's nested inside it.
@@ -62,6 +66,9 @@ spec fn can_hold(page: Page, tables: Tables, cursor: Cursor) -> Bool {
   page.has_item_at(cursor.item)
     and (not cursor.is_editing or page.is_editable(cursor.item))
     and can_have_word(page, cursor)
+    and (if cursor.link is some(link) {
+      page.holds(link, cursor.item) and page.elements[link].role is :link and not cursor.is_editing
+    })
     and (if cursor.spot is some(spot) {
       tables.can_hold(page, spot) and page.holds(spot.spot.cell.place, cursor.item)
     })
@@ -271,8 +278,9 @@ fn Reader.arrive(edit self, cursor: Cursor) -> List<Phrase> {
   @around.move_to(@page, @tables, cursor.item)
 }
 
-fn Reader.repeat(self, take preface: List<Phrase>) -> Response {
+fn Reader.repeat(edit self, take preface: List<Phrase>) -> Response {
   cursor = @cursor else return @refuse(:start_of_page)
+  @cursor = Cursor { ..cursor, link: none }
   @respond(preface + speech.describe_item(@page, cursor.item))
 }
 

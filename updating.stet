@@ -70,12 +70,23 @@ fn Reader.take_over(edit self, before: Reader) -> Response {
   is_same = @page.elements[item].id == before.page.elements[cursor.item].id
   is_editing = is_same and cursor.is_editing and @page.is_editable(item)
   word = if is_same { kept_word(before.page, cursor, @page, item) } else { none }
-  @cursor = Cursor { item, word, is_editing, spot: @kept_spot(before, item) }
+
+  // If a link that was read as one has gone, the user has to hear what they'd now be clicking.
+  link = kept_link(before.page, cursor, @page, item)
+  description = speech.describe_item(@page, item)
+  is_unchanged = is_same
+    and description == speech.describe_item(before.page, cursor.item)
+    and (cursor.link is none or link is not none)
 
   // While the user types, the field changes with every key, and repeating it would drown them out.
-  description = speech.describe_item(@page, item)
-  is_quiet =
-    is_editing or (is_same and description == speech.describe_item(before.page, cursor.item))
+  is_quiet = is_editing or is_unchanged
+  @cursor = Cursor {
+    item,
+    word,
+    is_editing,
+    link: if is_quiet { link } else { none },
+    spot: @kept_spot(before, item),
+  }
 
   @around = before.around
   changes = @around.move_to(@page, @tables, item, is_quiet)
@@ -91,6 +102,15 @@ fn kept_word(before: Page, cursor: Cursor, after: Page, item: Size) -> Size? {
   word = try cursor.word
   read_so_far = words.of_item(before, cursor.item).first_items(word + 1)
   if words.of_item(after, item).first_items(word + 1) == read_so_far { word } else { none }
+}
+
+// Returns the new place of a link that was read as one, if it's still a link around the cursor.
+fn kept_link(before: Page, cursor: Cursor, after: Page, item: Size) -> Size? {
+  proved require if cursor.link is some(link) { link < before.elements.size }
+
+  link = try recovery.surviving(before, try cursor.link, after)
+  is_kept = after.elements[link].role is :link and link <= item < after.branches[link].end
+  if is_kept { link } else { none }
 }
 
 // The cursor keeps its slot if its cell is still around it.
