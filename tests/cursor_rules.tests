@@ -1,11 +1,7 @@
 // Tries the rules about keys, clicks and updates on random pages.
 import browse { Action, Command, Element, Reader, Response }
 import random
-import ./model { pick }
-
-fn is_disabled(page: [Element], id: Int) -> Bool {
-  model.lineage(page, id).any(it => it.is_disabled)
-}
+import ./model { is_disabled, pick }
 
 // Returns the item, if it's a field that the user can change.
 fn editable(page: [Element], item: Int?) -> Int? {
@@ -79,20 +75,27 @@ test "whatever updates do, a link that was heard last is clicked, or nothing is"
   }
 }
 
+// Returns what an item is inside, innermost first. That includes an outer control, but not its
+// parts.
+fn elements_around(page: [Element], item: Int) -> List<Int> {
+  model.given_lineage(page, item)[1..].map(it => it.id).filter(id => model.is_reachable(page, id))
+}
+
 // Returns the item that stands for an earlier page's, by the rule in NOTES.md.
 fn replacement(before: [Element], item: Int, after: [Element]) -> Int? {
-  exposed = after.map(it => it.id).filter(id => not model.is_hidden(after, id))
+  exposed = model.ids_in_order(after).filter(id => not model.is_hidden(after, id))
+  items = model.items_under(after, none)
   survivors =
     before.map(it => it.id).filter(id => exposed.has(id) and not model.is_hidden(before, id))
   if survivors.has(item) and model.item_for(after, item) is some(same) { return same }
-  for outer in model.lineage(before, item).filter(it => survivors.has(it.id)) {
-    if model.whole_item(after, outer.id) is some(whole) { return whole }
+  for outer in elements_around(before, item).filter(id => survivors.has(id)) {
+    whole = model.whole_item(after, outer) else continue
+    if not items.any(it => elements_around(after, it).has(whole)) { return whole }
   }
 
   earlier =
-    before.map(it => it.id).split_where(id => id == item)[0].last_where(id => survivors.has(id))
+    model.ids_in_order(before).split_where(id => id == item)[0].last_where(id => survivors.has(id))
   rest = if earlier is some(kept) { exposed.split_where(id => id == kept)[1] } else { exposed }
-  items = model.items_under(after, none)
   copy (rest.first_where(id => items.has(id)) else items.last())
 }
 

@@ -133,15 +133,65 @@ pub fn random_command(edit rng: random.Rng) -> Command {
   ])
 }
 
-// Returns an element, then its parent, and so on.
-pub fn lineage(page: [Element], id: Int) -> List<Element> {
-  element = page.first_where(it => it.id == id) else panic("no element has the id {id}")
+fn element_of(page: [Element], id: Int) -> read Element {
+  page.first_where(it => it.id == id) else panic("no element has the id {id}")
+}
+
+// Returns an element, then its parent, and so on, as the toolkit gave them.
+pub fn given_lineage(page: [Element], id: Int) -> List<Element> {
+  element = element_of(page, id)
   var found: List<Element> = [element]
-  if element.parent is some(parent) { found.append(lineage(page, parent)) }
+  if element.parent is some(parent) { found.append(given_lineage(page, parent)) }
   found
 }
 
-pub fn is_hidden(page: [Element], id: Int) -> Bool { lineage(page, id).any(it => it.is_hidden) }
+pub fn is_hidden(page: [Element], id: Int) -> Bool {
+  given_lineage(page, id).any(it => it.is_hidden)
+}
+
+pub fn is_disabled(page: [Element], id: Int) -> Bool {
+  given_lineage(page, id).any(it => it.is_disabled)
+}
+
+pub fn is_control(role: Role) -> Bool { controls.has(role) or fields.has(role) }
+
+fn has_a_control(page: [Element], element: Element) -> Bool {
+  if element.is_hidden or graphics.has(element.role) { return false }
+  is_control(element.role) or page.any(it => it.parent == element.id and has_a_control(page, it))
+}
+
+// Returns the control that an element is inside, if it's read as though it came just after that.
+pub fn outer_control(page: [Element], element: Element) -> Element? {
+  if not is_control(element.role) and not is_container(element.role) { return none }
+  if not has_a_control(page, element) { return none }
+  above = given_lineage(page, try element.parent)
+  if above.any(it => it.is_hidden or graphics.has(it.role) or it.role is :password_box) {
+    return none
+  }
+
+  nearest = try above.first_where(it => is_control(it.role) or is_container(it.role))
+  if is_control(nearest.role) { nearest } else { none }
+}
+
+// All that follows is about the tree as it's read.
+fn parent_of(page: [Element], element: Element) -> Int? {
+  if outer_control(page, element) is some(outer) { parent_of(page, outer) } else { element.parent }
+}
+
+pub fn children(page: [Element], parent: Int?) -> List<Element> {
+  page.filter(it => parent_of(page, it) == parent)
+}
+
+pub fn lineage(page: [Element], id: Int) -> List<Element> {
+  element = element_of(page, id)
+  var found: List<Element> = [element]
+  if parent_of(page, element) is some(parent) { found.append(lineage(page, parent)) }
+  found
+}
+
+pub fn ids_in_order(page: [Element], parent: Int? = none) -> List<Int> {
+  children(page, parent).flat_map(it => [it.id] + ids_in_order(page, it.id))
+}
 
 // Returns false for an element that's hidden, or is read as part of another.
 pub fn is_reachable(page: [Element], id: Int) -> Bool {
@@ -169,13 +219,13 @@ pub fn containers_around(page: [Element], id: Int) -> List<Role> {
 }
 
 pub fn is_container(role: Role) -> Bool {
-  not (unannounced + controls + fields + cells + graphics).has(role)
+  not (unannounced.has(role) or is_control(role) or cells.has(role) or graphics.has(role))
 }
 
 pub fn items_under(page: [Element], parent: Int?) -> List<Int> {
   var items = List<Int>()
-  for element in page {
-    if element.parent != parent or element.is_hidden { continue }
+  for element in children(page, parent) {
+    if element.is_hidden { continue }
     if is_one_item(page, element) {
       items.push(element.id)
       continue
@@ -199,8 +249,8 @@ pub fn is_one_item(page: [Element], element: Element) -> Bool {
 }
 
 fn holds_a_stop(page: [Element], element: Element) -> Bool {
-  page.any(child => {
-    if child.parent != element.id or child.is_hidden or graphics.has(child.role) { return false }
+  children(page, element.id).any(child => {
+    if child.is_hidden or graphics.has(child.role) { return false }
     (controls + fields + cells).has(child.role)
       or child.role is :heading | :link
       or holds_a_stop(page, child)

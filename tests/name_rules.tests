@@ -44,7 +44,7 @@ fn Naming.read(edit self, page: [Element], element: Element, follows_references:
 
 fn Naming.read_contents(edit self, page: [Element], element: Element, follows_references: Bool) {
   @say(element.text)
-  for child in page.filter(it => it.parent == element.id) {
+  for child in model.children(page, element.id) {
     if model.is_hidden(page, element.id) or not child.is_hidden {
       @read(page, child, follows_references)
     }

@@ -32,7 +32,7 @@ fn with_password(page: [Element], password: Str, role: Role) -> List<Element> {
   references = List.filled_by(password.size, id => id)
   var changed = List<Element>()
   for element in page {
-    if model.lineage(page, element.id)[1..].any(it => it.role is :password_box) {
+    if model.given_lineage(page, element.id)[1..].any(it => it.role is :password_box) {
       changed.push(Element {
         ..element,
         text: password,

@@ -33,6 +33,21 @@ test "the same holds of words" (seed: u32) {
   expect forward.last_items(1) + walk(edit reader, :previous_word) == forward.reversed()
 }
 
+// This doesn't ask the model what an item is, so that it can't share a mistake with the code.
+test "every exposed control is reached, unless it's in a graphic or a password box" (seed: u32) {
+  var rng = random.new(seed)
+  page = model.random_page(edit rng)
+  var reader = Reader.new(page)
+  reached = walk(edit reader, :next).map(it => it.element)
+  for control in page.filter(it => model.is_control(it.role)) {
+    is_shut_in = model.given_lineage(page, control.id)[1..].any(it => {
+      it.role is :password_box | :image | :separator | :progress_bar
+    })
+
+    expect reached.has(control.id) == not (is_shut_in or model.is_hidden(page, control.id))
+  }
+}
+
 test "jumps reach the first item of every heading, in both directions" (seed: u32) {
   var rng = random.new(seed)
   page = model.random_page(edit rng)
@@ -60,11 +75,11 @@ fn expect_sound(page: [Element], response: Response, edit depth: Int) {
 
   expect model.items_under(page, none).has(position.element)
   expect depth == model.containers_around(page, position.element).size
-  expect response.outline is some(id) and not model.lineage(page, id).any(it => it.is_hidden)
+  expect response.outline is some(id) and not model.is_hidden(page, id)
   if response.keys_go_to is some(id) {
     lineage = model.lineage(page, id)
     expect id == position.element and model.fields.has(lineage[0].role)
-    expect not lineage[0].is_read_only and not lineage.any(it => it.is_disabled)
+    expect not lineage[0].is_read_only and not model.is_disabled(page, id)
   }
 }
 

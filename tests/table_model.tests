@@ -79,7 +79,7 @@ fn full_areas(page: [Element], table: Int) -> Map<Int, Area> {
 // Returns the outermost tables, rows and cells inside an element.
 fn parts(page: [Element], parent: Int) -> List<Element> {
   var found = List<Element>()
-  for child in page.filter(it => it.parent == parent) {
+  for child in model.children(page, parent) {
     if child.role is :table | :row or model.cells.has(child.role) {
       found.push(child)
     } else if child.role is :password_box {
