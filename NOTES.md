@@ -2,7 +2,6 @@
 
 ## Open questions
 - SPEC.md doesn't say what an "item" is. Here it's a control, an image, a separator, a heading, a link, a cell or a piece of text, and README.md says when one of those is read as part of another.
-- SPEC.md doesn't say whether a control inside another control is an item. Here it isn't. So a text box inside a radio button can't be typed in, a submenu inside its menu item can't be reached, and a combo box's exposed options are all read as its value. The alternative is to make each an item, as a link inside a heading is.
 - SPEC.md doesn't say whether to speak the states and description of something that isn't read as one item. Here a container gives its description, and a link or a heading its states. A row, a list item, a paragraph, and a cell whose text is in a child give neither, so their being selected or invalid isn't heard. The alternative is to speak them on the way in.
 - SPEC.md says that circular labels never cause a hang, but sets no limit on one response. Here there's none, so a page of thousands of elements that are all labelled by what holds them can stall one command for seconds, or much longer. The alternative is to cut a response short at some length.
 - SPEC.md doesn't say whether a header has "changed" when the cursor steps from the header itself into a cell under it. Here it hasn't, if every word of its name has been read since the cursor came into it. Otherwise it's announced in full.
@@ -10,7 +9,7 @@
 - SPEC.md names no language. Roles, states and notices are spoken in English.
 
 ## Rules that must always hold
-1. Reading forward brings me to every exposed item exactly once, and reading backward brings me to the same ones in reverse.
+1. Reading forward brings me to every exposed item exactly once, inner controls included, and reading backward brings me to the same ones in reverse.
 2. I'm never taken to a hidden element, or to anything inside one, though it may name something that I am taken to.
 3. As I move through a table, I hear each header that changed, and no other.
 4. Labels that refer to each other never make my reader hang.
@@ -29,6 +28,9 @@
 - Nothing inside a password box has a name or a description, or counts as a list item, a row or a cell. The box keeps its own name and description.
 - A label on plain text, a paragraph, a list item or a row only counts toward another element's name.
 - An image inside a link or a heading that's one item is read as part of its name, and jumps by image don't stop at it.
+- A link, a heading, a cell or a list item that's between two controls is part of the outer one, so it isn't mentioned, clicked or jumped to with the inner one. If it's disabled, the inner one still is.
+- A container inside a control stays part of it if its only controls are hidden, or inside an image, a separator or a progress bar.
+- An inner control still adds to the name of what's around both controls, after the outer one's words, and to a name that refers to it directly. A hidden control that's used as a label is read in full, with any controls in it.
 - A container that holds no items is never announced or jumped to.
 - Each item in a heading or a link that has several mentions it, though only the innermost of each kind. A jump reads such a heading or link in full, and leaves the cursor on its first item.
 - An update that takes away a link that was read as one, or takes the cursor's item out of it, speaks the item, even if that sounds the same.
@@ -47,6 +49,6 @@
 - An update that only renumbers the cursor's cell doesn't announce its new row or column.
 - Moving onto a field doesn't start editing, and any move that's made ends it. So does focus on anything else, even an unknown element.
 - If the cursor's element is still there after an update but isn't an item, the cursor goes to the item that it's now part of, or else to the first item in it.
-- When an item goes, the cursor goes to a surviving element around it that's now one item, or else to the first item after the nearest earlier element that's still there, or else to the last item.
+- When an item goes, the cursor goes to a surviving element around it that's now one item with no others inside it, or else to the first item after the nearest earlier element that's still there, or else to the last item.
 - An update speaks the current item again if its description has changed, unless it's being edited.
 - After a page has had no items, the cursor starts ahead of the first one again.

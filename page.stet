@@ -1,8 +1,9 @@
 // Checks a toolkit's tree, and works out which of its elements the cursor stops at.
 //
 // An element is known by its place in reading order, so everything inside one follows it in a
-// single run. Nothing here recurses, since a page decides how deep its tree is.
-part proofs/page
+// single run. Nothing here recurses, since a page decides how deep its tree is. A control that was
+// given inside another is moved out first, so a Page holds the tree as it's read.
+part inner_controls, proofs/page
 
 import unicode
 import ./element { Element, Id }
@@ -48,6 +49,9 @@ internal type Page {
   internal readonly branches: List<Branch>,
   internal readonly readings: List<Reading>,
   places: Map<Id, Size>,
+
+  // The controls that others were moved out of, each with the size of its run before that.
+  outer_sizes: Map<Id, Size>,
 }
   claim @branches.size == @elements.size and @readings.size == @elements.size
   claim indexes(@places, @elements)
@@ -151,11 +155,19 @@ spec fn fill_cells(readings: [Reading], branches: [Branch], elements: [Element])
 internal fn Page.new(take given: List<Element>) -> Page fails TreeError {
   claim if succeeds { is_erased(result.elements, old given) }
 
-  elements = passwords.erase(given)
-  places = places_by_id(elements)
-  branches = find_branches(elements, places)
+  var elements = passwords.erase(given)
+  var places = places_by_id(elements)
+  var branches = find_branches(elements, places)
+  standings = find_standings(elements, branches)
+  outer_sizes = sizes_of_outer_controls(elements, branches, standings)
+  if not outer_sizes.is_empty() {
+    elements = move_out(elements, branches, standings)
+    places = places_by_id(elements)
+    branches = find_branches(elements, places)
+  }
+
   readings = find_readings(elements, branches)
-  Page { elements, branches, readings, places }
+  Page { elements, branches, readings, places, outer_sizes }
 }
 
 fn places_by_id(elements: [Element]) -> Map<Id, Size> {
@@ -340,6 +352,13 @@ internal spec fn Page.has_no_item_in(self, start: Int, end: Int) -> Bool {
 // An element holds itself, and all that's inside it.
 internal spec fn Page.holds(self, outer: Int, at: Int) -> Bool {
   0 <= outer < @elements.size and outer <= at < @branches[outer].end
+}
+
+// Returns the place just past all that's inside an element, and all that was moved out of it.
+internal fn Page.end_as_given(self, at: Size) -> Int {
+  require at < @elements.size
+
+  if @outer_sizes.get(@elements[at].id) is some(size) { at + size } else { @branches[at].end }
 }
 
 internal spec fn Page.starts_with(self, outer: Int, item: Int) -> Bool {

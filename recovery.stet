@@ -9,7 +9,7 @@ internal spec fn stands_for(before: Page, item: Int, after: Page, found: Int) ->
 
   if any outer in 0..item { is_absorbed(before, item, outer, after) } {
     return any outer in 0..item {
-      before.holds(outer, item)
+      is_absorbed(before, item, outer, after)
         and new_place(before, outer, after) is some(same)
         and after.is_part_of(same, found)
         and every inner in (outer + 1)..item { not is_absorbed(before, item, inner, after) }
@@ -36,11 +36,13 @@ spec fn reads_survivor(before: Page, item: Int, after: Page, found: Int) -> Bool
   new_place(before, item, after) is some(same) and after.is_read_by(same, found)
 }
 
-// An element around the item is still there, and is now read whole, or as part of another.
+// An element around the item, which may be an outer control, is still there. It's now read whole,
+// or as part of another, and no other item is left inside that.
 spec fn is_absorbed(before: Page, item: Int, outer: Int, after: Page) -> Bool {
-  before.holds(outer, item)
-    and new_place(before, outer, after) is some(same)
-    and after.whole_item(same) is not none
+  new_place(before, outer, after) is some(same)
+    and outer <= item < before.end_as_given(outer)
+    and after.whole_item(same) is some(whole)
+    and after.end_as_given(whole) <= after.branches[whole].end
 }
 
 spec fn past_last_survivor(before: Page, end: Int, after: Page) -> Int {
@@ -73,17 +75,13 @@ internal fn relocate(before: Page, item: Size, after: Page) -> Size? {
     return found
   }
 
-  // A cell that has been emptied, for example, is now an item itself.
-  var inner = item
-  while before.branches[inner].parent is some(outer) {
-    invariant before.holds(inner, item)
-    invariant every passed in inner..item { not is_absorbed(before, item, passed, after) }
-
-    if surviving(before, outer, after) is some(same) and after.whole_item(same) is some(found) {
-      return found
-    }
-
-    inner = outer
+  // A cell that has been emptied, or a menu item whose submenu has closed, is all that's left.
+  for outer in reverse 0..item {
+    if before.end_as_given(outer) <= item { continue }
+    same = surviving(before, outer, after) else continue
+    found = after.whole_item(same) else continue
+    has_inner_items = after.end_as_given(found) > after.branches[found].end
+    if not has_inner_items { return found }
   }
 
   after.item_from(gap_left_by(before, item, after)) else after.item_before(after.elements.size)

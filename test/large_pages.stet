@@ -35,6 +35,29 @@ fn nested_tables() -> List<Element> {
   })
 }
 
+// Each menu item holds a submenu, and then its own words.
+fn nested_menus() -> List<Element> {
+  deepest = size / 3 * 2
+  List.filled_by(size, id => if id <= deepest {
+    Element {
+      id,
+      parent: if id > 0 { id - 1 } else { none },
+      role: if id % 2 == 0 { :menu_item } else { :menu },
+    }
+  } else {
+    Element { id, parent: 2 * (size - 1 - id), role: :text, text: "More" }
+  })
+}
+
+fn crowded_combo_box() -> List<Element> {
+  List.filled_by(size, id => Element {
+    id,
+    parent: if id > 0 { 0 } else { none },
+    role: if id == 0 { :combo_box } else { :option },
+    text: "word",
+  })
+}
+
 // Every child of one link is labelled by the next child, by the link and by a huge hidden element.
 fn tangled_labels() -> List<Element> {
   half = size / 2
@@ -145,6 +168,8 @@ fn main() {
   try_page("long article", long_article())
   try_page("deep nest", deep_nest())
   try_page("nested tables", nested_tables())
+  try_page("nested menus", nested_menus())
+  try_page("crowded combo box", crowded_combo_box())
   try_page("tangled labels", tangled_labels())
   try_page("crowded link", crowded_link())
   try_page("long table", table(9, 1))
@@ -152,6 +177,7 @@ fn main() {
   try_page("crowded header", crowded_header())
   try_page("one long text", one_long_text())
   read_through("long article", long_article(), size)
+  read_through("crowded combo box", crowded_combo_box(), size)
   read_through("crowded header", crowded_header(), size - 3)
   read_through("long table", table(9, 1), size / 10 * 9)
 }
