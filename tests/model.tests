@@ -92,7 +92,7 @@ pub fn with_new_id(page: [Element], id: Int) -> List<Element> {
   })
 }
 
-// Hides, shows, rewords and removes a few elements, or now and then replaces them all.
+// Hides, shows, rewords, removes and replaces a few elements, or now and then replaces them all.
 pub fn changed_page(edit rng: random.Rng, page: [Element]) -> List<Element> {
   if rng.below(5) == 0 { return random_page(edit rng) }
   var changed = List<Element>()
@@ -107,7 +107,7 @@ pub fn changed_page(edit rng: random.Rng, page: [Element]) -> List<Element> {
     }
   }
 
-  changed
+  if rng.below(3) == 0 { with_new_id(changed, rng.below(id_count)) } else { changed }
 }
 
 pub fn random_command(edit rng: random.Rng) -> Command {

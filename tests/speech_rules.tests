@@ -3,6 +3,7 @@
 import browse { Element, PhraseKind, Reader, Response }
 import random
 import ./model
+import ./table_model
 
 fn said(response: Response, kind: PhraseKind) -> List<Text> {
   response.phrases.filter(it => it.kind == kind).map(it => it.text)
@@ -17,7 +18,7 @@ fn told_apart(page: [Element]) -> List<Element> {
   })
 }
 
-test "a step onto an item starts with that item's own words" (seed: u32) {
+test "a step onto an item ends with its description, which starts with its own words" (seed: u32) {
   var rng = random.new(seed)
   page = told_apart(model.random_page(edit rng))
   var reader = Reader.new(page)
@@ -25,15 +26,20 @@ test "a step onto an item starts with that item's own words" (seed: u32) {
     item = model.lineage(page, id)[0]
     name = reader.name_of(id) else panic("an item is on the page")
     words = if model.is_one_item(page, item) { name } else { item.text }
-    response = reader.run(:next)
-    if words != "" { expect said(response, :name).first() == words }
+    step = reader.run(:next)
+    alone = reader.run(:repeat)
+    expect step.phrases.last_items(alone.phrases.size) == alone.phrases
+    if words != "" { expect said(alone, :name).first() == words }
   }
 }
 
-// Returns the containers around the cursor, outermost first.
-fn containers(page: [Element], reader: Reader) -> List<Element> {
+// Returns the containers and table cells around the cursor, outermost first. If an update replaces
+// either, the containers inside it are left and entered again.
+fn around(page: [Element], cells: [Int], reader: Reader) -> List<Element> {
   position = reader.position() else return []
-  model.lineage(page, position.element).filter(it => model.is_container(it.role)).reversed()
+  model.lineage(page, position.element)
+    .filter(it => model.is_container(it.role) or cells.has(it.id))
+    .reversed()
 }
 
 fn expect_change(response: Response, before: [Element], after: [Element]) {
@@ -43,24 +49,26 @@ fn expect_change(response: Response, before: [Element], after: [Element]) {
     kept += 1
   }
 
-  expect said(response, :left) == before[kept..].reversed().map(it => "out of {it.role.spoken}")
-  expect said(response, :entered).map(text => Text(text.cut(' ').0))
-    == after[kept..].map(it => it.label)
+  left = before[kept..].filter(it => model.is_container(it.role))
+  entered = after[kept..].filter(it => model.is_container(it.role))
+  expect said(response, :left) == left.reversed().map(it => "out of {it.role.spoken}")
+  expect said(response, :entered).map(text => Text(text.cut(' ').0)) == entered.map(it => it.label)
 }
 
 test "just the containers that were left or entered are announced, in order" (seed: u32) {
   var rng = random.new(seed)
   var page = told_apart(model.random_page(edit rng))
-  var reader = Reader.new(page)
+  var reader = Reader.new(page), cells = table_model.areas(page).keys()
   for step in 1..=80 {
-    before = containers(page, reader)
+    before = around(page, cells, reader)
     response = if step % 8 == 0 {
       page = told_apart(model.changed_page(edit rng, page))
+      cells = table_model.areas(page).keys()
       reader.update(page)
     } else {
       reader.run(model.random_command(edit rng))
     }
 
-    expect_change(response, before, containers(page, reader))
+    expect_change(response, before, around(page, cells, reader))
   }
 }
