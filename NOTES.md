@@ -2,7 +2,6 @@
 
 ## Open questions
 - SPEC.md doesn't say what an "item" is. Here it's a control, an image, a separator, a heading, a link, a cell or a piece of text, and README.md says when one of those is read as part of another.
-- SPEC.md doesn't say whether to speak the states and description of something that isn't read as one item. Here a container gives its description, and a link or a heading its states. A row, a list item, a paragraph, and a cell whose text is in a child give neither, so their being selected or invalid isn't heard. The alternative is to speak them on the way in.
 - SPEC.md says that circular labels never cause a hang, but sets no limit on one response. Here there's none, so a page of thousands of elements that are all labelled by what holds them can stall one command for seconds, or much longer. The alternative is to cut a response short at some length.
 - SPEC.md doesn't say whether a header has "changed" when the cursor steps from the header itself into a cell under it. Here it hasn't, if every word of its name has been read since the cursor came into it. Otherwise it's announced in full.
 - SPEC.md doesn't say when to announce a header that an update rewords while the cursor is in a cell under it. Here it waits until a move lands on an item, or an update speaks one, so that a counter in a header doesn't keep interrupting. So a user who presses a row's Delete button without moving isn't told that the row is now another. The alternative is to announce it at once.
@@ -44,8 +43,11 @@
 - A hidden header only applies to a cell that lists it in `headers`, and replaces no other. Apart from that, hiding a cell or a row changes no cell's headers.
 - A row span ends with its table, and a column span stops at a cell that hangs down from above.
 - A later header row replaces an earlier one over the same columns, and likewise for rows. Two headers with the same words are still different headers.
-- What was read of a header is forgotten when the cursor moves to another cell, even one nested inside it, and when an update speaks the current item.
-- A container's `is_disabled` covers everything inside it.
+- A header's label counts as read when it's spoken on the way in. What was read of a header is forgotten when the cursor moves to another cell, even one nested inside it, and when an update speaks the current item.
+- A container's `is_disabled` covers everything inside it. Only controls and links are called "unavailable".
+- A row, a list item or a cell gives its states and description even outside a table or a list. A paragraph never does.
+- An update that takes the last state away from something around the cursor speaks just the item. One that puts a new element around the cursor speaks that element's states, but not the item.
+- An update that replaces a container or a table's cell leaves and enters the containers inside it. One that replaces a row or a list item doesn't.
 - An update that only renumbers the cursor's cell doesn't announce its new row or column.
 - Moving onto a field doesn't start editing, and any move that's made ends it. So does focus on anything else, even an unknown element.
 - If the cursor's element is still there after an update but isn't an item, the cursor goes to the item that it's now part of, or else to the first item in it.

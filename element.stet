@@ -65,6 +65,13 @@ pub table Role  | kind: Kind | spoken: Str {
 
 internal fn Role.has_value(self) -> Bool { @kind is :gauge | :field }
 
+internal fn Role.is_container(self) -> Bool { @kind is :container | :landmark }
+
+// Returns true if its states and description are spoken when the cursor comes into it.
+internal fn Role.frames_items(self) -> Bool {
+  @is_container() or @kind is :cell or self is :row | :list_item
+}
+
 internal fn Role.is_control(self) -> Bool { @kind is :button | :field }
 
 internal fn Role.is_operable(self) -> Bool { @is_control() or self is :link }

@@ -19,7 +19,7 @@ fn find_standings(elements: [Element], branches: [Branch]) -> List<Standing> {
 
     // A graphic keeps all that's inside it, however deep.
     if not has_control[parent] { has_control[at] = false }
-    can_move = element.role.kind is :button | :field | :container | :landmark
+    can_move = element.role.is_control() or element.role.is_container()
     standings.push(match control_around(elements, standings, parent) {
       some(outer) => if can_move and has_control[at] { :inner(outer) } else { :part_of(outer) }
       none => :free

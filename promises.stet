@@ -126,15 +126,24 @@ spec fn Reader.landed(self, before: Reader, command: Command, answer: Response) 
     and (command is not :next_word | :previous_word or @item_place() != before.item_place())
 }
 
-// An update doesn't speak the cursor's item if it's being edited, or if it would sound just as it
-// did and is still in any link that was read as one.
+// An update doesn't speak the cursor's item if it's being edited. Nor does it if the item and the
+// details around it would sound just as they did, and it's still in any link that was read as one.
 spec fn Reader.is_quiet_after(self, before: Reader) -> Bool {
   was = before.cursor else return false
   now = @cursor else return false
   now.is_editing
     or (@position()?.element == before.position()?.element
       and speech.describe_item(@page, now.item) == speech.describe_item(before.page, was.item)
+      and (every frame in before.around.frames {
+        not has_new_details(before.page, frame.place, @page, now.item)
+      })
       and (was.link is none or @still_in_link(before) is not none))
+}
+
+spec fn has_new_details(before: Page, at: Size, after: Page, item: Int) -> Bool {
+  recovery.new_place(before, at, after) is some(place)
+    and after.holds(place, item)
+    and speech.describe_details(after, place) != speech.describe_details(before, at)
 }
 
 // The new place of the link that was read as one, if it's still a link around the cursor.

@@ -77,6 +77,22 @@ internal fn describe_element(page: Page, at: Size) -> List<Phrase> {
   phrases
 }
 
+// Describes a container, a row, a list item or a cell that's around the cursor. A cell that's one
+// item says all this for itself.
+internal fn describe_details(page: Page, at: Size) -> List<Phrase> {
+  require at < page.elements.size
+
+  claim headers_among(result).size == 0
+
+  role = page.elements[at].role
+  if not role.frames_items() or page.readings[at] is :whole { return [] }
+  var phrases = List<Phrase>()
+  if role.kind is :cell { say(edit phrases, :name, names.given_name(page, at)) }
+  say_states(edit phrases, page, at)
+  say(edit phrases, :description, names.description(page, at))
+  phrases
+}
+
 // Says what kind of item a word belongs to, if it's more than text.
 internal fn describe_role(page: Page, at: Size) -> List<Phrase> {
   require at < page.elements.size

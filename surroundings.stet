@@ -8,9 +8,12 @@ import ./speech { Phrase, headers_among, say }
 import ./tables { Tables }
 import ./words
 
-// A container or a cell that the cursor is inside. It's compared by id, so that it can be compared
-// with one from before an update.
+// A container, a row, a list item or a cell that the cursor is inside. It's compared by id, so that
+// it can be compared with one from before an update.
 internal data Frame { place: Size, id: Id, role: Role, cell: CellFrame? }
+
+// Returns false for one that only gives its states and description.
+fn Frame.is_announced(self) -> Bool { @role.is_container() or @cell is not none }
 
 // The row and the column count from 1.
 internal data CellFrame { table: Id, row: Int, column: Int, headers: List<Header> }
@@ -32,13 +35,15 @@ internal type Surroundings {
 internal fn Surroundings.new() -> Surroundings { Surroundings {} }
 
 // Says what changes on the way to an item. The surroundings may be those of an earlier page. If
-// it's quiet, a header that has only been reworded is left for a later move.
+// it's quiet, a header that has only been reworded is left for a later move. The elements in
+// `retold` give their details even if the cursor was already inside them.
 internal fn Surroundings.move_to(
   edit self,
   page: Page,
   tables: Tables,
   item: Size,
   is_quiet: Bool = false,
+  retold: Set<Id> = Set(),
 ) -> List<Phrase> {
   proved require tables.fit(page) and page.has_item_at(item)
 
@@ -48,7 +53,7 @@ internal fn Surroundings.move_to(
   claim @has_only_read(old self, [])
 
   frames = frames_around(page, tables, item)
-  (changes, heard) = describe_change(page, tables, self, frames, is_quiet)
+  (changes, heard) = describe_change(page, tables, self, frames, is_quiet, retold)
   if innermost_cell(frames) != innermost_cell(@frames) { @read_in_cell.clear() }
   @frames = frames
   @heard = heard
@@ -94,7 +99,7 @@ spec fn has_headers_on(cell: CellFrame, page: Page) -> Bool {
   }
 }
 
-// Returns the containers and cells around an item, outermost first.
+// Returns the frames around an item, outermost first.
 fn frames_around(page: Page, tables: Tables, item: Size) -> List<Frame> {
   proved require tables.fit(page) and page.has_item_at(item)
 
@@ -116,7 +121,7 @@ fn frames_around(page: Page, tables: Tables, item: Size) -> List<Frame> {
 
     element = page.elements[place]
     cell = cell_frame(page, tables, place)
-    if element.role.kind is :container | :landmark or cell is not none {
+    if element.role.frames_items() {
       frames.push(Frame { place, id: element.id, role: element.role, cell })
     }
 
@@ -148,6 +153,7 @@ internal fn describe_change(
   known: Surroundings,
   after: [Frame],
   is_quiet: Bool = false,
+  retold: Set<Id> = Set(),
 ) -> (List<Phrase>, Map<Id, Text>) {
   proved require tables.fit(page) and are_on(after, page)
 
@@ -155,24 +161,27 @@ internal fn describe_change(
   claim known.learn(result.1, page, headers_of(after), is_quiet)
 
   before = known.frames
-  kept = count_kept(before, after)
+  (first_left, first_entered) = find_parting(before, after)
   var phrases = List<Phrase>()
-  for frame in reverse before[kept..] {
+  for frame in reverse before[first_left..] {
     invariant headers_among(phrases).size == 0
 
-    if frame.cell is none { say(edit phrases, :left, "out of {frame.role.spoken}") }
+    if frame.role.is_container() { say(edit phrases, :left, "out of {frame.role.spoken}") }
   }
 
   // If the cursor is still in a table, only the outermost cell that it left can belong to that one.
-  left_cell = before[kept..].first_where(frame => frame.cell is not none)?.cell
+  left_cell = before[first_left..].first_where(frame => frame.cell is not none)?.cell
   cells_before = cells_among(before)
+  ids_before = Set.of(before.map(frame => frame.id))
   var heard = Map<Id, Text>()
   for depth, frame in after {
     invariant headers_among(phrases) == known.changed(page, headers_of(after[..depth]), is_quiet)
     invariant known.learn(heard, page, headers_of(after[..depth]), is_quiet)
 
+    is_entered = depth >= first_entered
+    var is_due = retold.has(frame.id) or not ids_before.has(frame.id)
     if frame.cell is some(cell) {
-      if depth >= kept { say_coordinates(edit phrases, left_cell, cell) }
+      if is_entered { say_coordinates(edit phrases, left_cell, cell) }
       spec outer = headers_of(after[..depth])
       for at, header in cell.headers {
         invariant headers_among(phrases)
@@ -193,10 +202,12 @@ internal fn describe_change(
         was_just_read = cells_before.has(header.id) and words.are_all_in(name, known.read_in_cell)
         if not was_just_read { say(edit phrases, :header, name) }
       }
-    } else if depth >= kept {
+    } else if is_entered and frame.role.is_container() {
       say(edit phrases, :entered, container_text(page, tables, frame))
-      say(edit phrases, :description, names.description(page, frame.place))
+      is_due = true
     }
+
+    if is_due { phrases.append(speech.describe_details(page, frame.place)) }
   }
 
   (phrases, heard)
@@ -225,14 +236,26 @@ fn say_coordinates(edit phrases: List<Phrase>, left_cell: CellFrame?, cell: Cell
   }
 }
 
-// Counts the outer frames that the cursor has stayed inside.
-fn count_kept(before: [Frame], after: [Frame]) -> Size {
-  for depth, frame in before {
-    other = after.get(depth) else return depth
-    if other.id != frame.id or other.role != frame.role { return depth }
+// Returns the depth in each list at which their announced frames first differ. So an update that
+// replaces a row or a list item doesn't take the cursor out of what's inside it.
+fn find_parting(before: [Frame], after: [Frame]) -> (Size, Size) {
+  var was: Size = 0, now: Size = 0
+  while was < before.size and now < after.size {
+    decreases before.size - was + after.size - now
+
+    if not before[was].is_announced() {
+      was += 1
+    } else if not after[now].is_announced() {
+      now += 1
+    } else if before[was].id == after[now].id and before[was].role == after[now].role {
+      was += 1
+      now += 1
+    } else {
+      break
+    }
   }
 
-  before.size
+  (was, now)
 }
 
 fn container_text(page: Page, tables: Tables, frame: Frame) -> Text {

@@ -2,7 +2,8 @@
 part of reader
 
 // Replaces the page, and says what the user needs to know: where the cursor is now if its item has
-// gone, or else how that item has changed. If it fails, the reader keeps the page that it had.
+// gone, or else how that item or what's around it has changed. If it fails, the reader keeps the
+// page that it had.
 pub fn Reader.update(edit self, take elements: List<Element>) -> Response fails TreeError {
   claim terminates
   claim if fails { identical(self, old self) } else { is_erased(@page.elements, old elements) }
@@ -74,7 +75,9 @@ fn Reader.take_over(edit self, before: Reader) -> Response {
   // If a link that was read as one has gone, the user has to hear what they'd now be clicking.
   link = kept_link(before.page, cursor, @page, item)
   description = speech.describe_item(@page, item)
+  retold = if is_editing { Set<Id>() } else { with_new_details(before, @page, item) }
   is_unchanged = is_same
+    and retold.is_empty()
     and description == speech.describe_item(before.page, cursor.item)
     and (cursor.link is none or link is not none)
 
@@ -89,8 +92,26 @@ fn Reader.take_over(edit self, before: Reader) -> Response {
   }
 
   @around = before.around
-  changes = @around.move_to(@page, @tables, item, is_quiet)
+  changes = @around.move_to(@page, @tables, item, is_quiet, retold)
   @respond(if is_quiet { changes } else { changes + description })
+}
+
+// Returns the elements that are still around the cursor, and whose details have changed.
+fn with_new_details(before: Reader, after: Page, item: Size) -> Set<Id> {
+  claim result.is_empty() == every frame in before.around.frames {
+    not has_new_details(before.page, frame.place, after, item)
+  }
+
+  var changed = Set<Id>()
+  for frame in before.around.frames {
+    place = recovery.surviving(before.page, frame.place, after) else continue
+    if not place <= item < after.branches[place].end { continue }
+    if speech.describe_details(after, place) != speech.describe_details(before.page, frame.place) {
+      changed.add(frame.id)
+    }
+  }
+
+  changed
 }
 
 // The cursor stays on its word if the text is the same up to there.

@@ -62,8 +62,19 @@ test "a header that has been read in full isn't, however it was read" {
   expect headers_on_leaving([:last, :cell(:left)]) == ""
 }
 
+test "a header's label counts as read when it's spoken on the way in" {
+  expect headers_on_leaving([:next], label: "First ticket") == ""
+}
+
 test "reading a header's items doesn't stand in for its label" {
-  expect headers_on_leaving([:last, :cell(:left)], label: "First ticket") == "First ticket"
+  var page = ticket_row("First ticket")
+  var reader = Reader.new(page)
+  _ = reader.run(:next)
+
+  // An update that speaks the item makes the reader forget that the label was read.
+  page[3].checked = :yes
+  _ = reader.update(page)
+  expect hear(edit reader, [:next, :cell(:right)]) == ["No. 1", "column 2, First ticket, York"]
 }
 
 test "a header that was read still counts after an update, unless it has new words" {
