@@ -126,6 +126,54 @@ test "a reworded header isn't announced if it's changed back, or the user has as
   expect hear(edit reader, [:cell(:right)]) == ["column 3, Child, 15"]
 }
 
+fn person(name: Str) -> List<Element> {
+  table_of([">{name} +"]) + [
+    Element { id: 2, parent: 12, role: :button, text: "Delete" },
+    Element { id: 3, role: :button, text: "Add" },
+  ]
+}
+
+fn after_deleting_ann() -> Reader {
+  var reader = Reader.new(person("Ann"))
+  _ = reader.run(:go_to(2))
+  expect reader.run(:activate).action == :click(2)
+  reader
+}
+
+test "after a click, a reworded header is announced at once, but only once" {
+  var reader = after_deleting_ann()
+  expect reader.update(person("Bob")).speech() == "Bob"
+  expect reader.update(person("Cy")).speech() == ""
+  _ = reader.run(:activate)
+  expect reader.update(person("Di")).speech() == "Di"
+}
+
+test "that lasts through commands that stay on the item, such as the click's own focus" {
+  var reader = after_deleting_ann()
+  _ = reader.run(each(Command.focus(2), :go_to(2), :next_word, :repeat, :where_am_i, :cell(:up)))
+  expect reader.update(person("Bob")).speech() == "Bob"
+}
+
+test "it lasts through updates that announce no reworded header, too" {
+  var reader = after_deleting_ann()
+  expect reader.update(person(each("Ann", ""))).speech() == ""
+  expect reader.update(person("Bob")).speech() == "Bob"
+}
+
+test "it ends when the cursor leaves the item, even if it comes back" {
+  var reader = after_deleting_ann()
+  _ = hear(edit reader, [:next, :previous])
+  expect reader.update(person("Bob")).speech() == ""
+}
+
+test "starting to edit isn't a click, and nor is a refusal" {
+  button = person("Ann")[4]
+  control = each(Element { ..button, role: :text_box }, Element { ..button, is_disabled: true })
+  var reader = Reader.new(person("Ann")[..4] + [control])
+  _ = hear(edit reader, [:go_to(2), :activate])
+  expect reader.update(person("Bob")[..4] + [control]).speech() == ""
+}
+
 test "only a cell counts as a header that the cursor has stepped off" {
   elements = table_of(["+"]) + [
     Element { id: 2, parent: 11, role: :group, text: "Pounds", label: "Pounds" },
