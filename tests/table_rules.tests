@@ -9,75 +9,123 @@ fn said(response: Response, kinds: [PhraseKind]) -> List<Text> {
   response.phrases.filter(it => kinds.has(it.kind)).map(it => it.text)
 }
 
-// What the user knows of the table that they're in.
+// A user, and what they know of the table that they're in.
 type Listener {
+  reader: Reader,
+  page: List<Element>,
+  areas: Map<Int, Area>,
   cells: List<Int> = [],
   headers: Map<Int, Text> = Map(),  // Each one's name, as the user last heard it.
   words_read: List<Text> = [],
+  clicked_on: Int? = none,  // The item where they're waiting to hear what a click did.
 }
 
-// A header's new words are only due once the cursor lands on an item.
-fn Listener.expect_changed_headers(
-  edit self,
-  reader: Reader,
-  page: [Element],
-  areas: Map<Int, Area>,
-  response: Response,
-  has_landed: Bool,
-) {
-  around = table_model.cells_around(page, areas, response.position?.element)
-  var headers = Map<Int, Text>(), changed = List<Text>()
-  for id in around.flat_map(area => table_model.headers_of(page, areas, area)) {
-    name = reader.name_of(id) else panic("a header is on the page")
-    headers[id] = if has_landed { name } else { @headers.get(id) else name }
+fn Listener.new(take page: List<Element>) -> Listener {
+  Listener { reader: Reader.new(page), areas: table_model.areas(page), page }
+}
+
+// Returns true if a header that the user knew by other words was announced.
+fn Listener.expect_changed_headers(edit self, response: Response, are_new_words_due: Bool) -> Bool {
+  around = table_model.cells_around(@page, @areas, response.position?.element)
+  var headers = Map<Int, Text>(), changed = List<Text>(), was_reworded = false
+  for id in around.flat_map(area => table_model.headers_of(@page, @areas, area)) {
+    name = @reader.name_of(id) else panic("a header is on the page")
+    headers[id] = if are_new_words_due { name } else { @headers.get(id) else name }
   }
 
   for id, name in headers.filter((id, name) => @headers.get(id) != name) {
     was_just_read = @cells.has(id) and name.words().all(word => @words_read.any(it => it == word))
-    if name != "" and not was_just_read { changed.push(name) }
+    if name == "" or was_just_read { continue }
+    changed.push(name)
+    if @headers.has(id) { was_reworded = true }
   }
 
   expect said(response, [:header]) == changed
   cells = around.map(area => area.cell.id)
-  words_read = if cells.last() == @cells.last() { @words_read } else { [] }
-  self = Listener { cells, headers, words_read }
+  if cells.last() != @cells.last() { @words_read = [] }
+  if response.position?.element != @clicked_on { @clicked_on = none }
+  @cells = cells
+  @headers = headers
+  was_reworded
 }
 
 fn words_in(response: Response) -> List<Text> {
   said(response, [:name, :value, :word]).join(" ").words().map(word => Text(word))
 }
 
-fn describes_an_item(response: Response) -> Bool {
-  not said(response, [:name, :role, :value]).is_empty()
+// A header's new words are due once the cursor lands on an item.
+fn Listener.run(edit self, command: Command) {
+  was_on = @reader.position()?.element
+  response = @reader.run(command)
+  has_landed = response.position?.element != was_on
+    or (not said(response, [:name, :role, :value]).is_empty() and command is not :repeat)
+  _ = @expect_changed_headers(response, has_landed)
+  @words_read.append(words_in(response))
+  if response.action is some(:click(_)) { @clicked_on = was_on }
+}
+
+// They're also due in an update that speaks the item, or that follows a click.
+fn Listener.update(edit self, take page: List<Element>) {
+  @page = page
+  @areas = table_model.areas(@page)
+  response = @reader.update(@page)
+  var asker = copy @reader
+  item = asker.run(:repeat).phrases
+  has_spoken_item =
+    response.phrases.filter(it => it.kind is not :notice).last_items(item.size) == item
+  if @expect_changed_headers(response, has_spoken_item or @clicked_on is not none) {
+    @clicked_on = none
+  }
+
+  if not words_in(response).is_empty() { @words_read = words_in(response) }
 }
 
 test "a walk around changing tables announces each header that changed, and no other" (seed: u32) {
   var rng = random.new(seed)
   original = table_model.random_tables(edit rng)
-  var page = original, areas = table_model.areas(original)
-  var reader = Reader.new(page), listener = Listener {}
+  var listener = Listener.new(original)
   for _ in 0..4 {
     for _ in 0..25 {
-      command = pick<Command>(edit rng, [
+      listener.run(pick<Command>(edit rng, [
         :next,
         :cell(pick(edit rng, Direction.all)),
         :go_to(rng.below(original.size)),
         model.random_command(edit rng),
-      ])
-
-      was_on = reader.position()?.element
-      response = reader.run(command)
-      has_landed = response.position?.element != was_on
-        or (describes_an_item(response) and command is not :repeat)
-      listener.expect_changed_headers(reader, page, areas, response, has_landed)
-      listener.words_read.append(words_in(response))
+      ]))
     }
 
-    page = model.changed_page(edit rng, original)
-    areas = table_model.areas(page)
-    response = reader.update(page)
-    listener.expect_changed_headers(reader, page, areas, response, describes_an_item(response))
-    if not words_in(response).is_empty() { listener.words_read = words_in(response) }
+    listener.update(model.changed_page(edit rng, original))
+  }
+}
+
+// Gives some headers other words or none, and now and then replaces an element.
+fn reworded(edit rng: random.Rng, take page: List<Element>) -> List<Element> {
+  for edit it in page {
+    if it.role is :row_header | :column_header and rng.below(3) == 0 {
+      it.text = pick<Text>(edit rng, ["", "b{it.id}", "c{it.id}"])
+    }
+  }
+
+  model.with_new_id(page, rng.below(2 * page.size))
+}
+
+test "so does a run of clicks and updates that mostly stays on one item" (seed: u32) {
+  var rng = random.new(seed)
+  original = table_model.random_tables(edit rng)
+  var listener = Listener.new(original)
+  for control in original.filter(it => it.role is :check_box | :link).last_items(2) {
+    listener.run(:go_to(control.id))
+    for _ in 0..6 {
+      other = model.random_command(edit rng)
+      listener.run(pick<Command>(edit rng, [
+        :activate,
+        :activate,
+        :repeat,
+        :focus(control.id),
+        other,
+      ]))
+      listener.update(reworded(edit rng, original))
+    }
   }
 }
 
