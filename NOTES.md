@@ -4,7 +4,6 @@
 - SPEC.md doesn't say what an "item" is. Here it's a control, an image, a separator, a heading, a link, a cell or a piece of text, and README.md says when one of those is read as part of another.
 - SPEC.md says that circular labels never cause a hang, but sets no limit on one response. Here there's none, so a page of thousands of elements that are all labelled by what holds them can stall one command for seconds, or much longer. The alternative is to cut a response short at some length.
 - SPEC.md doesn't say whether a header has "changed" when the cursor steps from the header itself into a cell under it. Here it hasn't, if every word of its name has been read since the cursor came into it. Otherwise it's announced in full.
-- SPEC.md doesn't say when to announce a header that an update rewords while the cursor is in a cell under it. Here it waits until a move lands on an item, or an update speaks one, so that a counter in a header doesn't keep interrupting. So a user who presses a row's Delete button without moving isn't told that the row is now another. The alternative is to announce it at once.
 - SPEC.md names no language. Roles, states and notices are spoken in English.
 
 ## Rules that must always hold
@@ -48,6 +47,8 @@
 - A row, a list item or a cell gives its states and description even outside a table or a list. A paragraph never does.
 - An update that takes the last state away from something around the cursor speaks just the item. One that puts a new element around the cursor speaks that element's states, but not the item.
 - An update that replaces a container or a table's cell leaves and enters the containers inside it. One that replaces a row or a list item doesn't.
+- A header that an update rewords waits until a move lands on an item, or an update speaks one, unless the user has just clicked.
+- After a click, only an update's announcement of a reworded header ends the wait for one. A new header doesn't, and nor does one that has gone blank, or a command that stays on the item. Starting to edit a field isn't a click.
 - An update that only renumbers the cursor's cell doesn't announce its new row or column.
 - Moving onto a field doesn't start editing, and any move that's made ends it. So does focus on anything else, even an unknown element.
 - If the cursor's element is still there after an update but isn't an item, the cursor goes to the item that it's now part of, or else to the first item in it.

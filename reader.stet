@@ -50,6 +50,11 @@ pub type Reader {
   tables: Tables,
   cursor: Cursor? = none,
   around: Surroundings = Surroundings.new(),
+
+  // The user has clicked on this item, and no update has announced a reworded header since. It
+  // isn't in the Cursor, as it has to outlast a move to the same item, such as the click's own
+  // focus.
+  has_clicked: Bool = false,
 }
   claim @tables.fit(@page) and surroundings.are_on(@around.frames, @page)
   claim if @cursor is some(cursor) {
@@ -219,7 +224,9 @@ pub fn Reader.run(edit self, command: Command) -> Response {
   }
 
   edited = @keys_go_to()
+  was_on = @cursor?.item
   answer = @carry_out(command)
+  @has_clicked = answer.action is some(:click(_)) or (@has_clicked and @cursor?.item == was_on)
   @around.note_as_read(answer.phrases)
   with_mode_notice(answer, edited)
 }

@@ -73,6 +73,15 @@ internal fn Surroundings.describe_all(edit self, page: Page, tables: Tables) -> 
   phrases
 }
 
+// Returns true if some phrases announce a header that the user used to know by other words.
+internal fn Surroundings.was_told_of_rewording(self, before: Surroundings, said: [Phrase]) -> Bool {
+  @heard.any((id, name) => {
+    before.heard.get(id) is some(known)
+      and known != name
+      and said.any(phrase => phrase.kind is :header and phrase.text == name)
+  })
+}
+
 internal fn Surroundings.note_as_read(edit self, phrases: [Phrase]) {
   claim @frames == old @frames and identical(@heard, old @heard)
   claim every text in @read_in_cell { (old @read_in_cell).has(text) or are_content(phrases, text) }

@@ -34,10 +34,14 @@ pub fn Reader.update(edit self, take elements: List<Element>) -> Response fails 
   claim if succeeds { @keeps_slot(old self, @item_place(), @cursor?.spot) }
 
   // Just the headers that changed are announced, as they are on a move. But one that has only
-  // been reworded, such as a counter, waits for the next move if the item isn't spoken.
+  // been reworded, such as a counter, waits for the next move if the item isn't spoken, unless the
+  // user has just clicked.
   claim if succeeds {
-    @announced_headers((old self).around, result, @is_quiet_after(old self))
-      and @around.has_only_read((old self).around, result.phrases)
+    @announced_headers(
+      (old self).around,
+      result,
+      @is_quiet_after(old self) and not (old self).has_clicked,
+    ) and @around.has_only_read((old self).around, result.phrases)
   }
 
   // An update never redirects what the user is typing.
@@ -91,8 +95,11 @@ fn Reader.take_over(edit self, before: Reader) -> Response {
     spot: @kept_spot(before, item),
   }
 
+  // A click may have made the row another's, and the user has to hear that before they click again.
+  has_clicked = is_same and before.has_clicked
   @around = before.around
-  changes = @around.move_to(@page, @tables, item, is_quiet, retold)
+  changes = @around.move_to(@page, @tables, item, is_quiet and not has_clicked, retold)
+  @has_clicked = has_clicked and not @around.was_told_of_rewording(before.around, changes)
   @respond(if is_quiet { changes } else { changes + description })
 }
 
