@@ -7,21 +7,65 @@ type Standing =
   | part_of(Size)  // It's inside this control, and stays there.
   | inner(Size)    // It's inside this control, and is read after it.
 
-fn find_standings(elements: [Element], branches: [Branch]) -> List<Standing> {
-  proved require branches.size == elements.size and describe(branches, elements)
+// The page has each element of a list once, as hidden and as disabled as it was there. Only one
+// that's inside a control has a new parent, and only a part of a control is ahead of its turn.
+internal spec fn Page.is_made_from(self, listed: [Element]) -> Bool {
+  @elements.size == listed.size and every at, element in listed {
+    @places.get(element.id) is some(place)
+      and element
+        == Element { ..@elements[place], parent: element.parent, is_disabled: element.is_disabled }
+      and is_within_hidden(@elements, place) == is_within_hidden(listed, at)
+      and is_within_disabled(@elements, place) == is_within_disabled(listed, at)
+      and (@elements[place].parent == element.parent or is_inside_control(listed, at))
+      and every earlier in 0..at {
+        @places.get(listed[earlier].id) is some(other)
+          and (other < place or (other > place and not @is_reachable(place)))
+      }
+  }
+}
 
-  var has_control = find_controls(elements, branches), standings = List<Standing>()
-  for at, element in elements {
-    parent = branches[at].parent else {
+spec fn is_inside_control(elements: [Element], at: Int) -> Bool {
+  decreases max(at, 0)
+
+  0 <= at < elements.size and any above in 0..at {
+    elements[at].parent == elements[above].id
+      and (elements[above].role.is_control() or is_inside_control(elements, above))
+  }
+}
+
+// Makes each inner element a sibling of its outer control, and lists that control's parts first.
+fn move_out_inner_controls(take page: Page) -> Page fails TreeError {
+  claim if succeeds { result.is_made_from((old page).elements) }
+
+  standings = find_standings(page)
+  outer_sizes = sizes_of_outer_controls(page, standings)
+  if outer_sizes.is_empty() { return page }
+
+  parents = find_parents(page, standings)
+  order = find_order(standings)
+  moved = Page.as_listed(order.map(at => with_parent(page, at, parents[at])), outer_sizes)
+  proof moving_out(page, standings, parents, order, moved)
+  moved
+}
+
+fn find_standings(page: Page) -> List<Standing> {
+  claim result.size == page.elements.size and stand_in(result, page)
+
+  var has_control = find_controls(page), standings = List<Standing>()
+  for at, element in page.elements {
+    invariant standings.size == at and stand_in(standings, page)
+    invariant has_control.size == page.elements.size and are_exposed(has_control, page)
+
+    parent = page.branches[at].parent else {
       standings.push(:free)
       continue
     }
 
     // A graphic keeps all that's inside it, however deep.
     if not has_control[parent] { has_control[at] = false }
-    can_move = element.role.is_control() or element.role.is_container()
-    standings.push(match control_around(elements, standings, parent) {
-      some(outer) => if can_move and has_control[at] { :inner(outer) } else { :part_of(outer) }
+    is_inner = has_control[at] and (element.role.is_control() or element.role.is_container())
+    standings.push(match control_around(page, standings, parent) {
+      some(outer) => if is_inner { :inner(outer) } else { :part_of(outer) }
       none => :free
     })
   }
@@ -30,56 +74,78 @@ fn find_standings(elements: [Element], branches: [Branch]) -> List<Standing> {
 }
 
 // Says of each element whether it is or holds an exposed control, without looking inside graphics.
-fn find_controls(elements: [Element], branches: [Branch]) -> List<Bool> {
-  proved require branches.size == elements.size and describe(branches, elements)
+fn find_controls(page: Page) -> List<Bool> {
+  claim result.size == page.elements.size and are_exposed(result, page)
 
-  var has_control = List.filled(elements.size, false)
-  for at, element in reverse elements {
+  var has_control = List.filled(page.elements.size, false)
+  for at, element in reverse page.elements {
+    branch = page.branches[at]
     has_control[at] = (has_control[at] or element.role.is_control())
-      and not branches[at].is_hidden
+      and not branch.is_hidden
       and element.role.kind is not :graphic | :gauge
-    if has_control[at] and branches[at].parent is some(parent) { has_control[parent] = true }
+    if has_control[at] and branch.parent is some(parent) { has_control[parent] = true }
   }
 
   has_control
 }
 
 // Returns the control that an element is a part of, or else itself if it's one.
-fn control_around(elements: [Element], standings: [Standing], at: Size) -> Size? {
-  require at < standings.size <= elements.size
+fn control_around(page: Page, standings: [Standing], at: Size) -> Size? {
+  require at < standings.size <= page.elements.size
 
   if standings[at] is :part_of(outer) { return outer }
-  if elements[at].role.is_control() { at } else { none }
+  if page.elements[at].role.is_control() { at } else { none }
 }
 
 // Counts the elements that each outer control was given with, including itself.
-fn sizes_of_outer_controls(
-  elements: [Element],
-  branches: [Branch],
-  standings: [Standing],
-) -> Map<Id, Size> {
+fn sizes_of_outer_controls(page: Page, standings: [Standing]) -> Map<Id, Size> {
+  proved require stand_in(standings, page)
+
   var sizes = Map<Id, Size>()
   for standing in standings {
-    if standing is :inner(outer) { sizes[elements[outer].id] = branches[outer].end - outer }
+    if standing is :inner(outer) {
+      sizes[page.elements[outer].id] = page.branches[outer].end - outer
+    }
   }
 
   sizes
 }
 
-// Makes each inner element a sibling of its outer control, and lists that control's parts first.
-fn move_out(
-  take elements: List<Element>,
-  branches: [Branch],
-  standings: [Standing],
-) -> List<Element> {
+fn find_parents(page: Page, standings: [Standing]) -> List<Size?> {
+  proved require stand_in(standings, page)
+
+  claim result.size == standings.size and are_parents(result, standings, page)
+
+  var parents = List<Size?>()
   for at, standing in standings {
-    if standing is :inner(outer) {
-      elements[at].parent = elements[outer].parent
-      elements[at].is_disabled = branches[at].is_disabled
-    }
+    invariant parents.size == at and are_parents(parents, standings, page)
+
+    parents.push(if standing is :inner(outer) { parents[outer] } else { page.branches[at].parent })
   }
 
-  var order = List.filled_by(elements.size, at => at)
+  parents
+}
+
+// The sort is stable, so a control comes before its parts, and they keep their order.
+fn find_order(standings: [Standing]) -> List<Size> {
+  proved require every at, standing in standings {
+    if standing is :part_of(outer) { outer < at }
+  }
+
+  claim is_order(result, standings)
+
+  var order = List<Size>.filled_by(standings.size, at => at)
   order.sort_by_int(at => if standings[at] is :part_of(outer) { outer } else { at })
-  order.map(at => elements[at])
+  order
+}
+
+// The element stays disabled, even if it's no longer inside what disabled it.
+fn with_parent(page: Page, at: Size, parent: Size?) -> Element {
+  require at < page.elements.size and (parent else 0) < page.elements.size
+
+  Element {
+    ..page.elements[at],
+    parent: if parent is some(place) { page.elements[place].id } else { none },
+    is_disabled: page.branches[at].is_disabled,
+  }
 }

@@ -72,7 +72,7 @@ fn Reader.find(self, id: Id) -> Found? {
 
 fn Reader.jump(edit self, destination: Found?, otherwise: Obstacle) -> Response {
   proved require if destination is some(found) {
-    @page.has_item_at(found.item) and found.element < @page.elements.size
+    @page.has_item_at(found.item) and @page.is_read_by(found.element, found.item)
   }
 
   found = destination else return @refuse(otherwise)

@@ -3,11 +3,11 @@
 // An element is known by its place in reading order, so everything inside one follows it in a
 // single run. Nothing here recurses, since a page decides how deep its tree is. A control that was
 // given inside another is moved out first, so a Page holds the tree as it's read.
-part inner_controls, proofs/page
+part inner_controls, proofs/page, proofs/inner_controls
 
 import unicode
 import ./element { Element, Id }
-import ./passwords { is_erased }
+import ./passwords
 
 pub type TreeError =
   | duplicate_id(Id)
@@ -153,19 +153,17 @@ spec fn fill_cells(readings: [Reading], branches: [Branch], elements: [Element])
 }
 
 internal fn Page.new(take given: List<Element>) -> Page fails TreeError {
-  claim if succeeds { is_erased(result.elements, old given) }
+  claim if succeeds { result.is_made_from(passwords.erase(old given)) }
 
-  var elements = passwords.erase(given)
-  var places = places_by_id(elements)
-  var branches = find_branches(elements, places)
-  standings = find_standings(elements, branches)
-  outer_sizes = sizes_of_outer_controls(elements, branches, standings)
-  if not outer_sizes.is_empty() {
-    elements = move_out(elements, branches, standings)
-    places = places_by_id(elements)
-    branches = find_branches(elements, places)
-  }
+  move_out_inner_controls(Page.as_listed(passwords.erase(given), Map()))
+}
 
+fn Page.as_listed(take elements: List<Element>, take outer_sizes: Map<Id, Size>) -> Page
+    fails TreeError {
+  claim if succeeds { result.elements == old elements }
+
+  places = places_by_id(elements)
+  branches = find_branches(elements, places)
   readings = find_readings(elements, branches)
   Page { elements, branches, readings, places, outer_sizes }
 }

@@ -5,7 +5,7 @@ import ./element { Element, Id }
 import ./grid { Direction }
 import ./names
 import ./page { Page, TreeError, is_within_disabled, is_within_hidden }
-import ./passwords { is_erased }
+import ./passwords
 import ./recovery
 import ./response { Obstacle, Position, Response }
 import ./speech { Phrase, headers_among, say }
@@ -89,7 +89,7 @@ spec fn can_have_word(page: Page, cursor: Cursor) -> Bool {
 pub fn Reader.new(take elements: List<Element>) -> Reader fails TreeError {
   claim terminates
   claim if succeeds {
-    is_erased(result.page.elements, old elements) and result.item_place() == -1
+    result.page.is_made_from(passwords.erase(old elements)) and result.item_place() == -1
   }
 
   page = Page.new(elements)

@@ -6,7 +6,12 @@ part of reader
 // page that it had.
 pub fn Reader.update(edit self, take elements: List<Element>) -> Response fails TreeError {
   claim terminates
-  claim if fails { identical(self, old self) } else { is_erased(@page.elements, old elements) }
+  claim if fails {
+    identical(self, old self)
+  } else {
+    @page.is_made_from(passwords.erase(old elements))
+  }
+
   claim if succeeds {
     result.position == @position() and result.keys_go_to == @keys_go_to()
   }
