@@ -47,6 +47,14 @@ spec fn Reader.followed_focus(self, id: Id) -> Bool {
 // The place of the link that the user has heard read as one, if that still counts.
 spec fn Reader.link_heard(self) -> Size? { @cursor?.link }
 
+// A move outlines what it reads. That's only more than the cursor's item if it's read as one.
+spec fn Reader.remembers_outlined_link(self, answer: Response) -> Bool {
+  id = answer.outline else return false
+  at = @page.place_of(id) else return false
+  if @link_heard() is some(link) { return link == at }
+  at == @item_place() or @page.elements[at].role is not :link
+}
+
 // A link that was read as one gets a click. Otherwise an editable field gets the keys, and any
 // other control gets a click, or else the nearest link does.
 spec fn Reader.activated(self, before: Reader, answer: Response) -> Bool {

@@ -2,7 +2,7 @@
 import ./element { Element, Id }
 import ./page { Page, TreeError }
 import ./passwords { is_erased, is_inside_password_box }
-import ./reader { Reader }
+import ./reader { Command, Reader }
 import ./response { Response }
 
 // Lists the ids of the items before a place, in the order that the toolkit gave them.
@@ -87,6 +87,20 @@ proof fn passing_no_item(page: Page, start: Int, end: Int) {
   claim ids_before(page, end) == ids_before(page, start)
 
   if start < end { passing_no_item(page, start, end - 1) }
+}
+
+// If a jump, `go_to` or `focus` outlines a link, `activate` clicks that link or nothing.
+pub fn jump_and_activate(edit reader: Reader, command: Command) -> (Response, Response) {
+  proved require command is :next_of(_) | :previous_of(_) | :go_to(_) | :focus(_)
+
+  claim every element in reader.page.elements {
+    if result.0.obstacle is none and result.0.outline == element.id and element.role is :link {
+      result.1.action is none or result.1.action == :click(element.id)
+    }
+  }
+
+  jump = reader.run(command)
+  (jump, reader.run(:activate))
 }
 
 // The lists differ only in a password box's text, and in the roles and words of what's inside one.

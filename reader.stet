@@ -60,7 +60,7 @@ pub type Reader {
   claim if @cursor is some(cursor) {
     can_hold(@page, @tables, cursor) and surround(@around.frames, @page, @tables, cursor.item)
   } else {
-    @around.frames.is_empty() and @around.heard.is_empty()
+    @around.frames.is_empty() and @around.heard.is_empty() and not @has_clicked
   }
 
 // The place of the cursor's item, or -1 while it's ahead of the first.
@@ -217,6 +217,17 @@ pub fn Reader.run(edit self, command: Command) -> Response {
       @keys_go_to() is none
     }
   }
+
+  // A link that a move reads as one is remembered, until the next move or the item is spoken alone.
+  claim if (old self).is_move(command, result) {
+    @remembers_outlined_link(result)
+  } else {
+    @link_heard() == if command is :repeat | :where_am_i { none } else { (old self).link_heard() }
+  }
+
+  // A click is remembered for as long as the cursor stays on its item.
+  claim @has_clicked
+    == (result.action is some(:click(_)) or (old @has_clicked and @item_place() == start))
 
   // Nothing is clicked or focused unasked, or if it's hidden, disabled or away from the cursor.
   claim if result.action is some(:click(id) | :focus(id)) {

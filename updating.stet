@@ -49,6 +49,27 @@ pub fn Reader.update(edit self, take elements: List<Element>) -> Response fails 
     ) and @around.has_only_read((old self).around, result.phrases)
   }
 
+  // It only forgets a link that was read as one if it speaks the item, so the next click is no
+  // surprise.
+  claim if succeeds and @cursor is some(cursor) {
+    if @is_quiet_after(old self) {
+      @link_heard() == @still_in_link(old self)
+        and (@link_heard() is none) == ((old self).link_heard() is none)
+    } else {
+      @link_heard() is none
+        and every phrase in speech.describe_item(@page, cursor.item) { result.phrases.has(phrase) }
+    }
+  }
+
+  // It only forgets a click if it moves the cursor or announces a header.
+  claim if succeeds {
+    if old @has_clicked and @position()?.element == (old self).position()?.element {
+      @has_clicked or headers_among(result.phrases).size > 0
+    } else {
+      not @has_clicked
+    }
+  }
+
   // An update never redirects what the user is typing.
   claim if @keys_go_to() is not none { @keys_go_to() == (old self).keys_go_to() }
   claim if succeeds {
