@@ -24,6 +24,32 @@ internal spec fn Page.is_made_from(self, listed: [Element]) -> Bool {
   }
 }
 
+// Each of the list's exposed controls is an item, unless it's inside a graphic.
+internal spec fn Page.has_controls_of(self, listed: [Element]) -> Bool {
+  every at, element in listed {
+    if is_open_control(listed, at) {
+      @places.get(element.id) is some(place) and @has_item_at(place)
+    }
+  }
+}
+
+spec fn is_open_control(elements: [Element], at: Int) -> Bool {
+  0 <= at < elements.size
+    and elements[at].role.is_control()
+    and not is_within_hidden(elements, at)
+    and not is_inside_graphic(elements, at)
+}
+
+spec fn is_inside_graphic(elements: [Element], at: Int) -> Bool {
+  decreases max(at, 0)
+
+  0 <= at < elements.size and any above in 0..at {
+    elements[at].parent == elements[above].id
+      and (elements[above].role is :image | :separator | :progress_bar
+        or is_inside_graphic(elements, above))
+  }
+}
+
 spec fn is_inside_control(elements: [Element], at: Int) -> Bool {
   decreases max(at, 0)
 
@@ -35,11 +61,17 @@ spec fn is_inside_control(elements: [Element], at: Int) -> Bool {
 
 // Makes each inner element a sibling of its outer control, and lists that control's parts first.
 fn move_out_inner_controls(take page: Page) -> Page fails TreeError {
+  proved require reach_outermost_controls(page.readings, page.elements)
+
   claim if succeeds { result.is_made_from((old page).elements) }
+  claim if succeeds { result.has_controls_of((old page).elements) }
 
   standings = find_standings(page)
   outer_sizes = sizes_of_outer_controls(page, standings)
-  if outer_sizes.is_empty() { return page }
+  if outer_sizes.is_empty() {
+    proof moving_nothing(page, standings)
+    return page
+  }
 
   parents = find_parents(page, standings)
   order = find_order(standings)
@@ -52,9 +84,13 @@ fn find_standings(page: Page) -> List<Standing> {
   claim result.size == page.elements.size and stand_in(result, page)
 
   var has_control = find_controls(page), standings = List<Standing>()
+  spec found = has_control
   for at, element in page.elements {
     invariant standings.size == at and stand_in(standings, page)
     invariant has_control.size == page.elements.size and are_exposed(has_control, page)
+    invariant every other, was_found in found {
+      if was_found and not is_inside_graphic(page.elements, other) { has_control[other] }
+    }
 
     parent = page.branches[at].parent else {
       standings.push(:free)
@@ -75,10 +111,14 @@ fn find_standings(page: Page) -> List<Standing> {
 
 // Says of each element whether it is or holds an exposed control, without looking inside graphics.
 fn find_controls(page: Page) -> List<Bool> {
-  claim result.size == page.elements.size and are_exposed(result, page)
+  claim result.size == page.elements.size
+    and are_exposed(result, page)
+    and mark_controls(result, page, 0)
 
   var has_control = List.filled(page.elements.size, false)
   for at, element in reverse page.elements {
+    invariant has_control.size == page.elements.size and mark_controls(has_control, page, at)
+
     branch = page.branches[at]
     has_control[at] = (has_control[at] or element.role.is_control())
       and not branch.is_hidden
@@ -100,6 +140,10 @@ fn control_around(page: Page, standings: [Standing], at: Size) -> Size? {
 // Counts the elements that each outer control was given with, including itself.
 fn sizes_of_outer_controls(page: Page, standings: [Standing]) -> Map<Id, Size> {
   proved require stand_in(standings, page)
+
+  claim if result.is_empty() {
+    every standing in standings { standing is not :inner(_) }
+  }
 
   var sizes = Map<Id, Size>()
   for standing in standings {

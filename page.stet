@@ -154,13 +154,16 @@ spec fn fill_cells(readings: [Reading], branches: [Branch], elements: [Element])
 
 internal fn Page.new(take given: List<Element>) -> Page fails TreeError {
   claim if succeeds { result.is_made_from(passwords.erase(old given)) }
+  claim if succeeds { result.has_controls_of(passwords.erase(old given)) }
 
   move_out_inner_controls(Page.as_listed(passwords.erase(given), Map()))
 }
 
 fn Page.as_listed(take elements: List<Element>, take outer_sizes: Map<Id, Size>) -> Page
     fails TreeError {
-  claim if succeeds { result.elements == old elements }
+  claim if succeeds {
+    result.elements == old elements and reach_outermost_controls(result.readings, result.elements)
+  }
 
   places = places_by_id(elements)
   branches = find_branches(elements, places)
@@ -233,10 +236,13 @@ data Contents { has_item: Bool = false, has_stop: Bool = false }
 fn find_contents(elements: [Element], branches: [Branch]) -> List<Contents> {
   proved require branches.size == elements.size and describe(branches, elements)
 
-  claim are_borne_out(result, branches, elements)
+  claim are_borne_out(result, branches, elements) and miss_no_control(result, branches, elements, 0)
 
   var contents = List.filled(elements.size, Contents {})
   for at, element in reverse elements {
+    invariant are_borne_out(contents, branches, elements)
+      and miss_no_control(contents, branches, elements, at)
+
     parent = branches[at].parent else continue
     if branches[at].is_hidden { continue }
     kind = element.role.kind
@@ -267,12 +273,16 @@ fn find_readings(elements: [Element], branches: [Branch]) -> List<Reading> {
 
   claim result.size == elements.size and suit(result, branches)
   claim follow_roles(result, elements) and fill_cells(result, branches, elements)
+  claim reach_outermost_controls(result, elements)
 
   contents = find_contents(elements, branches)
   var readings = List<Reading>()
   for at, element in elements {
     invariant readings.size == at and suit(readings, branches) and follow_roles(readings, elements)
     invariant pass_over_nothing(readings, contents, elements)
+    invariant every done, reading in readings {
+      if reading is :whole { is_read_whole(elements[done], contents[done]) }
+    }
 
     reading: Reading = if branches[at].is_hidden {
       :hidden
@@ -295,6 +305,12 @@ fn find_readings(elements: [Element], branches: [Branch]) -> List<Reading> {
     }
   } by {
     finding_an_item(readings, contents, branches, elements, at)
+  }
+
+  prove every at, reading in readings {
+    if is_open_control(elements, at) and is_outermost(elements, at) { reading is not :part_of(_) }
+  } by {
+    reaching_a_control(readings, contents, branches, elements, at)
   }
 
   readings

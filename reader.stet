@@ -92,6 +92,8 @@ pub fn Reader.new(take elements: List<Element>) -> Reader fails TreeError {
     result.page.is_made_from(passwords.erase(old elements)) and result.item_place() == -1
   }
 
+  claim if succeeds { result.page.has_controls_of(passwords.erase(old elements)) }
+
   page = Page.new(elements)
   tables = Tables.new(page)
   Reader { page, tables }

@@ -16,6 +16,8 @@ pub fn Reader.update(edit self, take elements: List<Element>) -> Response fails 
     result.position == @position() and result.keys_go_to == @keys_go_to()
   }
 
+  claim if succeeds { @page.has_controls_of(passwords.erase(old elements)) }
+
   // A cursor that was on the page is only lost if there's nothing left to read.
   claim if succeeds and (old self).position() is not none and @position() is none {
     every at in 0..@page.elements.size { not @page.is_item(at) }

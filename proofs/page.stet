@@ -50,6 +50,63 @@ proof fn finding_an_item(
   }
 }
 
+spec fn is_outermost(elements: [Element], at: Int) -> Bool {
+  not is_inside_control(elements, at) and not is_inside_graphic(elements, at)
+}
+
+spec fn reach_outermost_controls(readings: [Reading], elements: [Element]) -> Bool {
+  every at, reading in readings {
+    if is_open_control(elements, at) and is_outermost(elements, at) { reading is :whole }
+  }
+}
+
+spec fn leads_to_stop(element: Element, contents: Contents) -> Bool {
+  element.role.is_control() or (contents.has_stop and element.role.kind is not :graphic | :gauge)
+}
+
+// From `start` on, each exposed control has been counted as a stop in what's around it.
+spec fn miss_no_control(
+  contents: [Contents],
+  branches: [Branch],
+  elements: [Element],
+  start: Int,
+) -> Bool {
+  contents.size == branches.size == elements.size and every at, branch in branches {
+    if at >= start
+        and not branch.is_hidden
+        and branch.parent is some(parent)
+        and leads_to_stop(elements[at], contents[at]) {
+      parent < at and contents[parent].has_stop
+    }
+  }
+}
+
+// A heading, a link or a cell around a control isn't read whole, so it doesn't swallow the control.
+proof fn reaching_a_control(
+  readings: [Reading],
+  contents: [Contents],
+  branches: [Branch],
+  elements: [Element],
+  at: Int,
+) {
+  require 0 <= at < readings.size and readings.size == branches.size == elements.size
+  require describe(branches, elements) and nest(branches) and suit(readings, branches)
+  require are_borne_out(contents, branches, elements)
+    and miss_no_control(contents, branches, elements, 0)
+  require every done, reading in readings {
+    if reading is :whole { is_read_whole(elements[done], contents[done]) }
+  }
+
+  require is_outermost(elements, at) and leads_to_stop(elements[at], contents[at])
+  decreases at
+
+  claim readings[at] is not :part_of(_)
+
+  if not branches[at].is_hidden and branches[at].parent is some(parent) {
+    reaching_a_control(readings, contents, branches, elements, parent)
+  }
+}
+
 proof fn links_are_nearest(page: Page, at: Size) {
   require at < page.elements.size
   decreases at
