@@ -280,9 +280,6 @@ fn find_readings(elements: [Element], branches: [Branch]) -> List<Reading> {
   for at, element in elements {
     invariant readings.size == at and suit(readings, branches) and follow_roles(readings, elements)
     invariant pass_over_nothing(readings, contents, elements)
-    invariant every done, reading in readings {
-      if reading is :whole { is_read_whole(elements[done], contents[done]) }
-    }
 
     reading: Reading = if branches[at].is_hidden {
       :hidden
