@@ -8,7 +8,8 @@ type Standing =
   | inner(Size)    // It's inside this control, and is read after it.
 
 // The page has each element of a list once, as hidden and as disabled as it was there. Only one
-// that's inside a control has a new parent, and only a part of a control is ahead of its turn.
+// that's inside a control has a new parent, and only one that can't be an item is ahead of its
+// turn.
 internal spec fn Page.is_made_from(self, listed: [Element]) -> Bool {
   @elements.size == listed.size and every at, element in listed {
     @places.get(element.id) is some(place)

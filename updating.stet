@@ -10,13 +10,12 @@ pub fn Reader.update(edit self, take elements: List<Element>) -> Response fails 
     identical(self, old self)
   } else {
     @page.is_made_from(passwords.erase(old elements))
+      and @page.has_controls_of(passwords.erase(old elements))
   }
 
   claim if succeeds {
     result.position == @position() and result.keys_go_to == @keys_go_to()
   }
-
-  claim if succeeds { @page.has_controls_of(passwords.erase(old elements)) }
 
   // A cursor that was on the page is only lost if there's nothing left to read.
   claim if succeeds and (old self).position() is not none and @position() is none {
@@ -48,8 +47,10 @@ pub fn Reader.update(edit self, take elements: List<Element>) -> Response fails 
       (old self).around,
       result,
       @is_quiet_after(old self) and not (old self).has_clicked,
-    ) and @around.has_only_read((old self).around, result.phrases)
+    )
   }
+
+  claim if succeeds { @around.has_only_read((old self).around, result.phrases) }
 
   // It only forgets a link that was read as one if it speaks the item, so the next click is no
   // surprise.
@@ -85,6 +86,7 @@ pub fn Reader.update(edit self, take elements: List<Element>) -> Response fails 
 
   before = replace(edit self, Reader.new(elements))
   answer = @take_over(before)
+  prove @around.has_only_read(before.around, [])  // Without this, the proof takes a long search.
 
   // Text that's spoken again replaces the old, which would otherwise pile up under a ticking clock.
   if answer.phrases.any(phrase => phrase.is_content()) { @around.forget_what_was_read() }
