@@ -1,10 +1,8 @@
 # Notes
 
 ## Open questions
-- SPEC.md doesn't say what an "item" is. Here it's a control, an image, a separator, a heading, a link, a cell or a piece of text, and README.md says when one of those is read as part of another.
-- SPEC.md says that circular labels never cause a hang, but sets no limit on one response. Here there's none, so a page of thousands of elements that are all labelled by what holds them can stall one command for seconds, or much longer. The alternative is to cut a response short at some length.
-- SPEC.md doesn't say whether a header has "changed" when the cursor steps from the header itself into a cell under it. Here it hasn't, if every word of its name has been read since the cursor came into it. Otherwise it's announced in full.
-- SPEC.md names no language. Roles, states and notices are spoken in English.
+- Should states that change around a field while it's being edited be spoken afterward? Here they aren't, so a cell that turns invalid as the user types says so only when they come into it again, or ask where they are. The alternative is to speak them when editing ends.
+- Should a click be followed by a header's new words if the clicked item is inside that header? Here it isn't, as a cell is never its own header. So a Delete button that's in Ann's row header is silent when the row becomes Bob's, unless the header has a label. The alternative is to speak the header's name then too.
 
 ## Rules that must always hold
 1. Reading forward brings me to every exposed item exactly once, inner controls included, and reading backward brings me to the same ones in reverse.
@@ -17,6 +15,7 @@
 8. When I've just heard a link read as one, activating clicks that link or nothing.
 
 ## Other rules
+- Roles, states and notices are spoken in English.
 - No move wraps around the page or a table.
 - Only whitespace is blank. A text or a label of nothing but a zero-width space counts as words.
 - Pieces of a name are joined with one space, so a toolkit shouldn't split a word between elements.
@@ -42,6 +41,7 @@
 - A hidden header only applies to a cell that lists it in `headers`, and replaces no other. Apart from that, hiding a cell or a row changes no cell's headers.
 - A row span ends with its table, and a column span stops at a cell that hangs down from above.
 - A later header row replaces an earlier one over the same columns, and likewise for rows. Two headers with the same words are still different headers.
+- A header that's stepped off after being read only in part is announced in full.
 - A header's label counts as read when it's spoken on the way in. What was read of a header is forgotten when the cursor moves to another cell, even one nested inside it, and when an update speaks the current item.
 - A container's `is_disabled` covers everything inside it. Only controls and links are called "unavailable".
 - A row, a list item or a cell gives its states and description even outside a table or a list. A paragraph never does.
