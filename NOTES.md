@@ -2,7 +2,7 @@
 
 ## Open questions
 - Should states that change around a field while it's being edited be spoken afterward? Here they aren't, so a cell that turns invalid as the user types says so only when they come into it again, or ask where they are. The alternative is to speak them when editing ends.
-- Should a click be followed by a header's new words if the clicked item is inside that header? Here it isn't, as a cell is never its own header. So a Delete button that's in Ann's row header is silent when the row becomes Bob's, unless the header has a label. The alternative is to speak the header's name then too.
+- Should a click be followed by a header's new words if the clicked item is inside that header? Here it isn't, as a cell is never its own header. So a Delete button that's in Ann's row header is silent when the row becomes Bob's, unless the header's label changes. The alternative is to speak the header's name then too.
 
 ## Rules that must always hold
 1. Reading forward brings me to every exposed item exactly once, inner controls included, and reading backward brings me to the same ones in reverse.
