@@ -1,8 +1,8 @@
 # Notes
 
 ## Open questions
-- Should states that change around a field while it's being edited be spoken afterward? Here they aren't, so a cell that turns invalid as the user types says so only when they come into it again, or ask where they are. The alternative is to speak them when editing ends.
-- Should a click be followed by a header's new words if the clicked item is inside that header? Here it isn't, as a cell is never its own header. So a Delete button that's in Ann's row header is silent when the row becomes Bob's, unless the header's label changes. The alternative is to speak the header's name then too.
+- Was a region that was off "live before the update"? Here it was, as off is one of the three live marks. So turning it polite or urgent announces just what that update changes in it. The alternative is to treat it as a new region, which is silent if it's polite, and read in full if it's urgent or atomic.
+- Should an atomic region give the item that the cursor is on? Here it does when another of its items is news, as it gives "all of its items that aren't busy". So that item can be heard twice in one update, and a field is read back while it's being edited. The alternative is to leave it out.
 
 ## Rules that must always hold
 1. Reading forward brings me to every exposed item exactly once, inner controls included, and reading backward brings me to the same ones in reverse.
@@ -13,6 +13,9 @@
 6. My keys only go to an editable control that I chose and am still on, and I can always get them back.
 7. My password is never spoken.
 8. When I've just heard a link read as one, activating clicks that link or nothing.
+9. Each piece of news is announced or counted exactly once, and an update that changes nothing announces nothing.
+10. An announcement never moves my cursor, takes my keys or changes what I'd click.
+11. No announcement gives my password or a hidden item.
 
 ## Other rules
 - Roles, states and notices are spoken in English.
@@ -55,3 +58,14 @@
 - When an item goes, the cursor goes to a surviving element around it that's now one item with no others inside it, or else to the first item after the nearest earlier element that's still there, or else to the last item.
 - An update speaks the current item again if its description has changed, unless it's being edited.
 - After a page has had no items, the cursor starts ahead of the first one again.
+- States that change around a field while it's being edited aren't spoken when editing ends.
+- A cell is never its own header, so a click inside a header isn't followed by that header's new words.
+- An inner control isn't in its outer control's region, and isn't busy along with it.
+- An item is busy or atomic if any exposed part of it is, whichever part has its live mark. That includes the parts of a password box.
+- A region is known by its id. An item that gets another region is new to it, even if only a mark has changed.
+- A live element that was an exposed part of an item was live then. So an empty polite text that's alone in a cell is announced when it gets words. If it's urgent or atomic, emptying it announces the cell, as "blank".
+- An item arrived busy if it was busy when the page was loaded, if it's in another region than before it became busy, or if it was removed, hidden or emptied in between. But a region that's silent when it first appears counts as having had its busy items, if they didn't arrive busy.
+- A busy item that the cursor is on is still spoken when it changes.
+- News that's passed over, because the cursor is on it or its region is off or new, isn't announced later.
+- An announcement's names and headers may come from hidden elements, just as a move's may. A header that a cell lists twice is given once.
+- A header that's news is announced, even if the same update speaks it as one of the cursor's headers.
