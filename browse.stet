@@ -19,6 +19,7 @@ pub type Role = element.Role
 pub type Level = element.Level
 pub type Span = element.Span
 pub type Checked = element.Checked
+pub type Live = element.Live
 pub type Element = element.Element
 pub type TreeError = page.TreeError
 
@@ -31,5 +32,7 @@ pub type Response = response.Response
 pub type Position = response.Position
 pub type Action = response.Action
 pub type Obstacle = response.Obstacle
+pub type Announcement = response.Announcement
+pub type Urgency = response.Urgency
 pub type Phrase = speech.Phrase
 pub type PhraseKind = speech.PhraseKind

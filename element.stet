@@ -80,6 +80,9 @@ pub type Level = Int where it >= 1
 pub type Span = u32 where it >= 1
 pub type Checked = no | yes | partly
 
+// Whether changes in an element are announced. One that's off is silent inside another that isn't.
+pub type Live = polite | urgent | off
+
 pub data Element {
   id: Id,
   parent: Id? = none,  // This is none at the top of the page.
@@ -102,4 +105,5 @@ pub data Element {
   row_span: Span = 1,
   column_span: Span = 1,
   headers: List<Id> = [],  // A cell's headers, if its position doesn't tell. They may be hidden.
+  live: Live? = none,      // This makes it a region, whose changes are announced.
 }

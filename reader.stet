@@ -1,13 +1,16 @@
 // The cursor: where it is, where each command takes it, and what's said on the way.
 part moving, editing, updating, promises
 
+import ./announcing
 import ./element { Element, Id }
 import ./grid { Direction }
+import ./marks { MarkedPage }
 import ./names
+import ./news { Change }
 import ./page { Page, TreeError, is_within_disabled, is_within_hidden }
 import ./passwords
 import ./recovery
-import ./response { Obstacle, Position, Response }
+import ./response { Announcement, Obstacle, Position, Response }
 import ./speech { Phrase, headers_among, say }
 import ./surroundings { Surroundings, headers_of, surround }
 import ./tables { TableSpot, Tables }

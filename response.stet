@@ -23,6 +23,12 @@ pub data Position { element: Id, word: Size? = none }
 // What the toolkit should do to an element.
 pub type Action = click(Id) | focus(Id)
 
+// A toolkit can interrupt its speech for an urgent announcement, and queue a polite one.
+pub type Urgency = urgent | polite
+
+// What's new in one live region.
+pub data Announcement { region: Id, urgency: Urgency, phrases: List<Phrase> }
+
 pub data Response {
   phrases: List<Phrase>,
   outline: Id?,         // The element to draw a box around.
@@ -30,7 +36,14 @@ pub data Response {
   keys_go_to: Id?,      // The control that's being edited. If it's none, keys are for browsing.
   action: Action? = none,
   obstacle: Obstacle? = none,
+  announcements: List<Announcement> = [],  // Only an update has any. The urgent ones are first.
 }
 
-// Joins the phrases, for a synthesizer that takes one string.
-pub fn Response.speech(self) -> Text { @phrases.map(phrase => phrase.text).join(", ") }
+// Joins all that there is to say, for a synthesizer that takes one string.
+pub fn Response.speech(self) -> Text {
+  (@announced(:urgent) + @phrases + @announced(:polite)).map(phrase => phrase.text).join(", ")
+}
+
+fn Response.announced(self, urgency: Urgency) -> List<Phrase> {
+  @announcements.filter(it => it.urgency == urgency).flat_map(it => it.phrases)
+}

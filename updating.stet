@@ -2,8 +2,8 @@
 part of reader
 
 // Replaces the page, and says what the user needs to know: where the cursor is now if its item has
-// gone, or else how that item or what's around it has changed. If it fails, the reader keeps the
-// page that it had.
+// gone, or else how that item or what's around it has changed. It also announces what's new in the
+// page's live regions. If it fails, the reader keeps the page that it had.
 pub fn Reader.update(edit self, take elements: List<Element>) -> Response fails TreeError {
   claim terminates
   claim if fails {
@@ -91,7 +91,16 @@ pub fn Reader.update(edit self, take elements: List<Element>) -> Response fails 
   // Text that's spoken again replaces the old, which would otherwise pile up under a ticking clock.
   if answer.phrases.any(phrase => phrase.is_content()) { @around.forget_what_was_read() }
   @around.note_as_read(answer.phrases)
-  with_mode_notice(answer, before.keys_go_to())
+  announcements = @announce(before)
+  Response { ..with_mode_notice(answer, before.keys_go_to()), announcements }
+}
+
+fn Reader.announce(self, before: Reader) -> List<Announcement> {
+  announcing.announce(Change {
+    before: MarkedPage.new(before.page),
+    after: MarkedPage.new(@page),
+    cursor: @cursor?.item,
+  })
 }
 
 fn Reader.take_over(edit self, before: Reader) -> Response {

@@ -1,0 +1,43 @@
+// Works out each item's live region from the marks that a toolkit puts on its elements.
+import ./element { Id, Live }
+import ./page { Page }
+
+// The marks that count for an element.
+internal data Marks {
+  live: Live?,
+  region: Size?,  // The nearest live element that it is, or is inside.
+}
+
+internal type MarkedPage { internal readonly page: read Page, internal readonly marks: List<Marks> }
+
+internal fn MarkedPage.new(page: Page) -> MarkedPage {
+  var marks = List<Marks>()
+  for at, branch in page.branches {
+    above = if branch.parent is some(parent) { some(marks[parent]) } else { none }
+    own = own_marks(page, at)
+    marks.push(Marks { ..own, region: own.region else above?.region })
+  }
+
+  MarkedPage { page, marks }
+}
+
+// An item's own marks include those of its exposed parts.
+fn own_marks(page: Page, at: Size) -> Marks {
+  require at < page.elements.size
+
+  var live = page.elements[at].live
+  if page.readings[at] is :whole {
+    for inner in (at + 1)..page.branches[at].end {
+      if page.branches[inner].is_hidden { continue }
+      live = live else page.elements[inner].live
+    }
+  }
+
+  Marks { live, region: if live is none { none } else { at } }
+}
+
+// Returns true if the page has this element, and it's both exposed and live.
+internal fn MarkedPage.has_region(self, id: Id) -> Bool {
+  at = @page.place_of(id) else return false
+  not @page.branches[at].is_hidden and @marks[at].live is not none
+}

@@ -1,0 +1,143 @@
+import browse { Announcement, Element, Live, Phrase, Reader, Role }
+import ./helpers { hear }
+
+// Returns what's said for an update that comes before the first move.
+fn hear_update(before: [Element], after: [Element]) -> Text {
+  var reader = Reader.new(copy before)
+  reader.update(copy after).speech()
+}
+
+fn with_status(text: Str) -> List<Element> {
+  [
+    Element { id: 1, role: :button, text: "Save" },
+    Element { id: 2, role: :text, text, live: :polite },
+  ]
+}
+
+fn chat() -> List<Element> {
+  [
+    Element { id: 10, role: :group, label: "Chat", live: :polite },
+    Element { id: 11, parent: 10, role: :text, text: "Hi" },
+  ]
+}
+
+test "a status is announced each time that it gets new words, unless the cursor is on it" {
+  var reader = Reader.new(with_status(""))
+  _ = reader.run(:next)
+  saved = reader.update(with_status("Saved"))
+  expect saved.phrases.is_empty() and saved.position?.element == 1 and saved.outline == 1
+  expect saved.announcements == [
+    Announcement { region: 2, urgency: :polite, phrases: [Phrase { kind: :name, text: "Saved" }] },
+  ]
+
+  expect reader.update(with_status("Saved")).announcements.is_empty()
+  expect reader.update(with_status("")).announcements.is_empty()
+  expect reader.update(with_status("Saved")) == saved
+  expect hear(edit reader, [:next]) == ["Saved"]
+  sent = reader.update(with_status("Sent"))
+  expect sent.speech() == "Sent" and sent.announcements.is_empty()
+}
+
+test "a status that the cursor is put on is only spoken once" {
+  var reader = Reader.new(with_status(""))
+  _ = reader.run(:next)
+  response = reader.update(copy with_status("Saved")[1..])
+  expect response.speech() == "Saved" and response.announcements.is_empty()
+}
+
+test "a refused update doesn't use up its news" {
+  var reader = Reader.new(with_status(""))
+  expect reader.update(with_status("Saved") + with_status("Saved")) fails :duplicate_id(1)
+  expect reader.update(with_status("Saved")).speech() == "Saved"
+}
+
+test "a chat's history is silent, and urgent news is spoken ahead of the cursor's" {
+  var page: List<Element> = [Element { id: 1, role: :button, text: "Send" }]
+  var reader = Reader.new(page)
+  _ = reader.run(:next)
+  page += chat() + [Element { id: 12, parent: 10, role: :text, text: "Ann is typing", live: :off }]
+  expect reader.update(page).speech() == ""
+
+  page[0].is_disabled = true
+  page[3].text = "Bob is typing"
+  page += [
+    Element { id: 13, parent: 10, role: :text, text: "Lunch?" },
+    Element { id: 14, parent: 10, role: :text, text: "Spam", is_hidden: true },
+    Element { id: 15, parent: 10, role: :link, text: "Menu" },
+    Element { id: 2, role: :text, text: "Connection lost", live: :urgent },
+  ]
+
+  response = reader.update(page)
+  expect response.speech() == "Connection lost, Send, button, unavailable, Chat, Lunch?, Menu, link"
+  expect response.announcements.map(it => (it.region, it.urgency)) == [(2, :urgent), (10, :polite)]
+}
+
+test "a link's counter is announced as the link, and doesn't change what's clicked" {
+  var page: List<Element> = [
+    Element { id: 1, role: :link },
+    Element { id: 2, parent: 1, role: :text, text: "Basket" },
+    Element { id: 3, parent: 1, role: :text, text: "2", live: :polite },
+    Element { id: 4, role: :link },
+    Element { id: 5, parent: 4, role: :button, text: "Remove" },
+    Element { id: 6, parent: 4, role: :text, text: "Rome in May" },
+  ]
+
+  var reader = Reader.new(page)
+  expect hear(edit reader, [:go_to(4)]) == ["Remove Rome in May, link"]
+  page[2].text = "3"
+  response = reader.update(page)
+  expect response.speech() == "Basket 3, link"
+    and response.announcements.map(it => it.region) == [1]
+  expect reader.run(:activate).action == :click(4)
+}
+
+test "an item's first exposed live mark wins" {
+  is_hidden = each(false, true)
+  before: List<Element> = [
+    Element { id: 1, role: :link, text: "Basket" },
+    Element { id: 2, parent: 1, role: :text, live: :off, is_hidden },
+    Element { id: 3, parent: 1, role: :text, text: "2", live: :polite },
+  ]
+
+  var after = copy before
+  after[2].text = "3"
+  expect hear_update(before, after) == if is_hidden { "Basket 3, link" } else { "" }
+}
+
+test "moving an item is silent within its region, and news in another" {
+  bye = Element { id: 12, parent: 10, role: :text, text: "Bye" }
+  pinned = Element { id: 20, role: :sidebar, label: "Pinned", live: :polite }
+  before = chat() + [bye, pinned]
+  expect hear_update(before, [before[0], bye, before[1], pinned]) == ""
+  expect hear_update(before, chat() + [pinned, Element { ..bye, parent: 20 }]) == "Pinned, Bye"
+}
+
+test "a region that was hidden or unmarked is only read if it's urgent" {
+  var before = chat(), after = chat()
+  if each(false, true) { before[0].is_hidden = true } else { before[0].live = none }
+  expect hear_update(before, after) == ""
+  after[0].live = :urgent
+  expect hear_update(before, after) == "Chat, Hi"
+}
+
+test "a region that's turned on announces just what changes then" {
+  var before = chat(), after = chat() + [Element { id: 12, parent: 10, role: :text, text: "Bye" }]
+  before[0].live = :off
+  after[0].live = each(Live.polite, Live.urgent)
+  expect hear_update(before, after) == "Chat, Bye"
+}
+
+test "only a container or a landmark gives its name" {
+  var page = chat()
+  page[0].role = each(Role.generic, Role.paragraph, Role.list_item)
+  expect hear_update(page[..1], page) == "Hi"
+}
+
+test "an inner control is in the region around its outer control" {
+  page = chat() + [
+    Element { id: 12, parent: 10, role: :tab, text: "Ann", live: :off },
+    Element { id: 13, parent: 12, role: :button, text: "Close" },
+  ]
+
+  expect hear_update(page[..3], page) == "Chat, Close, button"
+}
