@@ -104,6 +104,7 @@ pub data Element {
   level: Level? = none,       // A heading's level.
   row_span: Span = 1,
   column_span: Span = 1,
-  headers: List<Id> = [],  // A cell's headers, if its position doesn't tell. They may be hidden.
-  live: Live? = none,      // This makes it a region, whose changes are announced.
+  headers: List<Id> = [],   // A cell's headers, if its position doesn't tell. They may be hidden.
+  live: Live? = none,       // This makes it a region, whose changes are announced.
+  is_atomic: Bool = false,  // If it's live, it's read in full when it appears or has news.
 }

@@ -5,6 +5,7 @@ import ./page { Page }
 // The marks that count for an element.
 internal data Marks {
   live: Live?,
+  is_atomic: Bool,
   region: Size?,  // The nearest live element that it is, or is inside.
 }
 
@@ -21,23 +22,24 @@ internal fn MarkedPage.new(page: Page) -> MarkedPage {
   MarkedPage { page, marks }
 }
 
-// An item's own marks include those of its exposed parts.
+// An item's own marks include those of its exposed parts. A hidden element has none.
 fn own_marks(page: Page, at: Size) -> Marks {
   require at < page.elements.size
 
-  var live = page.elements[at].live
-  if page.readings[at] is :whole {
-    for inner in (at + 1)..page.branches[at].end {
-      if page.branches[inner].is_hidden { continue }
-      live = live else page.elements[inner].live
-    }
+  end = if page.readings[at] is :whole { page.branches[at].end } else { at + 1 }
+  var live: Live? = none, is_atomic = false
+  for inner in at..end {
+    if page.branches[inner].is_hidden { continue }
+    element = page.elements[inner]
+    live = live else element.live
+    is_atomic = is_atomic or element.is_atomic
   }
 
-  Marks { live, region: if live is none { none } else { at } }
+  Marks { live, is_atomic, region: if live is none { none } else { at } }
 }
 
 // Returns true if the page has this element, and it's both exposed and live.
 internal fn MarkedPage.has_region(self, id: Id) -> Bool {
   at = @page.place_of(id) else return false
-  not @page.branches[at].is_hidden and @marks[at].live is not none
+  @marks[at].live is not none
 }

@@ -28,7 +28,10 @@ fn Change.earlier_sound(self, id: Id) -> Sound? {
 fn Change.appears_silently(self, region: Size) -> Bool {
   require region < @after.page.elements.size
 
-  @after.marks[region].live != :urgent and not @before.has_region(@after.page.elements[region].id)
+  marks = @after.marks[region]
+  marks.live != :urgent
+    and not marks.is_atomic
+    and not @before.has_region(@after.page.elements[region].id)
 }
 
 fn Change.is_news(self, at: Size) -> Bool {
@@ -44,9 +47,21 @@ fn Change.is_news(self, at: Size) -> Bool {
 
 // Returns the items to announce, in reading order, by the place of their region.
 internal fn Change.items_by_region(self) -> Map<Size, List<Size>> {
+  var news = Set<Size>(), with_news = Set<Size>()
+  for at, marks in @after.marks {
+    if marks.region is some(region) and @is_news(at) {
+      news.add(at)
+      with_news.add(region)
+    }
+  }
+
   var found = Map<Size, List<Size>>()
   for at, marks in @after.marks {
-    if marks.region is some(region) and @is_news(at) { found.get_or_insert(region, []).push(at) }
+    region = marks.region else continue
+    is_read_in_full = @after.marks[region].is_atomic and with_news.has(region)
+    if news.has(at) or (is_read_in_full and @after.page.is_item(at)) {
+      found.get_or_insert(region, []).push(at)
+    }
   }
 
   found

@@ -141,3 +141,38 @@ test "an inner control is in the region around its outer control" {
 
   expect hear_update(page[..3], page) == "Chat, Close, button"
 }
+
+test "an atomic count is read in full while I type, and what I type isn't" {
+  var page: List<Element> = [
+    Element { id: 1, role: :form, live: :polite },
+    Element { id: 2, parent: 1, role: :text_box, label: "Find" },
+    Element { id: 3, parent: 1, role: :password_box, label: "PIN" },
+    Element { id: 4, parent: 1, role: :generic, live: :polite, is_atomic: true },
+    Element { id: 5, parent: 4, role: :text, text: "3" },
+    Element { id: 6, parent: 4, role: :text, text: "results" },
+  ]
+
+  var reader = Reader.new(page)
+  _ = reader.run(:focus(2))
+  page[1].text = "ro"
+  page[4].text = "12"
+  response = reader.update(page)
+  expect response.speech() == "12, results" and response.keys_go_to == 2
+  page[1].text = "rom"
+  page[2].text = "1234"
+  expect reader.update(page).speech() == ""
+}
+
+test "an atomic region is read when it appears, without the regions inside it" {
+  var page = chat() + [Element { id: 12, parent: 10, role: :text, text: "Bye", live: :polite }]
+  page[0].is_atomic = true
+  expect hear_update([], page) == "Chat, Hi"
+  page[0].live = each(none, some(Live.off))
+  expect hear_update([], page) == ""
+}
+
+test "removing an item is silent even in an atomic region" {
+  var page = chat() + [Element { id: 12, parent: 10, role: :text, text: "Bye" }]
+  page[0].is_atomic = true
+  expect hear_update(page, page[..2]) == ""
+}
