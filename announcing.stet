@@ -5,6 +5,9 @@ import ./page { Page }
 import ./response { Announcement }
 import ./speech { Phrase, say }
 
+// An announcement only counts any items past these.
+const max_items = 20
+
 // Returns one announcement for each region that has news, with the urgent ones first.
 internal fn announce(change: Change) -> List<Announcement> {
   page = change.after.page
@@ -29,6 +32,7 @@ fn describe_news(page: Page, region: Size, items: [Size]) -> List<Phrase> {
     say(edit phrases, :name, names.given_name(page, region))
   }
 
-  for item in items { phrases.append(speech.describe_item(page, item)) }
+  for item in items.first_items(max_items) { phrases.append(speech.describe_item(page, item)) }
+  if items.size > max_items { say(edit phrases, :notice, "{items.size - max_items} more") }
   phrases
 }

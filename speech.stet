@@ -15,7 +15,7 @@ pub type PhraseKind =
   | value
   | state
   | description
-  | notice  // Something about the cursor itself, such as "end of page".
+  | notice  // The reader's own words, such as "end of page" or "3 more".
 
 pub data Phrase { kind: PhraseKind, text: Text }
 

@@ -176,3 +176,33 @@ test "removing an item is silent even in an atomic region" {
   page[0].is_atomic = true
   expect hear_update(page, page[..2]) == ""
 }
+
+fn numbered_list(count: Size) -> List<Element> {
+  [Element { id: 0, role: :list, live: :polite }] + List.filled_by(count, at => Element {
+    id: at + 1,
+    parent: 0,
+    role: :list_item,
+    text: "{at + 1}",
+  })
+}
+
+const one_to_twenty = "1, 2, 3, 4, 5, 6, 7, 8, 9, 10, 11, 12, 13, 14, 15, 16, 17, 18, 19, 20"
+
+test "the items past the twentieth are counted, and never announced later" {
+  var reader = Reader.new(numbered_list(0)), page = numbered_list(23)
+  expect reader.update(page).speech() == "{one_to_twenty}, 3 more"
+  expect reader.update(page).announcements.is_empty()
+  page.remove(1)
+  page.push(Element { id: 30, role: :text, text: "Copied", live: :polite, is_atomic: true })
+  expect reader.update(page).speech() == "Copied"
+}
+
+test "just twenty items have no count" {
+  expect hear_update(numbered_list(0), numbered_list(20)) == one_to_twenty
+}
+
+test "an atomic region counts the rest of its items, whether or not they're news" {
+  var page = numbered_list(21)
+  page[0].is_atomic = true
+  expect hear_update(page.filter(it => it.id != 1), page) == "{one_to_twenty}, 1 more"
+}
