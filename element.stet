@@ -107,4 +107,5 @@ pub data Element {
   headers: List<Id> = [],   // A cell's headers, if its position doesn't tell. They may be hidden.
   live: Live? = none,       // This makes it a region, whose changes are announced.
   is_atomic: Bool = false,  // If it's live, it's read in full when it appears or has news.
+  is_busy: Bool = false,    // Nothing in it is announced until this ends.
 }

@@ -1,4 +1,4 @@
-// Works out each item's live region from the marks that a toolkit puts on its elements.
+// Works out each item's live region, and whether it's busy, from the marks on a page's elements.
 import ./element { Id, Live }
 import ./page { Page }
 
@@ -7,6 +7,7 @@ internal data Marks {
   live: Live?,
   is_atomic: Bool,
   region: Size?,  // The nearest live element that it is, or is inside.
+  is_busy: Bool,  // It's busy, or inside something that is.
 }
 
 internal type MarkedPage { internal readonly page: read Page, internal readonly marks: List<Marks> }
@@ -16,7 +17,11 @@ internal fn MarkedPage.new(page: Page) -> MarkedPage {
   for at, branch in page.branches {
     above = if branch.parent is some(parent) { some(marks[parent]) } else { none }
     own = own_marks(page, at)
-    marks.push(Marks { ..own, region: own.region else above?.region })
+    marks.push(Marks {
+      ..own,
+      region: own.region else above?.region,
+      is_busy: own.is_busy or (above?.is_busy else false),
+    })
   }
 
   MarkedPage { page, marks }
@@ -27,19 +32,27 @@ fn own_marks(page: Page, at: Size) -> Marks {
   require at < page.elements.size
 
   end = if page.readings[at] is :whole { page.branches[at].end } else { at + 1 }
-  var live: Live? = none, is_atomic = false
+  var live: Live? = none, is_atomic = false, is_busy = false
   for inner in at..end {
     if page.branches[inner].is_hidden { continue }
     element = page.elements[inner]
     live = live else element.live
     is_atomic = is_atomic or element.is_atomic
+    is_busy = is_busy or element.is_busy
   }
 
-  Marks { live, is_atomic, region: if live is none { none } else { at } }
+  Marks { live, is_atomic, region: if live is none { none } else { at }, is_busy }
 }
 
 // Returns true if the page has this element, and it's both exposed and live.
 internal fn MarkedPage.has_region(self, id: Id) -> Bool {
   at = @page.place_of(id) else return false
   @marks[at].live is not none
+}
+
+// Returns true for an item that isn't busy.
+internal fn MarkedPage.is_settled_item(self, at: Size) -> Bool {
+  require at < @page.elements.size
+
+  @page.is_item(at) and not @marks[at].is_busy
 }

@@ -4,10 +4,17 @@ import ./marks { MarkedPage }
 import ./speech { Phrase }
 
 // Which region an item is in, and what `:repeat` says of it.
-data Sound { region: Id?, phrases: List<Phrase> }
+internal data Sound { region: Id?, phrases: List<Phrase> }
 
-// `cursor` is the item that the cursor is on afterward.
-internal data Change { before: MarkedPage, after: MarkedPage, cursor: Size? }
+// How each of a page's busy items sounded before it became busy. One that arrived busy is left out.
+internal type HeldSounds = Map<Id, Sound>
+
+internal data Change {
+  before: MarkedPage,
+  held: read HeldSounds,  // These are for the items that were busy before.
+  after: MarkedPage,
+  cursor: Size?,  // The item that the cursor is on afterward.
+}
 
 fn sound_of(marked: MarkedPage, item: Size) -> Sound {
   require item < marked.page.elements.size
@@ -18,10 +25,11 @@ fn sound_of(marked: MarkedPage, item: Size) -> Sound {
   }
 }
 
-// Returns what an item is compared with, or none if it has just arrived.
+// Returns what an item is compared with, or none if it has just arrived, or arrived busy.
 fn Change.earlier_sound(self, id: Id) -> Sound? {
   was = try @before.page.place_of(id)
-  if @before.page.is_item(was) { sound_of(@before, was) } else { none }
+  if not @before.page.is_item(was) { return none }
+  if @before.marks[was].is_busy { try @held.get(id) } else { sound_of(@before, was) }
 }
 
 // What a new region starts with, such as a chat's history, isn't news.
@@ -38,7 +46,7 @@ fn Change.is_news(self, at: Size) -> Bool {
   require at < @after.page.elements.size
 
   region = @after.marks[at].region else return false
-  @after.page.is_item(at)
+  @after.is_settled_item(at)
     and @cursor != at
     and @after.marks[region].live != :off
     and not @appears_silently(region)
@@ -59,10 +67,27 @@ internal fn Change.items_by_region(self) -> Map<Size, List<Size>> {
   for at, marks in @after.marks {
     region = marks.region else continue
     is_read_in_full = @after.marks[region].is_atomic and with_news.has(region)
-    if news.has(at) or (is_read_in_full and @after.page.is_item(at)) {
+    if news.has(at) or (is_read_in_full and @after.is_settled_item(at)) {
       found.get_or_insert(region, []).push(at)
     }
   }
 
   found
+}
+
+// Returns the sounds that the next update needs.
+internal fn Change.sounds_to_hold(self) -> HeldSounds {
+  var held = Map<Id, Sound>()
+  for at, marks in @after.marks {
+    if not marks.is_busy or not @after.page.is_item(at) { continue }
+    id = @after.page.elements[at].id
+    var sound = @earlier_sound(id) else continue
+    if marks.region is some(region) and @appears_silently(region) {
+      sound.region = @after.page.elements[region].id
+    }
+
+    held[id] = sound
+  }
+
+  held
 }

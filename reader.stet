@@ -6,7 +6,7 @@ import ./element { Element, Id }
 import ./grid { Direction }
 import ./marks { MarkedPage }
 import ./names
-import ./news { Change }
+import ./news { Change, HeldSounds }
 import ./page { Page, TreeError, is_within_disabled, is_within_hidden }
 import ./passwords
 import ./recovery
@@ -58,6 +58,8 @@ pub type Reader {
   // isn't in the Cursor, as it has to outlast a move to the same item, such as the click's own
   // focus.
   has_clicked: Bool = false,
+
+  held: HeldSounds = Map(),
 }
   claim @tables.fit(@page) and surroundings.are_on(@around.frames, @page)
   claim if @cursor is some(cursor) {

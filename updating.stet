@@ -95,12 +95,16 @@ pub fn Reader.update(edit self, take elements: List<Element>) -> Response fails 
   Response { ..with_mode_notice(answer, before.keys_go_to()), announcements }
 }
 
-fn Reader.announce(self, before: Reader) -> List<Announcement> {
-  announcing.announce(Change {
+fn Reader.announce(edit self, before: Reader) -> List<Announcement> {
+  change = Change {
     before: MarkedPage.new(before.page),
+    held: before.held,
     after: MarkedPage.new(@page),
     cursor: @cursor?.item,
-  })
+  }
+
+  @held = change.sounds_to_hold()
+  announcing.announce(change)
 }
 
 fn Reader.take_over(edit self, before: Reader) -> Response {

@@ -1,23 +1,10 @@
 import browse { Announcement, Element, Live, Phrase, Reader, Role }
-import ./helpers { hear }
-
-// Returns what's said for an update that comes before the first move.
-fn hear_update(before: [Element], after: [Element]) -> Text {
-  var reader = Reader.new(copy before)
-  reader.update(copy after).speech()
-}
+import ./helpers { chat, hear, hear_update }
 
 fn with_status(text: Str) -> List<Element> {
   [
     Element { id: 1, role: :button, text: "Save" },
     Element { id: 2, role: :text, text, live: :polite },
-  ]
-}
-
-fn chat() -> List<Element> {
-  [
-    Element { id: 10, role: :group, label: "Chat", live: :polite },
-    Element { id: 11, parent: 10, role: :text, text: "Hi" },
   ]
 }
 

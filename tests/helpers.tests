@@ -45,3 +45,16 @@ pub fn table_of(rows: [Str]) -> List<Element> {
 
   elements
 }
+
+// Returns what's said for an update that comes before the first move.
+pub fn hear_update(before: [Element], after: [Element]) -> Text {
+  var reader = Reader.new(copy before)
+  reader.update(copy after).speech()
+}
+
+pub fn chat() -> List<Element> {
+  [
+    Element { id: 10, role: :group, label: "Chat", live: :polite },
+    Element { id: 11, parent: 10, role: :text, text: "Hi" },
+  ]
+}
