@@ -4,18 +4,22 @@ import ./news { Change }
 import ./page { Page }
 import ./response { Announcement }
 import ./speech { Phrase, say }
+import ./tables { Tables }
 
 // An announcement only counts any items past these.
 const max_items = 20
 
 // Returns one announcement for each region that has news, with the urgent ones first.
-internal fn announce(change: Change) -> List<Announcement> {
+internal fn announce(change: Change, tables: Tables) -> List<Announcement> {
   page = change.after.page
   items_by_region = change.items_by_region()
+  if items_by_region.is_empty() { return [] }
+
+  cells = tables.nearest_cells(page)
   var urgent = List<Announcement>(), polite = List<Announcement>()
   for at, marks in change.after.marks {
     items = items_by_region.get(at) else continue
-    (region, phrases) = (page.elements[at].id, describe_news(page, at, items))
+    (region, phrases) = (page.elements[at].id, describe_news(page, tables, cells, at, items))
     if marks.live == :urgent {
       urgent.push(Announcement { region, urgency: :urgent, phrases })
     } else {
@@ -26,13 +30,42 @@ internal fn announce(change: Change) -> List<Announcement> {
   urgent + polite
 }
 
-fn describe_news(page: Page, region: Size, items: [Size]) -> List<Phrase> {
+fn describe_news(
+  page: Page,
+  tables: Tables,
+  cells: [Size?],
+  region: Size,
+  items: [Size],
+) -> List<Phrase> {
   var phrases = List<Phrase>()
   if page.elements[region].role.is_container() {
     say(edit phrases, :name, names.given_name(page, region))
   }
 
-  for item in items.first_items(max_items) { phrases.append(speech.describe_item(page, item)) }
+  var previous: Size? = none, known = Set<Size>()
+  for item in items.first_items(max_items) {
+    headers = headers_of(page, tables, cells[item])
+    for header in headers {
+      was_in_it = previous is some(place) and header <= place < page.branches[header].end
+      if not known.has(header) and not was_in_it {
+        say(edit phrases, :header, names.name(page, header))
+      }
+
+      known.add(header)
+    }
+
+    phrases.append(speech.describe_item(page, item))
+    (previous, known) = (item, Set.of(headers))
+  }
+
   if items.size > max_items { say(edit phrases, :notice, "{items.size - max_items} more") }
   phrases
+}
+
+fn headers_of(page: Page, tables: Tables, cell: Size?) -> List<Size> {
+  if cell is some(place) and tables.spot_of(place) is some(spot) {
+    tables.headers_of(page, spot)
+  } else {
+    []
+  }
 }

@@ -173,3 +173,15 @@ internal fn Tables.spot_around(self, page: Page, item: Size) -> TableSpot? {
     place = try page.branches[place].parent
   }
 }
+
+// Returns the place of the innermost cell around every element. On a deep page, that's far quicker
+// than asking about many items one by one.
+internal fn Tables.nearest_cells(self, page: Page) -> List<Size?> {
+  var nearest = List<Size?>()
+  for at, branch in page.branches {
+    above = if branch.parent is some(parent) { nearest[parent] } else { none }
+    nearest.push(if @cells.has(at) { at } else { above })
+  }
+
+  nearest
+}

@@ -104,7 +104,7 @@ fn Reader.announce(edit self, before: Reader) -> List<Announcement> {
   }
 
   @held = change.sounds_to_hold()
-  announcing.announce(change)
+  announcing.announce(change, @tables)
 }
 
 fn Reader.take_over(edit self, before: Reader) -> Response {

@@ -1,0 +1,39 @@
+import browse { Element, Reader }
+import ./helpers { hear, hear_update, table_of }
+
+fn prices(rows: [Str]) -> List<Element> {
+  var page = table_of(rows)
+  page[0].label = "Prices"
+  page[0].live = :polite
+  page
+}
+
+test "news in a table comes after its headers, which don't then count as heard" {
+  var reader = Reader.new(prices(["^Stock ^Bid ^Ask", ">Acme 30 31", ">Bolt 10 11"]))
+  _ = reader.run(:go_to(22))
+  expect reader.update(prices(["^Stock ^Bid ^Ask", ">Acme 30 32", ">Bolt 12 13"])).speech()
+    == "Prices, Acme, Ask, 32, Bolt, Bid, 12, Ask, 13"
+  expect hear(edit reader, [:cell(:right)]) == ["column 3, Ask, 32"]
+}
+
+test "a header that the previous item was in isn't repeated" {
+  expect hear_update(prices(["^Stock ^Bid ^Ask"]), prices(["^Stock ^Bid ^Ask", ">Acme 30 31"]))
+    == "Prices, Stock, Acme, row header, Bid, 30, Ask, 31"
+}
+
+test "only the previous item's headers are left out, and not others with the same words" {
+  expect hear_update(
+    prices(["^Stock ^Bid ^Ask", ">Acme 1 2", ">Acme 3 4"]),
+    prices(["^Stock ^Bid ^Ask", ">Acme 5 6", ">Acme 7 4"]),
+  ) == "Prices, Acme, Bid, 5, Ask, 6, Acme, Bid, 7"
+}
+
+// While the text is empty, it's only a part of its cell.
+test "a live text that's alone in a cell is announced with that cell's headers" {
+  empty = table_of(["^Name ^Error", ">Ann +"])
+    + [Element { id: 23, parent: 22, role: :text, live: :polite }]
+  var filled = copy empty
+  filled[7].text = "Too long"
+  expect hear_update(empty, filled) == "Ann, Error, Too long"
+  expect hear_update(filled, empty) == ""
+}
