@@ -3,14 +3,14 @@
 import browse { Command, Element, Reader }
 
 const tour: List<Text> = [
-  "down", "w", "t", "cell-down", "cell-right", "cell-right", "cell-down", "f", "enter", "B", "o",
-  "escape", "b", "enter", "h", "H",
+  "down", "w", "t", "cell-down", "cell-right", "cell-right", "cell-down", "f", "b", "enter", "up",
+  "enter", "B", "o", "escape", "b", "enter", "h", "H",
 ]
 
 const name_box = 40
 const book_button = 41
 
-data App { name: Text = "", is_booked: Bool = false }
+data App { name: Text = "", status: Text = "", is_booked: Bool = false }
 
 fn App.elements(self) -> List<Element> {
   var page: List<Element> = [
@@ -32,6 +32,7 @@ fn App.elements(self) -> List<Element> {
     Element { id: 4, parent: 3, role: :text, text: "Your name", is_hidden: true },
     Element { id: name_box, parent: 3, role: :text_box, labelled_by: [4], text: @name },
     Element { id: book_button, parent: 3, role: :button, text: "Book" },
+    Element { id: 42, parent: 3, role: :text, text: @status, live: :polite },
   ]
 
   if @is_booked {
@@ -70,7 +71,7 @@ fn press(edit app: App, edit reader: Reader, key: Str) -> Text {
 
   response = reader.run(command_for(key) else return "no such key")
   if response.action != :click(book_button) { return response.speech() }
-  app.is_booked = true
+  if app.name.is_empty() { app.status = "Enter your name first" } else { app.is_booked = true }
   reader.update(app.elements()).speech()
 }
 

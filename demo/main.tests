@@ -13,6 +13,9 @@ test "the tour reads the fares, and books a train" {
     "cell-right  column 3, Bed, €89",
     "cell-down   row 3, Rome, €109",
     "f           out of table, Booking form, Your name, text box, blank",
+    "b           Book, button",
+    "enter       Enter your name first",
+    "up          Your name, text box, blank",
     "enter       editing",
     "B",
     "o",
