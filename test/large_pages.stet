@@ -1,5 +1,5 @@
 // Runs each kind of command on very large and on hostile pages, and prints how long they took. It
-// fails if an item is missed or the cursor is lost.
+// fails if an item is missed, the cursor is lost, or news is lost or repeated.
 import browse { Command, Element, Reader }
 
 const size = 200_000
@@ -154,6 +154,32 @@ fn try_page(title: Str, elements: [Element]) {
   Console.print(
     "{title}: load {loading.ms()} ms, slowest command {slowest.ms()} ms, update {updating.ms()} ms"
   )
+
+  try_news("{title} in one region", in_one_region(elements))
+}
+
+fn in_one_region(elements: [Element]) -> List<Element> {
+  [Element { id: -1, role: :main, live: :polite }]
+    + elements.map(it => Element { ..it, parent: it.parent else -1 })
+}
+
+fn all_live(elements: [Element]) -> List<Element> {
+  elements.map(it => Element { ..it, live: :polite })
+}
+
+// Rewords every element, and then gives the same list again.
+fn try_news(title: Str, elements: [Element]) {
+  var reader = Reader.new(copy elements)
+  reworded = elements.map(it => Element { ..it, text: "new {it.text}" })
+  started = Clock.monotonic()
+  count = reader.update(reworded).announcements.size
+  updating = Clock.monotonic() - started
+  if count == 0 { fail Wrong { page: title, why: "the news was lost" } }
+  if not reader.update(reworded).announcements.is_empty() {
+    fail Wrong { page: title, why: "the news was repeated" }
+  }
+
+  Console.print("{title}: {count} announced in {updating.ms()} ms")
 }
 
 fn read_through(title: Str, elements: [Element], expected: Int) {
@@ -176,6 +202,9 @@ fn main() {
   try_page("staircase of spans", table(1, 0xffff_ffff))
   try_page("crowded header", crowded_header())
   try_page("one long text", one_long_text())
+  try_news("long article, all live", all_live(long_article()))
+  try_news("deep nest, all live", all_live(deep_nest()))
+  try_news("long table, all live", all_live(table(9, 1)))
   read_through("long article", long_article(), size)
   read_through("crowded combo box", crowded_combo_box(), size)
   read_through("crowded header", crowded_header(), size - 3)
