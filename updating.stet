@@ -96,6 +96,9 @@ pub fn Reader.update(edit self, take elements: List<Element>) -> Response fails 
 }
 
 fn Reader.announce(edit self, before: Reader) -> List<Announcement> {
+  // Most pages have no marks, and shouldn't pay for them.
+  if @page.elements.all(element => element.live is none and not element.is_busy) { return [] }
+
   change = Change {
     before: MarkedPage.new(before.page),
     held: before.held,
