@@ -37,3 +37,11 @@ test "a live text that's alone in a cell is announced with that cell's headers" 
   expect hear_update(empty, filled) == "Ann, Error, Too long"
   expect hear_update(filled, empty) == ""
 }
+
+test "a header that a cell lists is given once, even if it's hidden" {
+  var before = prices(["30"]) + [Element { id: 2, role: :text, text: "Bid", is_hidden: true }]
+  before[2].headers = [2, 2]
+  var after = copy before
+  after[2].text = "31"
+  expect hear_update(before, after) == "Prices, Bid, 31"
+}
