@@ -11,6 +11,8 @@ const max_items = 20
 
 // Returns one announcement for each region that has news, with the urgent ones first.
 internal fn announce(change: Change, tables: Tables) -> List<Announcement> {
+  proved require tables.fit(change.after.page)
+
   page = change.after.page
   items_by_region = change.items_by_region()
   if items_by_region.is_empty() { return [] }
@@ -37,6 +39,9 @@ fn describe_news(
   region: Size,
   items: [Size],
 ) -> List<Phrase> {
+  proved require tables.fit(page) and cells.size == page.elements.size
+  proved require region < page.elements.size and every item in items { page.has_item_at(item) }
+
   var phrases = List<Phrase>()
   if page.elements[region].role.is_container() {
     say(edit phrases, :name, names.given_name(page, region))
@@ -63,6 +68,10 @@ fn describe_news(
 }
 
 fn headers_of(page: Page, tables: Tables, cell: Size?) -> List<Size> {
+  proved require tables.fit(page)
+
+  claim every header in result { header < page.elements.size }
+
   if cell is some(place) and tables.spot_of(place) is some(spot) {
     tables.headers_of(page, spot)
   } else {

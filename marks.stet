@@ -1,6 +1,6 @@
 // Works out each item's live region, and whether it's busy, from the marks on a page's elements.
 import ./element { Id, Live }
-import ./page { Page }
+import ./page { Page, is_within_hidden }
 
 // The marks that count for an element.
 internal data Marks {
@@ -11,10 +11,67 @@ internal data Marks {
 }
 
 internal type MarkedPage { internal readonly page: read Page, internal readonly marks: List<Marks> }
+  claim @marks.size == @page.elements.size
+  claim have_own_marks(@marks, @page) and have_regions(@marks, @page) and are_busy(@marks, @page)
+
+// The marks on `inner` count as the element's own.
+spec fn bears(page: Page, at: Int, inner: Int) -> Bool {
+  (inner == at and not is_within_hidden(page.elements, at)) or page.is_part_of(inner, at)
+}
+
+spec fn is_marked_busy(page: Page, at: Int) -> Bool {
+  any inner, element in page.elements { bears(page, at, inner) and element.is_busy }
+}
+
+spec fn has_no_live_mark_before(page: Page, at: Int, end: Int) -> Bool {
+  every inner, element in page.elements {
+    if inner < end and bears(page, at, inner) { element.live is none }
+  }
+}
+
+// Of the marks before `end`, the first live one wins.
+spec fn is_first_live_mark(live: Live?, page: Page, at: Int, end: Int) -> Bool {
+  if live is none { return has_no_live_mark_before(page, at, end) }
+  any inner, element in page.elements {
+    bears(page, at, inner) and element.live == live and has_no_live_mark_before(page, at, inner)
+  }
+}
+
+spec fn Marks.are_own(self, page: Page, at: Int) -> Bool {
+  is_first_live_mark(@live, page, at, page.elements.size)
+    and @is_atomic
+      == any inner, element in page.elements { bears(page, at, inner) and element.is_atomic }
+}
+
+spec fn have_own_marks(marks: [Marks], page: Page) -> Bool {
+  every at, found in marks { found.are_own(page, at) }
+}
+
+spec fn have_regions(marks: [Marks], page: Page) -> Bool {
+  every at, found in marks {
+    (if found.region is some(region) { page.holds(region, at) and marks[region].live is not none })
+      and every outer in 0..=at {
+        if page.holds(outer, at) and marks[outer].live is not none {
+          outer <= (found.region else -1)
+        }
+      }
+  }
+}
+
+spec fn are_busy(marks: [Marks], page: Page) -> Bool {
+  every at, found in marks {
+    found.is_busy == any outer in 0..=at { page.holds(outer, at) and is_marked_busy(page, outer) }
+  }
+}
 
 internal fn MarkedPage.new(page: Page) -> MarkedPage {
+  claim identical(result.page, page)
+
   var marks = List<Marks>()
   for at, branch in page.branches {
+    invariant marks.size == at and have_own_marks(marks, page)
+    invariant have_regions(marks, page) and are_busy(marks, page)
+
     above = if branch.parent is some(parent) { some(marks[parent]) } else { none }
     own = own_marks(page, at)
     marks.push(Marks {
@@ -31,9 +88,18 @@ internal fn MarkedPage.new(page: Page) -> MarkedPage {
 fn own_marks(page: Page, at: Size) -> Marks {
   require at < page.elements.size
 
+  claim result.are_own(page, at) and result.is_busy == is_marked_busy(page, at)
+  claim result.region == if result.live is none { none } else { some(at) }
+
   end = if page.readings[at] is :whole { page.branches[at].end } else { at + 1 }
   var live: Live? = none, is_atomic = false, is_busy = false
   for inner in at..end {
+    invariant is_first_live_mark(live, page, at, inner)
+    invariant is_atomic
+      == any done in at..inner { bears(page, at, done) and page.elements[done].is_atomic }
+    invariant is_busy
+      == any done in at..inner { bears(page, at, done) and page.elements[done].is_busy }
+
     if page.branches[inner].is_hidden { continue }
     element = page.elements[inner]
     live = live else element.live

@@ -55,8 +55,14 @@ fn Change.is_news(self, at: Size) -> Bool {
 
 // Returns the items to announce, in reading order, by the place of their region.
 internal fn Change.items_by_region(self) -> Map<Size, List<Size>> {
+  claim every _, items in result {
+    every item in items { @after.page.has_item_at(item) }
+  }
+
   var news = Set<Size>(), with_news = Set<Size>()
   for at, marks in @after.marks {
+    invariant every item in news { @after.page.has_item_at(item) }
+
     if marks.region is some(region) and @is_news(at) {
       news.add(at)
       with_news.add(region)

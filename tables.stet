@@ -177,11 +177,24 @@ internal fn Tables.spot_around(self, page: Page, item: Size) -> TableSpot? {
 // Returns the place of the innermost cell around every element. On a deep page, that's far quicker
 // than asking about many items one by one.
 internal fn Tables.nearest_cells(self, page: Page) -> List<Size?> {
+  claim result.size == page.elements.size and @are_nearest(result, page)
+
   var nearest = List<Size?>()
   for at, branch in page.branches {
+    invariant nearest.size == at and @are_nearest(nearest, page)
+
     above = if branch.parent is some(parent) { nearest[parent] } else { none }
     nearest.push(if @cells.has(at) { at } else { above })
   }
 
   nearest
+}
+
+spec fn Tables.are_nearest(self, cells: [Size?], page: Page) -> Bool {
+  every at, cell in cells {
+    (if cell is some(place) { page.holds(place, at) and @cells.has(place) })
+      and every outer in 0..=at {
+        if page.holds(outer, at) and @cells.has(outer) { outer <= (cell else -1) }
+      }
+  }
 }
