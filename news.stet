@@ -1,6 +1,9 @@
 // Decides which items are news after an update.
+part news_promises
+
 import ./element { Id }
 import ./marks { MarkedPage }
+import ./page { is_within_hidden }
 import ./speech { Phrase }
 
 // Which region an item is in, and what `:repeat` says of it.
@@ -16,17 +19,27 @@ internal data Change {
   cursor: Size?,  // The item that the cursor is on afterward.
 }
 
-fn sound_of(marked: MarkedPage, item: Size) -> Sound {
-  require item < marked.page.elements.size
+// Returns none for an element that isn't an item.
+fn sound_of(marked: MarkedPage, at: Size) -> Sound? {
+  require at < marked.page.elements.size
 
+  claim if result is some(sound) {
+    sounds_like(marked, at, sound)
+  } else {
+    not marked.page.has_item_at(at)
+  }
+
+  if not marked.page.is_item(at) { return none }
   Sound {
-    region: marked.marks[item].region.map(region => marked.page.elements[region].id),
-    phrases: speech.describe_item(marked.page, item),
+    region: marked.marks[at].region.map(region => marked.page.elements[region].id),
+    phrases: speech.describe_item(marked.page, at),
   }
 }
 
 // Returns what an item is compared with, or none if it has just arrived, or arrived busy.
 fn Change.earlier_sound(self, id: Id) -> Sound? {
+  claim @was_known_by(id, result)
+
   was = try @before.page.place_of(id)
   if not @before.page.is_item(was) { return none }
   if @before.marks[was].is_busy { try @held.get(id) } else { sound_of(@before, was) }
@@ -45,6 +58,8 @@ fn Change.appears_silently(self, region: Size) -> Bool {
 fn Change.is_news(self, at: Size) -> Bool {
   require at < @after.page.elements.size
 
+  claim result == (@after.marks[at].region is some(region) and @is_news_in(region, at))
+
   region = @after.marks[at].region else return false
   @after.is_settled_item(at)
     and @cursor != at
@@ -55,13 +70,18 @@ fn Change.is_news(self, at: Size) -> Bool {
 
 // Returns the items to announce, in reading order, by the place of their region.
 internal fn Change.items_by_region(self) -> Map<Size, List<Size>> {
-  claim every _, items in result {
-    every item in items { @after.page.has_item_at(item) }
-  }
+  claim every region: Size { result.has(region) == @has_news(region) }
+  claim every region, items in result { @are_given(items, region, @after.marks.size) }
 
   var news = Set<Size>(), with_news = Set<Size>()
   for at, marks in @after.marks {
-    invariant every item in news { @after.page.has_item_at(item) }
+    invariant every item, found in @after.marks {
+      news.has(item) == (item < at and found.region is some(region) and @is_news_in(region, item))
+    }
+
+    invariant every region: Size {
+      with_news.has(region) == any item in 0..at { @is_news_in(region, item) }
+    }
 
     if marks.region is some(region) and @is_news(at) {
       news.add(at)
@@ -71,11 +91,17 @@ internal fn Change.items_by_region(self) -> Map<Size, List<Size>> {
 
   var found = Map<Size, List<Size>>()
   for at, marks in @after.marks {
+    invariant every place: Size {
+      found.has(place) == any item in 0..at { @gives(place, item) }
+    }
+
+    invariant every place, items in found { @are_given(items, place, at) }
+
     region = marks.region else continue
     is_read_in_full = @after.marks[region].is_atomic and with_news.has(region)
-    if news.has(at) or (is_read_in_full and @after.is_settled_item(at)) {
-      found.get_or_insert(region, []).push(at)
-    }
+    is_given = news.has(at) or (is_read_in_full and @after.is_settled_item(at))
+    prove every place: Size { @gives(place, at) == (is_given and place == region) }
+    if is_given { found.get_or_insert(region, []).push(at) }
   }
 
   found
@@ -83,8 +109,14 @@ internal fn Change.items_by_region(self) -> Map<Size, List<Size>> {
 
 // Returns the sounds that the next update needs.
 internal fn Change.sounds_to_hold(self) -> HeldSounds {
+  claim @leaves_held(result)
+
   var held = Map<Id, Sound>()
   for at, marks in @after.marks {
+    invariant every place, element in @after.page.elements {
+      if place < at { @carries_over(held, place) } else { not held.has(element.id) }
+    }
+
     if not marks.is_busy or not @after.page.is_item(at) { continue }
     id = @after.page.elements[at].id
     var sound = @earlier_sound(id) else continue
