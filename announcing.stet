@@ -1,4 +1,6 @@
 // Puts an update's news in order, and into words.
+part announcement_promises
+
 import ./names
 import ./news { Change }
 import ./page { Page }
@@ -13,6 +15,8 @@ const max_items = 20
 internal fn announce(change: Change, tables: Tables) -> List<Announcement> {
   proved require tables.fit(change.after.page)
 
+  claim tell_all(result, change)
+
   page = change.after.page
   items_by_region = change.items_by_region()
   if items_by_region.is_empty() { return [] }
@@ -20,8 +24,17 @@ internal fn announce(change: Change, tables: Tables) -> List<Announcement> {
   cells = tables.nearest_cells(page)
   var urgent = List<Announcement>(), polite = List<Announcement>()
   for at, marks in change.after.marks {
+    invariant are_true_and_in_order(urgent, change, at) and urgent.all(it => it.urgency is :urgent)
+    invariant are_true_and_in_order(polite, change, at) and polite.all(it => it.urgency is :polite)
+    invariant every done, element in page.elements {
+      if done < at and change.has_news(done) {
+        urgent.any(it => it.region == element.id) or polite.any(it => it.region == element.id)
+      }
+    }
+
     items = items_by_region.get(at) else continue
     (region, phrases) = (page.elements[at].id, describe_news(page, tables, cells, at, items))
+    proof telling(phrases, change, at, items)
     if marks.live == :urgent {
       urgent.push(Announcement { region, urgency: :urgent, phrases })
     } else {
@@ -42,15 +55,21 @@ fn describe_news(
   proved require tables.fit(page) and cells.size == page.elements.size
   proved require region < page.elements.size and every item in items { page.has_item_at(item) }
 
+  claim read_out(result, page, region, items)
+
   var phrases = List<Phrase>()
   if page.elements[region].role.is_container() {
     say(edit phrases, :name, names.given_name(page, region))
   }
 
   var previous: Size? = none, known = Set<Size>()
-  for item in items.first_items(max_items) {
+  for done, item in items.first_items(max_items) {
+    invariant without_headers(phrases) == title(page, region) + descriptions(page, items, done)
+
     headers = headers_of(page, tables, cells[item])
     for header in headers {
+      invariant without_headers(phrases) == title(page, region) + descriptions(page, items, done)
+
       was_in_it = previous is some(place) and header <= place < page.branches[header].end
       if not known.has(header) and not was_in_it {
         say(edit phrases, :header, names.name(page, header))

@@ -103,6 +103,14 @@ pub fn jump_and_activate(edit reader: Reader, command: Command) -> (Response, Re
   (jump, reader.run(:activate))
 }
 
+// Whatever an update announces, giving the same list again announces nothing.
+pub fn update_twice(edit reader: Reader, elements: List<Element>) -> Response fails TreeError {
+  claim if succeeds { result.announcements.is_empty() }
+
+  _ = reader.update(elements)
+  reader.update(elements)
+}
+
 // The lists differ only in a password box's text, and in the roles and words of what's inside one.
 spec fn differ_in_passwords(one: [Element], other: [Element]) -> Bool {
   one.size == other.size and every at, element in other {

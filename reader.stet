@@ -143,6 +143,9 @@ pub fn Reader.run(edit self, command: Command) -> Response {
   claim identical(@page, old @page) and identical(@tables, old @tables)
   claim result.position == @position() and result.keys_go_to == @keys_go_to()
 
+  // A command announces nothing, and makes no difference to what a busy item is compared with.
+  claim result.announcements.is_empty() and identical(@held, old @held)
+
   // A step passes over no item, and is only refused if there's none in that direction.
   spec start = (old self).item_place()
   claim if command is :next {

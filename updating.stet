@@ -84,6 +84,15 @@ pub fn Reader.update(edit self, take elements: List<Element>) -> Response fails 
     if @page.is_editable(at) { @keys_go_to() == id }
   }
 
+  // All its news is announced or counted, and a busy item's is kept for later.
+  claim if succeeds {
+    announcing.tell_all(result.announcements, (old self).change_to(@page, @cursor?.item))
+      and (old self).change_to(@page, @cursor?.item).leaves_held(@held)
+  }
+
+  // One that changes nothing announces nothing.
+  claim if succeeds and identical(@page, old @page) { result.announcements.is_empty() }
+
   before = replace(edit self, Reader.new(elements))
   answer = @take_over(before)
   prove @around.has_only_read(before.around, [])  // Without this, the proof takes a long search.
@@ -96,18 +105,21 @@ pub fn Reader.update(edit self, take elements: List<Element>) -> Response fails 
 }
 
 fn Reader.announce(edit self, before: Reader) -> List<Announcement> {
+  // Announcing changes nothing about the cursor, or what it has been told.
+  claim identical(self, Reader { ..old self, held: @held })
+  claim announcing.tell_all(result, before.change_to(@page, @cursor?.item))
+  claim before.change_to(@page, @cursor?.item).leaves_held(@held)
+
   // Most pages have no marks, and shouldn't pay for them.
   if @page.elements.all(element => element.live is none and not element.is_busy) { return [] }
 
-  change = Change {
-    before: MarkedPage.new(before.page),
-    held: before.held,
-    after: MarkedPage.new(@page),
-    cursor: @cursor?.item,
-  }
-
+  change = before.change_to(@page, @cursor?.item)
   @held = change.sounds_to_hold()
   announcing.announce(change, @tables)
+}
+
+fn Reader.change_to(self, page: Page, cursor: Size?) -> Change {
+  Change { before: MarkedPage.new(@page), held: @held, after: MarkedPage.new(page), cursor }
 }
 
 fn Reader.take_over(edit self, before: Reader) -> Response {
