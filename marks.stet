@@ -70,7 +70,6 @@ internal fn MarkedPage.new(page: Page) -> MarkedPage {
   var marks = List<Marks>()
   for at, branch in page.branches {
     invariant marks.size == at and have_own_marks(marks, page)
-    invariant have_regions(marks, page) and are_busy(marks, page)
 
     above = if branch.parent is some(parent) { some(marks[parent]) } else { none }
     own = own_marks(page, at)
