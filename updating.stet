@@ -109,6 +109,7 @@ fn Reader.announce(edit self, before: Reader) -> List<Announcement> {
   claim identical(self, Reader { ..old self, held: @held })
   claim announcing.tell_all(result, before.change_to(@page, @cursor?.item))
   claim before.change_to(@page, @cursor?.item).leaves_held(@held)
+  claim if identical(@page, before.page) { result.is_empty() }
 
   // Most pages have no marks, and shouldn't pay for them.
   if @page.elements.all(element => element.live is none and not element.is_busy) { return [] }
