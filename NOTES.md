@@ -1,8 +1,7 @@
 # Notes
 
 ## Open questions
-- Was a region that was off "live before the update"? Here it was, as off is one of the three live marks. So turning it polite or urgent announces just what that update changes in it. The alternative is to treat it as a new region, which is silent if it's polite, and read in full if it's urgent or atomic.
-- Should an atomic region give the item that the cursor is on? Here it does when another of its items is news, as it gives "all of its items that aren't busy". So that item can be heard twice in one update, and a field is read back while it's being edited. The alternative is to leave it out.
+- Should I be able to recall a password that was announced while it was showing, once it's masked again? An announcement is to be said "as it was then", but rule 7 outranks that. So when an update turns a field into a password box, each kept announcement that has the field's words in it is withheld: it keeps its number, and recalling it is refused. That goes by the words that the field had just before, so an earlier draft can still be recalled, and so can a password whose field is removed or replaced while it's showing. The alternatives are to withhold nothing, or never to keep a field's value.
 
 ## Rules that must always hold
 1. Reading forward brings me to every exposed item exactly once, inner controls included, and reading backward brings me to the same ones in reverse.
@@ -16,6 +15,8 @@
 9. Each piece of news is announced or counted exactly once, and an update that changes nothing announces nothing.
 10. An announcement never moves my cursor, takes my keys or changes what I'd click.
 11. No announcement gives my password or a hidden item.
+12. Recalling never moves my cursor, takes my keys or changes what I'd click.
+13. Recalling never tells me news that wasn't announced.
 
 ## Other rules
 - Roles, states and notices are spoken in English.
@@ -63,9 +64,13 @@
 - An inner control isn't in its outer control's region, and isn't busy along with it.
 - An item is busy or atomic if any exposed part of it is, whichever part has its live mark. That includes the parts of a password box.
 - A region is known by its id. An item that gets another region is new to it, even if only a mark has changed.
+- A region that was off was live then. So turning it polite or urgent announces just what that update changes in it.
+- An atomic region with other news also gives the item that the cursor is on, even a field that's being edited.
 - A live element that was an exposed part of an item was live then. So an empty polite text that's alone in a cell is announced when it gets words. If it's urgent or atomic, emptying it announces the cell, as "blank".
 - An item arrived busy if it was busy when the page was loaded, if it's in another region than before it became busy, or if it was removed, hidden or emptied in between. But a region that's silent when it first appears counts as having had its busy items, if they didn't arrive busy.
 - A busy item that the cursor is on is still spoken when it changes.
 - News that's passed over, because the cursor is on it or its region is off or new, isn't announced later.
 - An announcement's names and headers may come from hidden elements, just as a move's may. A header that a cell lists twice is given once.
 - A header that's news is announced, even if the same update speaks it as one of the cursor's headers.
+- The last ten announcements can be recalled, as they were then, even if what they gave has since been hidden or removed. Of one update's, the last that's listed is the latest, so its urgent ones are the first to be forgotten.
+- Recalled words don't count as read, so they never keep a header from being announced.
