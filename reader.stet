@@ -4,6 +4,7 @@ part moving, editing, updating, promises
 import ./announcing
 import ./element { Element, Id }
 import ./grid { Direction }
+import ./history { History }
 import ./marks { MarkedPage }
 import ./names
 import ./news { Change, HeldSounds }
@@ -33,6 +34,7 @@ pub type Command =
   | activate    // Clicks the item or the link that was just read, or starts to edit a field.
   | focus(Id)   // Reports that the keyboard's focus has moved, as it does for Tab or a click.
   | stop_editing
+  | recall(Int)  // Says the nth most recent announcement again. The latest is 1.
 
 data Cursor {
   item: Size,
@@ -60,6 +62,7 @@ pub type Reader {
   has_clicked: Bool = false,
 
   held: HeldSounds = Map(),
+  history: History = History.new(),
 }
   claim @tables.fit(@page) and surroundings.are_on(@around.frames, @page)
   claim if @cursor is some(cursor) {
@@ -248,7 +251,9 @@ pub fn Reader.run(edit self, command: Command) -> Response {
   was_on = @cursor?.item
   answer = @carry_out(command)
   @has_clicked = answer.action is some(:click(_)) or (@has_clicked and @cursor?.item == was_on)
-  @around.note_as_read(answer.phrases)
+
+  // Recalled words weren't read where the cursor is, so they mustn't stand in for a header there.
+  if command is not :recall(_) { @around.note_as_read(answer.phrases) }
   with_mode_notice(answer, edited)
 }
 
@@ -290,6 +295,7 @@ fn Reader.carry_out(edit self, command: Command) -> Response {
       @stop_editing()
       @respond([])
     }
+    :recall(n) => @recall(n)
   }
 }
 
@@ -310,6 +316,10 @@ fn Reader.repeat(edit self, take preface: List<Phrase>) -> Response {
   cursor = @cursor else return @refuse(:start_of_page)
   @cursor = Cursor { ..cursor, link: none }
   @respond(preface + speech.describe_item(@page, cursor.item))
+}
+
+fn Reader.recall(self, n: Int) -> Response {
+  @respond(@history.recall(n) else return @refuse(:no_announcement))
 }
 
 fn Reader.respond(self, take phrases: List<Phrase>) -> Response {

@@ -15,6 +15,7 @@ pub table Obstacle    | spoken: Str {
   unavailable         | "unavailable"
   read_only           | "read only"
   empty_page          | "empty page"
+  no_announcement     | "no announcement"
 }
 
 // `word` counts the item's words from 0, and is none while the cursor is on all of the item.

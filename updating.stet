@@ -101,6 +101,8 @@ pub fn Reader.update(edit self, take elements: List<Element>) -> Response fails 
   if answer.phrases.any(phrase => phrase.is_content()) { @around.forget_what_was_read() }
   @around.note_as_read(answer.phrases)
   announcements = @announce(before)
+  @history = before.history
+  @history.add(announcements)
   Response { ..with_mode_notice(answer, before.keys_go_to()), announcements }
 }
 

@@ -1,0 +1,158 @@
+import browse { Element, Reader, Response }
+import ./helpers { chat, hear, table_of }
+
+fn with_status(text: Str) -> List<Element> {
+  [
+    Element { id: 1, role: :button, text: "Save" },
+    Element { id: 2, role: :text, text, live: :polite },
+  ]
+}
+
+fn is_refused(response: Response) -> Bool {
+  response.obstacle == :no_announcement and response.speech() == "no announcement"
+}
+
+test "a status can be heard again after it has gone" {
+  var reader = Reader.new(with_status(""))
+  _ = reader.run(:next)
+  expect is_refused(reader.run(:recall(1)))
+  _ = reader.update(with_status("Saved"))
+  _ = reader.update(with_status(""))
+  recalled = reader.run(:recall(1))
+  expect recalled.speech() == "Saved" and recalled.obstacle is none
+  expect recalled.announcements.is_empty()
+  expect recalled.position?.element == 1 and recalled.outline == 1
+  expect reader.run(:recall(1)) == recalled
+  expect is_refused(reader.run(:recall(each(2, 0, -1, Int.min_value(), Int.max_value()))))
+}
+
+test "the last that an update lists is the latest, even once the page is empty" {
+  var reader = Reader.new(chat())
+  _ = reader.update(
+    chat() + [
+      Element { id: 12, parent: 10, role: :text, text: "Lunch?" },
+      Element { id: 2, role: :text, text: "Connection lost", live: :urgent },
+    ]
+  )
+
+  _ = reader.update([])
+  responses = [reader.run(:recall(1)), reader.run(:recall(2))]
+  expect responses.map(it => it.speech()) == ["Chat, Lunch?", "Connection lost"]
+  expect responses.all(it => it.position is none and it.outline is none)
+}
+
+fn counter(count: Int) -> List<Element> {
+  [Element { id: 1, role: :text, text: "{count}", live: :polite }]
+}
+
+test "the last ten are kept, and a refused update changes none of them" {
+  var reader = Reader.new(counter(0))
+  for count in 1..=12 { _ = reader.update(counter(count)) }
+  expect hear(edit reader, [:recall(1), :recall(10)]) == ["12", "3"]
+  expect is_refused(reader.run(:recall(11)))
+  expect reader.update(counter(13) + counter(14)) fails :duplicate_id(1)
+  expect hear(edit reader, [:recall(10)]) == ["3"]
+}
+
+test "only the last ten of one update's are kept" {
+  var reader = Reader.new([])
+  _ = reader.update(List.filled_by(12, id => Element {
+    id,
+    role: :text,
+    text: "{id + 1}",
+    live: :urgent,
+  }))
+
+  expect hear(edit reader, [:recall(1), :recall(10), :recall(11)]) == ["12", "3", "no announcement"]
+}
+
+test "announcements that sound the same each count" {
+  var reader = Reader.new(with_status(""))
+  for text in ["Saved", "", "Saved"] { _ = reader.update(with_status(text)) }
+  expect hear(edit reader, [:recall(1), :recall(2), :recall(3)])
+    == ["Saved", "Saved", "no announcement"]
+}
+
+test "a field keeps the keys" {
+  var page: List<Element> = [
+    Element { id: 1, role: :text_box, label: "Find" },
+    Element { id: 2, role: :text, text: "3 results", live: :polite },
+  ]
+
+  var reader = Reader.new(page)
+  _ = reader.run(:focus(1))
+  page[1].text = "12 results"
+  _ = reader.update(page)
+  recalled = reader.run(:recall(1))
+  expect recalled.speech() == "12 results" and recalled.keys_go_to == 1
+  refused = reader.run(:recall(2))
+  expect is_refused(refused) and refused.keys_go_to == 1
+}
+
+fn prices(ask: Int) -> List<Element> {
+  var page = table_of(["^Stock ^Bid ^Ask", ">Acme 30 {ask}"])
+  page[0].label = "Prices"
+  page[0].live = :polite
+  page
+}
+
+test "recalled headers don't count as heard" {
+  var reader = Reader.new(prices(31))
+  _ = reader.run(:go_to(22))
+  _ = reader.update(prices(32))
+  _ = reader.update(prices(33))
+  expect hear(edit reader, [:recall(2), :cell(:right)])
+    == ["Prices, Acme, Ask, 32", "column 3, Ask, 33"]
+}
+
+test "recalled words don't count as having read the header that the cursor is in" {
+  var page: List<Element> = [
+    Element { id: 1, role: :table },
+    Element { id: 10, parent: 1, role: :row },
+    Element { id: 11, parent: 10, role: :row_header },
+    Element { id: 2, parent: 11, role: :check_box, label: "Select" },
+    Element { id: 3, parent: 11, role: :text, text: "Rome", live: :polite },
+    Element { id: 12, parent: 10, role: :cell, text: "€49" },
+  ]
+
+  var reader = Reader.new(page)
+  _ = reader.run(:next)
+  page[4].text = "Vienna"
+  _ = reader.update(page)
+  expect hear(edit reader, [:recall(1), :cell(:right)])
+    == ["Vienna", "column 2, Select Vienna, €49"]
+}
+
+test "a link that was read as one is still clicked" {
+  var page: List<Element> = [
+    Element { id: 1, role: :link },
+    Element { id: 2, parent: 1, role: :text, text: "Basket" },
+    Element { id: 3, parent: 1, role: :text, text: "2", live: :polite },
+    Element { id: 4, role: :link },
+    Element { id: 5, parent: 4, role: :button, text: "Remove" },
+    Element { id: 6, parent: 4, role: :text, text: "Rome in May" },
+  ]
+
+  var reader = Reader.new(page)
+  expect hear(edit reader, [:go_to(4)]) == ["Remove Rome in May, link"]
+  page[2].text = "3"
+  _ = reader.update(page)
+  recalled = reader.run(:recall(1))
+  expect recalled.speech() == "Basket 3, link" and recalled.outline == 5
+  expect reader.run(:activate).action == :click(4)
+}
+
+fn person(name: Str, status: Str) -> List<Element> {
+  table_of([">{name} +"]) + [
+    Element { id: 2, parent: 12, role: :button, text: "Delete" },
+    Element { id: 3, role: :text, text: status, live: :polite },
+  ]
+}
+
+test "a click is still remembered" {
+  var reader = Reader.new(person("Ann", ""))
+  _ = hear(edit reader, [:go_to(2), :activate])
+  _ = reader.update(person("Ann", "Deleting"))
+  expect hear(edit reader, [:recall(1)]) == ["Deleting"]
+  expect reader.update(person("Bob", "")).speech() == "Bob"
+}
