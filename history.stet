@@ -1,11 +1,13 @@
 // Keeps the last few announcements, so that the user can hear them again.
+import ./names
+import ./page { Page }
 import ./response { Announcement }
 import ./speech { Phrase }
 
 const capacity = 10
 
-// The latest is last.
-internal type History { kept: List<List<Phrase>> = [] }
+// The latest is last. One that's withheld is none, so that the others keep their numbers.
+internal type History { kept: List<List<Phrase>?> = [] }
 
 internal fn History.new() -> History { History {} }
 
@@ -15,6 +17,31 @@ internal fn History.recall(self, n: Int) -> List<Phrase>? {
 }
 
 internal fn History.add(edit self, announcements: [Announcement]) {
-  @kept.append(announcements.last_items(capacity).map(it => it.phrases))
+  @kept.append(announcements.last_items(capacity).map(it => some(it.phrases)))
   if @kept.size > capacity { @kept.remove_range(0, @kept.size - capacity) }
+}
+
+// A password may be announced while it's showing, but mustn't be heard once it's masked again.
+internal fn History.withhold_passwords(edit self, before: Page, after: Page) {
+  if @kept.is_empty() { return }
+  passwords = newly_masked(before, after)
+  for edit entry in @kept {
+    if entry is some(phrases) and passwords.any(password => gives(phrases, password)) {
+      entry = none
+    }
+  }
+}
+
+// Returns what was showing in each field that has become a password box.
+fn newly_masked(before: Page, after: Page) -> List<Text> {
+  after.elements.filter_map(element => {
+    if element.role is not :password_box { return none }
+    shown = names.value(before, try before.place_of(element.id))
+    if shown.is_empty() { none } else { shown }
+  })
+}
+
+// A field's value can be part of a name, a header or a description, but always as whole words.
+fn gives(phrases: [Phrase], value: Str) -> Bool {
+  phrases.any(phrase => " {phrase.text} ".contains(" {value} "))
 }

@@ -102,6 +102,7 @@ pub fn Reader.update(edit self, take elements: List<Element>) -> Response fails 
   @around.note_as_read(answer.phrases)
   announcements = @announce(before)
   @history = before.history
+  @history.withhold_passwords(before.page, @page)
   @history.add(announcements)
   Response { ..with_mode_notice(answer, before.keys_go_to()), announcements }
 }

@@ -1,4 +1,4 @@
-import browse { Element, Reader, Response }
+import browse { Element, Reader, Response, Role }
 import ./helpers { chat, hear, table_of }
 
 fn with_status(text: Str) -> List<Element> {
@@ -155,4 +155,43 @@ test "a click is still remembered" {
   _ = reader.update(person("Ann", "Deleting"))
   expect hear(edit reader, [:recall(1)]) == ["Deleting"]
   expect reader.update(person("Bob", "")).speech() == "Bob"
+}
+
+fn sign_in(role: Role, password: Str, status: Str) -> List<Element> {
+  [
+    Element { id: 1, role: :form, live: :polite },
+    Element { id: 2, parent: 1, role, label: "Password", text: password },
+    Element { id: 3, role: :text, text: status, live: :polite },
+  ]
+}
+
+test "a password that was showing can't be recalled once it's masked, and the rest can" {
+  var reader = Reader.new(sign_in(:password_box, "on", ""))
+  _ = reader.update(sign_in(:password_box, "on", "Wrong password"))
+  _ = reader.update(sign_in(:text_box, "on", ""))
+  expect hear(edit reader, [:recall(1)]) == ["Password, text box, on"]
+  _ = reader.update(sign_in(:password_box, "on", ""))
+  expect is_refused(reader.run(:recall(2)))
+  _ = reader.update([])
+  expect hear(edit reader, [:recall(1), :recall(2), :recall(3)])
+    == ["Password, password box", "no announcement", "Wrong password"]
+}
+
+test "nor can a name that it was part of" {
+  var page = sign_in(:text_box, "", "")
+  page[0].live = none
+  page[2] = Element { id: 3, role: :button, text: "Use", labelled_by: [3, 2], live: :polite }
+  var reader = Reader.new(page)
+  page[1].text = " open  sesame"
+  expect reader.update(page).speech() == "Use open sesame, button"
+  page[1].role = :password_box
+  _ = reader.update(page)
+  expect hear(edit reader, [:recall(1), :recall(2)]) == ["Use, button", "no announcement"]
+}
+
+test "masking an empty field withholds nothing" {
+  var reader = Reader.new(sign_in(:password_box, "", ""))
+  _ = reader.update(sign_in(:text_box, "", ""))
+  _ = reader.update(sign_in(:password_box, "", ""))
+  expect hear(edit reader, [:recall(2)]) == ["Password, text box, blank"]
 }
