@@ -58,13 +58,15 @@ table command_for(key: Str) -> Command? {
   "cell-right" => :cell(:right)
   "enter"      => :activate
   "escape"     => :stop_editing
+  "alt-r"      => :recall(1)
   else         => none
 }
 
 // Returns what to say. Whenever the app changes, the reader is given its elements again.
 fn press(edit app: App, edit reader: Reader, key: Str) -> Text {
-  // Escape never goes to the control, so that the user can always get out of it.
-  if reader.keys_go_to() == name_box and key != "escape" {
+  // Escape never goes to the control, so that the user can always get out of it. Nor does Alt-R, so
+  // that they can hear an error again while they put it right.
+  if reader.keys_go_to() == name_box and key != "escape" and key != "alt-r" {
     app.name.add(key)
     return reader.update(app.elements()).speech()
   }

@@ -26,3 +26,14 @@ test "the tour reads the fares, and books a train" {
     "H           Night trains, heading level 1",
   ]
 }
+
+test "Alt-R says the status again, even while the name is being typed" {
+  var app = App {}, heard = List<Text>()
+  var reader = Reader.new(app.elements())
+  for key in ["alt-r", "b", "enter", "up", "enter", "B", "alt-r", "o"] {
+    said = press(edit app, edit reader, key)
+    if key == "alt-r" { heard.push(said) }
+  }
+
+  expect heard == ["no announcement", "Enter your name first"] and app.name == "Bo"
+}
