@@ -1,5 +1,5 @@
 // Runs each kind of command on very large and on hostile pages, and prints how long they took. It
-// fails if an item is missed, the cursor is lost, or news is lost or repeated.
+// fails if an item is missed, the cursor is lost, or news is lost, repeated or can't be recalled.
 import browse { Command, Element, Reader }
 
 const size = 200_000
@@ -172,14 +172,37 @@ fn try_news(title: Str, elements: [Element]) {
   var reader = Reader.new(copy elements)
   reworded = elements.map(it => Element { ..it, text: "new {it.text}" })
   started = Clock.monotonic()
-  count = reader.update(reworded).announcements.size
+  announcements = reader.update(reworded).announcements
   updating = Clock.monotonic() - started
-  if count == 0 { fail Wrong { page: title, why: "the news was lost" } }
+  latest = announcements.last() else fail Wrong { page: title, why: "the news was lost" }
   if not reader.update(reworded).announcements.is_empty() {
     fail Wrong { page: title, why: "the news was repeated" }
   }
 
-  Console.print("{title}: {count} announced in {updating.ms()} ms")
+  asked = Clock.monotonic()
+  recalled = reader.run(:recall(1))
+  recalling = Clock.monotonic() - asked
+  if recalled.phrases != latest.phrases { fail Wrong { page: title, why: "it wasn't recalled" } }
+  Console.print(
+    "{title}: {announcements.size} announced in {updating.ms()} ms, recall {recalling.ms()} ms"
+  )
+}
+
+// Fills the history, and then masks every field at once.
+fn try_masking() {
+  fields =
+    in_one_region(List.filled_by(size, id => Element { id, role: :text_box, text: "pin{id}" }))
+  var reader = Reader.new(fields)
+  for round in 0..10 {
+    _ = reader.update(fields.map(it => Element { ..it, label: "round {round}" }))
+  }
+
+  masked =
+    fields.map(it => Element { ..it, role: if it.id < 20 { it.role } else { :password_box } })
+
+  started = Clock.monotonic()
+  _ = reader.update(masked)
+  Console.print("many fields: masked in {(Clock.monotonic() - started).ms()} ms")
 }
 
 fn read_through(title: Str, elements: [Element], expected: Int) {
@@ -205,6 +228,7 @@ fn main() {
   try_news("long article, all live", all_live(long_article()))
   try_news("deep nest, all live", all_live(deep_nest()))
   try_news("long table, all live", all_live(table(9, 1)))
+  try_masking()
   read_through("long article", long_article(), size)
   read_through("crowded combo box", crowded_combo_box(), size)
   read_through("crowded header", crowded_header(), size - 3)
