@@ -4,7 +4,7 @@ part of reader
 // A command isn't a move if it's refused, or only confirms the focus of the field being edited.
 spec fn Reader.is_move(self, command: Command, answer: Response) -> Bool {
   answer.obstacle is none and match command {
-    :repeat | :where_am_i | :activate | :stop_editing => false
+    :repeat | :where_am_i | :activate | :stop_editing | :recall(_) => false
     :focus(id) => @keys_go_to() != id
     else => true
   }
@@ -158,4 +158,14 @@ spec fn has_new_details(before: Page, at: Size, after: Page, item: Int) -> Bool 
 spec fn Reader.still_in_link(self, before: Reader) -> Size? {
   link = try recovery.new_place(before.page, try before.link_heard(), @page)
   if @page.holds(link, @item_place()) and @page.elements[link].role is :link { link } else { none }
+}
+
+spec fn Reader.recalled(self, n: Int, answer: Response) -> Bool {
+  answer.outline == @position()?.element
+    and if @history.recall(n) is some(phrases) {
+      answer.phrases == phrases and answer.obstacle is none
+    } else {
+      answer.obstacle == :no_announcement
+        and answer.phrases == [Phrase { kind: :notice, text: "no announcement" }]
+    }
 }

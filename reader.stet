@@ -101,6 +101,9 @@ pub fn Reader.new(take elements: List<Element>) -> Reader fails TreeError {
   }
 
   claim if succeeds { result.page.has_controls_of(passwords.erase(old elements)) }
+  claim if succeeds {
+    every n: Int { result.history.recall(n) is none }
+  }
 
   page = Page.new(elements)
   tables = Tables.new(page)
@@ -148,6 +151,11 @@ pub fn Reader.run(edit self, command: Command) -> Response {
 
   // A command announces nothing, and makes no difference to what a busy item is compared with.
   claim result.announcements.is_empty() and identical(@held, old @held)
+
+  // Nor does it change what can be recalled. Recalling changes nothing at all, and says just the
+  // words that were kept.
+  claim identical(@history, old @history)
+  claim if command is :recall(n) { identical(self, old self) and @recalled(n, result) }
 
   // A step passes over no item, and is only refused if there's none in that direction.
   spec start = (old self).item_place()
@@ -200,13 +208,14 @@ pub fn Reader.run(edit self, command: Command) -> Response {
   // The outline is around the cursor, and is never on something hidden.
   claim if result.outline is some(id) { @is_in_exposed(id) } else { @position() is none }
 
-  // Just the headers that changed are announced, unless the user asks for them all.
+  // Just the headers that changed are announced, unless the user asks for them all, or recalls an
+  // announcement that had some.
   claim if @landed(old self, command, result) {
     @announced_headers((old self).around, result, false)
   } else if command is :where_am_i {
     @announced_headers(Surroundings.new(), result, false)
   } else {
-    headers_among(result.phrases).size == 0
+    (command is :recall(_) or headers_among(result.phrases).size == 0)
       and @around.frames == (old @around).frames
       and identical(@around.heard, (old @around).heard)
   }
@@ -224,7 +233,7 @@ pub fn Reader.run(edit self, command: Command) -> Response {
 
   // Editing ends with any move that's made, and otherwise carries on.
   claim if command is not :activate | :focus(_) | :stop_editing {
-    if command is :repeat | :where_am_i or result.obstacle is not none {
+    if command is :repeat | :where_am_i | :recall(_) or result.obstacle is not none {
       @keys_go_to() == (old self).keys_go_to()
     } else {
       @keys_go_to() is none
@@ -250,6 +259,7 @@ pub fn Reader.run(edit self, command: Command) -> Response {
   edited = @keys_go_to()
   was_on = @cursor?.item
   answer = @carry_out(command)
+  prove if answer.action is not none { @cursor is not none }  // This saves a long search.
   @has_clicked = answer.action is some(:click(_)) or (@has_clicked and @cursor?.item == was_on)
 
   // Recalled words weren't read where the cursor is, so they mustn't stand in for a header there.

@@ -90,6 +90,11 @@ pub fn Reader.update(edit self, take elements: List<Element>) -> Response fails 
       and (old self).change_to(@page, @cursor?.item).leaves_held(@held)
   }
 
+  // Its announcements can be recalled, and nothing else is added to those that could before.
+  claim if succeeds {
+    @history.follows(old @history, result.announcements, old @page, @page)
+  }
+
   // One that changes nothing announces nothing.
   claim if succeeds and identical(@page, old @page) { result.announcements.is_empty() }
 
