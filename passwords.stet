@@ -51,7 +51,6 @@ internal fn erase(take elements: List<Element>) -> List<Element> {
   var secret = Set<Id>()
   for at in 0..elements.size {
     invariant every done in 0..at { elements[done] == erased_at(given, done) }
-    invariant every later in at..given.size { elements[later] == given[later] }
     invariant every done in 0..at {
       if is_secret(given, done) { secret.has(given[done].id) }
     }
