@@ -195,3 +195,34 @@ test "masking an empty field withholds nothing" {
   _ = reader.update(sign_in(:password_box, "", ""))
   expect hear(edit reader, [:recall(2)]) == ["Password, text box, blank"]
 }
+
+test "a password that was shown and mended is announced, but never recalled" {
+  var reader = Reader.new(sign_in(:password_box, "hunter22", ""))
+  expect reader.update(sign_in(:text_box, "hunter22", "")).speech()
+    == "Password, text box, hunter22"
+  expect hear(edit reader, [:recall(1)]) == ["Password, text box"]
+  _ = reader.update(sign_in(:text_box, "hunter2", ""))
+  _ = reader.update(sign_in(:password_box, "hunter2", ""))
+  _ = reader.update([])
+  expect hear(edit reader, [:recall(1), :recall(2), :recall(3)])
+    == ["Password, password box", "Password, text box", "Password, text box"]
+}
+
+test "a header with a field's words is left out, and a message with the same words isn't" {
+  var page: List<Element> = [
+    Element { id: 1, role: :table },
+    Element { id: 10, parent: 1, role: :row },
+    Element { id: 11, parent: 10, role: :row_header },
+    Element { id: 2, parent: 11, role: :text_box, label: "Key", text: "password" },
+    Element { id: 12, parent: 10, role: :cell, text: "fair", live: :polite },
+    Element { id: 3, role: :text, live: :polite },
+  ]
+
+  var reader = Reader.new(page)
+  page[4].text = "weak"
+  page[5].text = "Choose a stronger password"
+  expect reader.update(page).speech() == "password, weak, Choose a stronger password"
+  page[3].role = :password_box
+  _ = reader.update(page)
+  expect hear(edit reader, [:recall(1), :recall(2)]) == ["Choose a stronger password", "weak"]
+}
