@@ -1,7 +1,7 @@
 # Notes
 
 ## Open questions
-- Should I be able to recall a password that was announced while it was showing, once it's masked again? An announcement is to be said "as it was then", but rule 7 outranks that. So when an update turns a field into a password box, each kept announcement that has the field's words in it is withheld: it keeps its number, and recalling it is refused. That goes by the words that the field had just before, so an earlier draft can still be recalled, and so can a password whose field is removed or replaced while it's showing. The alternatives are to withhold nothing, or never to keep a field's value.
+None.
 
 ## Rules that must always hold
 1. Reading forward brings me to every exposed item exactly once, inner controls included, and reading backward brings me to the same ones in reverse.
@@ -17,6 +17,7 @@
 11. No announcement gives my password or a hidden item.
 12. Recalling never moves my cursor, takes my keys or changes what I'd click.
 13. Recalling never tells me news that wasn't announced.
+14. Recalling never speaks words that came from a field's value.
 
 ## Other rules
 - Roles, states and notices are spoken in English.
@@ -72,5 +73,6 @@
 - News that's passed over, because the cursor is on it or its region is off or new, isn't announced later.
 - An announcement's names and headers may come from hidden elements, just as a move's may. A header that a cell lists twice is given once.
 - A header that's news is announced, even if the same update speaks it as one of the cursor's headers.
-- The last ten announcements can be recalled, as they were then, even if what they gave has since been hidden or removed. Of one update's, the last that's listed is the latest, so its urgent ones are the first to be forgotten.
+- The last ten announcements can be recalled, as they were then but for a field's words, even if what they gave has since been hidden or removed. Of one update's, the last that's listed is the latest, so its urgent ones are the first to be forgotten.
+- Words that a field's part gets by reference count as the field's, so they aren't recalled with that part. A hidden control inside a field is one of its parts, and so is a list box with no exposed controls.
 - Recalled words don't count as read, so they never keep a header from being announced.

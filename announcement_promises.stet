@@ -1,36 +1,44 @@
 // What an update's announcements have to say, in the terms that the claims use.
 part of announcing
 
+internal spec fn are_made_from(announcements: [Announcement], drafts: [Draft]) -> Bool {
+  announcements.size == drafts.size and every at, draft in drafts {
+    announcements[at].region == draft.region
+      and announcements[at].urgency == draft.urgency
+      and announcements[at].phrases == draft.phrases.map(it => it.phrase)
+  }
+}
+
 // Each region with news has one announcement, and no other has any.
-internal spec fn tell_all(announcements: [Announcement], change: Change) -> Bool {
-  are_true_and_in_order(announcements, change, change.after.marks.size)
+internal spec fn tell_all(drafts: [Draft], change: Change) -> Bool {
+  are_true_and_in_order(drafts, change, change.after.marks.size)
     and every region, element in change.after.page.elements {
       if change.has_news(region) {
-        any it in announcements { it.region == element.id }
+        any it in drafts { it.region == element.id }
       }
     }
 }
 
-spec fn are_true_and_in_order(announcements: [Announcement], change: Change, end: Int) -> Bool {
+spec fn are_true_and_in_order(drafts: [Draft], change: Change, end: Int) -> Bool {
   page = change.after.page
-  (every it in announcements {
+  (every it in drafts {
     page.place_of(it.region) is some(region)
       and region < end
       and change.has_news(region)
       and (it.urgency is :urgent) == (change.after.marks[region].live == :urgent)
       and tell(it.phrases, change, region)
   })
-    and every later in 0..announcements.size {
-      every earlier in 0..later { is_ahead(announcements[earlier], announcements[later], page) }
+    and every later in 0..drafts.size {
+      every earlier in 0..later { is_ahead(drafts[earlier], drafts[later], page) }
     }
 }
 
-spec fn is_ahead(one: Announcement, other: Announcement, page: Page) -> Bool {
+spec fn is_ahead(one: Draft, other: Draft, page: Page) -> Bool {
   if one.urgency != other.urgency { return one.urgency is :urgent }
   (page.place_of(one.region) else 0) < (page.place_of(other.region) else 0)
 }
 
-spec fn tell(phrases: [Phrase], change: Change, region: Size) -> Bool {
+spec fn tell(phrases: [TracedPhrase], change: Change, region: Size) -> Bool {
   opaque
 
   any items: List<Size> {
@@ -39,7 +47,7 @@ spec fn tell(phrases: [Phrase], change: Change, region: Size) -> Bool {
   }
 }
 
-proof fn telling(phrases: [Phrase], change: Change, region: Size, items: List<Size>) {
+proof fn telling(phrases: [TracedPhrase], change: Change, region: Size, items: List<Size>) {
   require change.are_given(items, region, change.after.marks.size)
   require read_out(phrases, change.after.page, region, items)
 
@@ -47,29 +55,33 @@ proof fn telling(phrases: [Phrase], change: Change, region: Size, items: List<Si
 }
 
 // Apart from headers, they're the region's name, its first 20 items and a count of the rest.
-spec fn read_out(phrases: [Phrase], page: Page, region: Size, items: [Size]) -> Bool {
+spec fn read_out(phrases: [TracedPhrase], page: Page, region: Size, items: [Size]) -> Bool {
   start = title(page, region) + descriptions(page, items, min(items.size, 20))
   without_headers(phrases)
     == if items.size <= 20 {
       start
     } else {
-      start + [Phrase { kind: :notice, text: "{items.size - 20} more" }]
+      start + saying(:notice, Words { text: "{items.size - 20} more" })
     }
 }
 
-spec fn without_headers(phrases: [Phrase]) -> [Phrase] {
-  phrases.filter(phrase => phrase.kind is not :header)
+spec fn without_headers(phrases: [TracedPhrase]) -> [TracedPhrase] {
+  phrases.filter(it => it.phrase.kind is not :header)
 }
 
-spec fn title(page: Page, region: Size) -> [Phrase] {
+spec fn title(page: Page, region: Size) -> [TracedPhrase] {
   if region >= page.elements.size or not page.elements[region].role.is_container() { return [] }
   name = names.given_name(page, region)
-  if name.is_empty() { [] } else { [Phrase { kind: :name, text: name }] }
+  if name.text.is_empty() { [] } else { saying(:name, name) }
 }
 
-spec fn descriptions(page: Page, items: [Size], count: Int) -> [Phrase] {
+spec fn saying(kind: PhraseKind, words: Words) -> [TracedPhrase] {
+  [TracedPhrase { phrase: Phrase { kind, text: words.text }, is_from_field: words.is_from_field }]
+}
+
+spec fn descriptions(page: Page, items: [Size], count: Int) -> [TracedPhrase] {
   decreases max(count, 0)
 
   if not 0 < count <= items.size or items[count - 1] >= page.elements.size { return [] }
-  descriptions(page, items, count - 1) + speech.describe_item(page, items[count - 1])
+  descriptions(page, items, count - 1) + speech.trace_item(page, items[count - 1])
 }

@@ -1,18 +1,34 @@
 // Puts an update's news in order, and into words.
 part announcement_promises
 
-import ./names
+import ./element { Id }
+import ./names { Words }
 import ./news { Change }
 import ./page { Page }
-import ./response { Announcement }
-import ./speech { Phrase, say }
+import ./response { Announcement, Urgency }
+import ./speech { Phrase, PhraseKind, TracedPhrase, say_traced }
 import ./tables { Tables }
 
 // An announcement only counts any items past these.
 const max_items = 20
 
+// An announcement that still knows which of its phrases came from a field.
+internal data Draft { region: Id, urgency: Urgency, phrases: List<TracedPhrase> }
+
+internal fn finish(take drafts: List<Draft>) -> List<Announcement> {
+  claim are_made_from(result, old drafts)
+
+  var announcements = List<Announcement>()
+  for draft in take drafts {
+    Draft { region, urgency, phrases } = take draft
+    announcements.push(Announcement { region, urgency, phrases: speech.untraced(phrases) })
+  }
+
+  announcements
+}
+
 // Returns one announcement for each region that has news, with the urgent ones first.
-internal fn announce(change: Change, tables: Tables) -> List<Announcement> {
+internal fn announce(change: Change, tables: Tables) -> List<Draft> {
   proved require tables.fit(change.after.page)
 
   claim tell_all(result, change)
@@ -22,7 +38,7 @@ internal fn announce(change: Change, tables: Tables) -> List<Announcement> {
   if items_by_region.is_empty() { return [] }
 
   cells = tables.nearest_cells(page)
-  var urgent = List<Announcement>(), polite = List<Announcement>()
+  var urgent = List<Draft>(), polite = List<Draft>()
   for at, marks in change.after.marks {
     invariant are_true_and_in_order(urgent, change, at) and urgent.all(it => it.urgency is :urgent)
     invariant are_true_and_in_order(polite, change, at) and polite.all(it => it.urgency is :polite)
@@ -36,9 +52,9 @@ internal fn announce(change: Change, tables: Tables) -> List<Announcement> {
     (region, phrases) = (page.elements[at].id, describe_news(page, tables, cells, at, items))
     proof telling(phrases, change, at, items)
     if marks.live == :urgent {
-      urgent.push(Announcement { region, urgency: :urgent, phrases })
+      urgent.push(Draft { region, urgency: :urgent, phrases })
     } else {
-      polite.push(Announcement { region, urgency: :polite, phrases })
+      polite.push(Draft { region, urgency: :polite, phrases })
     }
   }
 
@@ -51,15 +67,15 @@ fn describe_news(
   cells: [Size?],
   region: Size,
   items: [Size],
-) -> List<Phrase> {
+) -> List<TracedPhrase> {
   proved require tables.fit(page) and cells.size == page.elements.size
   proved require region < page.elements.size and every item in items { page.has_item_at(item) }
 
   claim read_out(result, page, region, items)
 
-  var phrases = List<Phrase>()
+  var phrases = List<TracedPhrase>()
   if page.elements[region].role.is_container() {
-    say(edit phrases, :name, names.given_name(page, region))
+    say_traced(edit phrases, :name, names.given_name(page, region))
   }
 
   var previous: Size? = none, known = Set<Size>()
@@ -72,17 +88,20 @@ fn describe_news(
 
       was_in_it = previous is some(place) and header <= place < page.branches[header].end
       if not known.has(header) and not was_in_it {
-        say(edit phrases, :header, names.name(page, header))
+        say_traced(edit phrases, :header, names.name(page, header))
       }
 
       known.add(header)
     }
 
-    phrases.append(speech.describe_item(page, item))
+    phrases.append(speech.trace_item(page, item))
     (previous, known) = (item, Set.of(headers))
   }
 
-  if items.size > max_items { say(edit phrases, :notice, "{items.size - max_items} more") }
+  if items.size > max_items {
+    say_traced(edit phrases, :notice, Words { text: "{items.size - max_items} more" })
+  }
+
   phrases
 }
 

@@ -30,7 +30,7 @@ internal spec fn Surroundings.changed(
   earlier = headers[..headers.size - 1]
   announced = @changed(page, earlier, is_quiet)
   if include(earlier, last.id) or last.place >= page.elements.size { return announced }
-  name = names.name(page, last.place)
+  name = names.name(page, last.place).text
   if @heard.get(last.id) is some(known) and (is_quiet or known == name) { return announced }
   if name.is_empty() or @has_read(last.id, name) { return announced }
   announced + [Phrase { kind: :header, text: name }]
@@ -48,7 +48,7 @@ internal spec fn Surroundings.learn(
     if is_quiet and @heard.get(id) is some(known) {
       name == known
     } else {
-      page.place_of(id) is some(at) and name == names.name(page, at)
+      page.place_of(id) is some(at) and name == names.name(page, at).text
     }
   }
 }

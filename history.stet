@@ -1,12 +1,11 @@
-// Keeps the last few announcements, so that the user can hear them again.
-import ./names
-import ./page { Page }
-import ./response { Announcement }
+// Keeps the last few announcements, so that the user can hear them again. Nothing tells which field
+// is showing a password, so no phrase that came from a field is kept.
+import ./announcing { Draft }
 import ./speech { Phrase }
 
 const capacity = 10
 
-// The latest is last. One that's withheld is none, so that the others keep their numbers.
+// The latest is last. One with no phrases left is none, so that the others keep their numbers.
 internal type History { kept: List<List<Phrase>?> = [] }
   claim @kept.size <= capacity
 
@@ -17,80 +16,35 @@ internal fn History.recall(self, n: Int) -> List<Phrase>? {
   if 1 <= n <= @kept.size { @kept[@kept.size - n] } else { none }
 }
 
-internal fn History.add(edit self, announcements: [Announcement]) {
-  claim every n: Int {
-    @recall(n)
-      == if not 1 <= n <= 10 {
-        none
-      } else if n <= announcements.size {
-        some(announcements[announcements.size - n].phrases)
-      } else {
-        (old self).recall(n - announcements.size)
-      }
-  }
+internal fn History.add(edit self, drafts: [Draft]) {
+  claim @follows(old self, drafts)
 
-  @kept.append(announcements.last_items(capacity).map(it => some(it.phrases)))
+  @kept.append(drafts.last_items(capacity).map(recallable))
   if @kept.size > capacity { @kept.remove_range(0, @kept.size - capacity) }
 }
 
-// A password may be announced while it's showing, but mustn't be heard once it's masked again.
-internal fn History.withhold_passwords(edit self, before: Page, after: Page) {
-  claim every n: Int {
-    @recall(n) == unless_masked((old self).recall(n), before, after)
-  }
+fn recallable(draft: Draft) -> List<Phrase>? {
+  claim is_kept_of(result, draft)
 
-  if @kept.is_empty() { return }
-  passwords = newly_masked(before, after)
-  for edit entry in @kept {
-    if entry is some(phrases) and passwords.any(password => gives(phrases, password)) {
-      entry = none
-    }
-  }
-}
-
-// Returns what was showing in each field that has become a password box.
-fn newly_masked(before: Page, after: Page) -> List<Text> {
-  after.elements.filter_map(element => {
-    if element.role is not :password_box { return none }
-    shown = names.value(before, try before.place_of(element.id))
-    if shown.is_empty() { none } else { shown }
-  })
-}
-
-// A field's value can be part of a name, a header or a description, but always as whole words.
-fn gives(phrases: [Phrase], value: Str) -> Bool {
-  phrases.any(phrase => " {phrase.text} ".contains(" {value} "))
+  phrases = speech.untraced(draft.phrases.filter(it => not it.is_from_field))
+  if phrases.is_empty() { none } else { phrases }
 }
 
 // An update's announcements are the latest, in the order that it lists them. The earlier ones are
 // counted on from those, up to the tenth.
-internal spec fn History.follows(
-  self,
-  earlier: History,
-  announcements: [Announcement],
-  before: Page,
-  after: Page,
-) -> Bool {
+internal spec fn History.follows(self, earlier: History, drafts: [Draft]) -> Bool {
   every n: Int {
-    @recall(n)
-      == if not 1 <= n <= 10 {
-        none
-      } else if n <= announcements.size {
-        some(announcements[announcements.size - n].phrases)
-      } else {
-        unless_masked(earlier.recall(n - announcements.size), before, after)
-      }
+    if not 1 <= n <= 10 {
+      @recall(n) is none
+    } else if n <= drafts.size {
+      is_kept_of(@recall(n), drafts[drafts.size - n])
+    } else {
+      @recall(n) == earlier.recall(n - drafts.size)
+    }
   }
 }
 
-spec fn unless_masked(entry: List<Phrase>?, before: Page, after: Page) -> List<Phrase>? {
-  phrases = try entry
-  has_password = any element in after.elements {
-    element.role is :password_box
-      and before.place_of(element.id) is some(was)
-      and not names.value(before, was).is_empty()
-      and gives(phrases, names.value(before, was))
-  }
-
-  if has_password { none } else { phrases }
+spec fn is_kept_of(entry: List<Phrase>?, draft: Draft) -> Bool {
+  others = draft.phrases.filter(it => not it.is_from_field).map(it => it.phrase)
+  if entry is some(phrases) { phrases == others and others.size > 0 } else { others.size == 0 }
 }

@@ -8,42 +8,55 @@ import unicode
 import ./element { Id }
 import ./page { Page, has_words, is_within_hidden }
 
+// A name, a value or a description. Any field may be showing a password, so this says whether it
+// took words from a field's text, or from something inside a field.
+internal data Words { text: Text, is_from_field: Bool = false }
+
 // Where a piece of a name comes from. Pieces are chosen before any is spelled out, so that claims
 // can say whose words are used.
 data Source { place: Size, part: Part }
 type Part = text | label | description
 
 // The pieces that are being gathered for one element.
-type Wording { subject: Size, sources: List<Source> = [], used: Set<Size> = Set() }
+type Wording {
+  subject: Size,
+  sources: List<Source> = [],
+  used: Set<Size> = Set(),
+
+  // A field's part supplied some by reference. They're in the field's value, wherever they stand.
+  is_through_field: Bool = false,
+}
 
 // Returns the text of the elements that label it, or else its label, or else what it shows, if its
 // role is one that's named by that.
-internal fn name(page: Page, at: Size) -> Text {
+internal fn name(page: Page, at: Size) -> Words {
   require at < page.elements.size
 
   claim terminates
   claim never panics
 
-  // This carries the claims of `name_sources` over to the name, whatever this body becomes.
-  claim result == spell(page, name_sources(page, at))
+  // This carries the claims of `name_wording` over to the name, whatever this body becomes.
+  claim result == name_wording(page, at).words(page)
 
-  spell(page, name_sources(page, at))
+  name_wording(page, at).words(page)
 }
 
-fn name_sources(page: Page, at: Size) -> List<Source> {
+fn name_wording(page: Page, at: Size) -> Wording {
   require at < page.elements.size
 
   // An element that it refers to supplies its words, even if it's hidden.
-  claim supply(page, at, page.elements[at].labelled_by, result)
+  claim supply(page, at, page.elements[at].labelled_by, result.sources)
 
   // No other hidden words get in.
-  claim every source in result { may_name(page, at, source.place) }
+  claim every source in result.sources { may_name(page, at, source.place) }
 
   // Without a label, none of the words that it shows is missed.
-  claim if is_unlabelled(page, at) and is_named_by_contents(page, at) { show_all(page, at, result) }
+  claim if is_unlabelled(page, at) and is_named_by_contents(page, at) {
+    show_all(page, at, result.sources)
+  }
 
   given = referenced_or(page, at, page.elements[at].labelled_by, :label)
-  if given.is_empty() and is_named_by_contents(page, at) { shown(page, at) } else { given }
+  if given.sources.is_empty() and is_named_by_contents(page, at) { shown(page, at) } else { given }
 }
 
 fn is_named_by_contents(page: Page, at: Size) -> Bool {
@@ -53,36 +66,54 @@ fn is_named_by_contents(page: Page, at: Size) -> Bool {
 }
 
 // Returns the name that the toolkit gave an element, by reference or by label.
-internal fn given_name(page: Page, at: Size) -> Text {
+internal fn given_name(page: Page, at: Size) -> Words {
   require at < page.elements.size
 
   claim terminates
 
-  spell(page, referenced_or(page, at, page.elements[at].labelled_by, :label))
+  referenced_or(page, at, page.elements[at].labelled_by, :label).words(page)
 }
 
-internal fn description(page: Page, at: Size) -> Text {
+internal fn description(page: Page, at: Size) -> Words {
   require at < page.elements.size
 
   claim terminates
 
-  spell(page, referenced_or(page, at, page.elements[at].described_by, :description))
+  referenced_or(page, at, page.elements[at].described_by, :description).words(page)
 }
 
 // Returns what a field or a gauge holds. It's empty for a password, and for any other role.
-internal fn value(page: Page, at: Size) -> Text {
+internal fn value(page: Page, at: Size) -> Words {
   require at < page.elements.size
 
   claim terminates
 
-  if page.elements[at].role.has_value() { spell(page, shown(page, at)) } else { "" }
+  if page.elements[at].role.has_value() { shown(page, at).words(page) } else { Words { text: "" } }
 }
 
 // Returns an element's text, without that of its children.
-internal fn own_text(page: Page, at: Size) -> Text {
+internal fn own_text(page: Page, at: Size) -> Words {
   require at < page.elements.size
 
-  spell(page, [Source { place: at, part: :text }])
+  source = Source { place: at, part: :text }
+  Words { text: spell(page, [source]), is_from_field: is_in_field(page, source) }
+}
+
+fn Wording.words(self, page: Page) -> Words {
+  proved require every source in @sources { source.place < page.elements.size }
+
+  Words {
+    text: spell(page, @sources),
+    is_from_field: @is_through_field or @sources.any(source => is_in_field(page, source)),
+  }
+}
+
+// A field's own label and description are about it, and not in it.
+fn is_in_field(page: Page, source: Source) -> Bool {
+  require source.place < page.elements.size
+
+  page.branches[source.place].is_in_field
+    or (source.part is :text and page.elements[source.place].role.kind is :field)
 }
 
 // Joins the words of some pieces, with one space between them.
@@ -111,32 +142,33 @@ fn text_of(page: Page, source: Source) -> Str {
   }
 }
 
-fn referenced_or(page: Page, at: Size, references: [Id], fallback: Part) -> List<Source> {
+fn referenced_or(page: Page, at: Size, references: [Id], fallback: Part) -> Wording {
   require at < page.elements.size
 
-  claim supply(page, at, references, result)
-  claim every source in result {
+  claim supply(page, at, references, result.sources)
+  claim every source in result.sources {
     source.place == at or lead_to(page, references, source.place)
   }
 
   claim if references.is_empty() {
     own = Source { place: at, part: fallback }
-    result == if has_words(text_of(page, own)) { [own] } else { [] }
+    result.sources == if has_words(text_of(page, own)) { [own] } else { [] }
   }
 
   var wording = Wording { subject: at }
   wording.add_referenced(page, references)
+  wording.is_through_field = page.branches[at].is_in_field and not wording.sources.is_empty()
   proof reading_every_reference(wording, page, references)
   if wording.sources.is_empty() { wording.add(page, Source { place: at, part: fallback }) }
-  wording.sources
+  wording
 }
 
 // Returns an element's text and then its children's, where a child's name replaces what it shows.
-fn shown(page: Page, subject: Size) -> List<Source> {
+fn shown(page: Page, subject: Size) -> Wording {
   require subject < page.elements.size
 
-  claim every source in result { may_name(page, subject, source.place) }
-  claim show_all(page, subject, result)
+  claim every source in result.sources { may_name(page, subject, source.place) }
+  claim show_all(page, subject, result.sources)
 
   var wording = Wording { subject, used: Set.of([subject]) }, at = subject + 1
   wording.add(page, Source { place: subject, part: :text })
@@ -155,7 +187,9 @@ fn shown(page: Page, subject: Size) -> List<Source> {
       wording.add_referenced(page, element.labelled_by)
     }
 
-    at = if is_skipped or wording.sources.size > size_before {
+    is_replaced = wording.sources.size > size_before
+    if is_replaced and page.branches[at].is_in_field { wording.is_through_field = true }
+    at = if is_skipped or is_replaced {
       page.branches[at].end
     } else {
       wording.add_element(page, at)
@@ -168,7 +202,7 @@ fn shown(page: Page, subject: Size) -> List<Source> {
     reading_what_is_shown(wording, page, inner)
   }
 
-  wording.sources
+  wording
 }
 
 // The hidden parts of a visible element are left out, but a hidden element is read in full.

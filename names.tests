@@ -1,7 +1,7 @@
 import ./element { Element }
 
 // Returns the name of the first element.
-fn first_name(elements: [Element]) -> Text { name(Page.new(copy elements), 0) }
+fn first_name(elements: [Element]) -> Text { name(Page.new(copy elements), 0).text }
 
 test "references come before a label, and a label before the text" {
   button = Element { id: 1, role: :button, text: " Save\n now " }
@@ -55,7 +55,7 @@ test "circular labels are followed for one step" {
     Element { id: 4, parent: 3, role: :image, label: "D", labelled_by: [3] },
   ])
 
-  expect name(page, 0) == "B" and name(page, 1) == "A" and name(page, 2) == "C D"
+  expect name(page, 0).text == "B" and name(page, 1).text == "A" and name(page, 2).text == "C D"
 }
 
 test "a label that's referred to many times is read once" {
@@ -74,8 +74,8 @@ test "a field gives its value to another's name, but not to its own" {
     Element { id: 4, parent: 2, role: :text, text: "times" },
   ])
 
-  expect name(page, 0) == "Repeat 3 times"
-  expect name(page, 2) == "Repeat times" and value(page, 2) == "3"
+  expect name(page, 0).text == "Repeat 3 times"
+  expect name(page, 2).text == "Repeat times" and value(page, 2).text == "3"
 }
 
 test "a password isn't given as a value, or as a name" {
@@ -86,8 +86,8 @@ test "a password isn't given as a value, or as a name" {
     Element { id: 4, role: :button, text: "Copy", labelled_by: [2] },
   ])
 
-  expect name(page, 0) == "PIN" and value(page, 0) == ""
-  expect name(page, 2) == "Show" and name(page, 3) == "Copy"
+  expect name(page, 0).text == "PIN" and value(page, 0).text == ""
+  expect name(page, 2).text == "Show" and name(page, 3).text == "Copy"
 }
 
 test "references come before a description" {
@@ -97,5 +97,5 @@ test "references come before a description" {
     Element { id: 3, role: :text, text: "Too short", is_hidden: true },
   ])
 
-  expect description(page, 0) == "Five digits" and description(page, 1) == "Too short"
+  expect description(page, 0).text == "Five digits" and description(page, 1).text == "Too short"
 }

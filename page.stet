@@ -32,6 +32,7 @@ internal data Branch {
   end: Size,          // The place just past the last element inside it.
   is_hidden: Bool,    // It's hidden, or inside something that is.
   is_disabled: Bool,  // The same, for being disabled.
+  is_in_field: Bool,  // It's inside a field.
   heading: Size?,     // The nearest heading that it is, or is inside.
   link: Size?,        // The same, for links.
 }
@@ -94,9 +95,12 @@ spec fn describe(branches: [Branch], elements: [Element]) -> Bool {
       and if branch.parent is some(parent) {
         elements[at].parent == elements[parent].id
           and branch.end <= branches[parent].end
+          and branch.is_in_field
+            == (branches[parent].is_in_field or elements[parent].role.kind is :field)
           and branch.link == if elements[at].role is :link { at } else { branches[parent].link }
       } else {
         elements[at].parent is none
+          and not branch.is_in_field
           and branch.link == if elements[at].role is :link { at } else { none }
       }
   }
@@ -215,6 +219,8 @@ fn find_branches(elements: [Element], places: Map<Id, Size>) -> List<Branch> {
       end: elements.size,
       is_hidden: element.is_hidden or (above?.is_hidden else false),
       is_disabled: element.is_disabled or (above?.is_disabled else false),
+      is_in_field: parent is some(place)
+        and (branches[place].is_in_field or elements[place].role.kind is :field),
       heading: if element.role is :heading { at } else { above?.heading },
       link: if element.role is :link { at } else { above?.link },
     })

@@ -160,6 +160,14 @@ spec fn Reader.still_in_link(self, before: Reader) -> Size? {
   if @page.holds(link, @item_place()) and @page.elements[link].role is :link { link } else { none }
 }
 
+spec fn Reader.announced(self, before: Reader, announcements: [Announcement]) -> Bool {
+  any drafts: List<Draft> {
+    announcing.tell_all(drafts, before.change_to(@page, @cursor?.item))
+      and announcing.are_made_from(announcements, drafts)
+      and @history.follows(before.history, drafts)
+  }
+}
+
 spec fn Reader.recalled(self, n: Int, answer: Response) -> Bool {
   answer.outline == @position()?.element
     and if @history.recall(n) is some(phrases) {

@@ -1,7 +1,7 @@
 // The cursor: where it is, where each command takes it, and what's said on the way.
 part moving, editing, updating, promises
 
-import ./announcing
+import ./announcing { Draft }
 import ./element { Element, Id }
 import ./grid { Direction }
 import ./history { History }
@@ -142,7 +142,7 @@ pub fn Reader.keys_go_to(self) -> Id? {
 }
 
 // Returns the name of any element, even a hidden one, or none if there's no such element.
-pub fn Reader.name_of(self, id: Id) -> Text? { names.name(@page, try @page.place_of(id)) }
+pub fn Reader.name_of(self, id: Id) -> Text? { names.name(@page, try @page.place_of(id)).text }
 
 pub fn Reader.run(edit self, command: Command) -> Response {
   claim terminates

@@ -1,6 +1,6 @@
 // Puts items into words.
 import ./element { Checked, Element, Id, Role }
-import ./names
+import ./names { Words }
 import ./page { Page }
 
 // A toolkit can use this to choose a voice, or to leave out what its user doesn't want to hear.
@@ -19,6 +19,9 @@ pub type PhraseKind =
 
 pub data Phrase { kind: PhraseKind, text: Text }
 
+// This is kept apart from the phrase, since where words came from doesn't change how they sound.
+internal data TracedPhrase { phrase: Phrase, is_from_field: Bool }
+
 internal spec fn headers_among(phrases: [Phrase]) -> [Phrase] {
   phrases.filter(phrase => phrase.kind is :header)
 }
@@ -35,6 +38,26 @@ internal fn say(edit phrases: List<Phrase>, kind: PhraseKind, take text: Text) {
   if not text.is_empty() { phrases.push(Phrase { kind, text }) }
 }
 
+// The same, for a phrase that may be kept for recall.
+internal fn say_traced(edit phrases: List<TracedPhrase>, kind: PhraseKind, take words: Words) {
+  Words { text, is_from_field } = take words
+  if not text.is_empty() {
+    phrases.push(TracedPhrase { phrase: Phrase { kind, text }, is_from_field })
+  }
+}
+
+internal fn untraced(take traced: List<TracedPhrase>) -> List<Phrase> {
+  claim result == (old traced).map(it => it.phrase)
+
+  var phrases = List<Phrase>()
+  for it in take traced { phrases.push(it.phrase) }
+  phrases
+}
+
+spec fn have_no_header(traced: [TracedPhrase]) -> Bool {
+  every it in traced { it.phrase.kind is not :header }
+}
+
 // Returns true for the page's own words, and false for what's said about them.
 internal fn Phrase.is_content(self) -> Bool { @kind is :name | :value | :word }
 
@@ -43,16 +66,24 @@ internal fn describe_item(page: Page, at: Size) -> List<Phrase> {
 
   claim headers_among(result).size == 0
 
-  var phrases = List<Phrase>()
+  untraced(trace_item(page, at))
+}
+
+internal fn trace_item(page: Page, at: Size) -> List<TracedPhrase> {
+  require at < page.elements.size
+
+  claim have_no_header(result)
+
+  var phrases = List<TracedPhrase>()
   if page.readings[at] is :whole {
-    phrases = describe_element(page, at)
+    phrases = trace_element(page, at)
   } else {
-    say(edit phrases, :name, names.own_text(page, at))
+    say_traced(edit phrases, :name, names.own_text(page, at))
   }
 
   for span in spans_around(page, at) {
-    say(edit phrases, :name, names.given_name(page, span))
-    say(edit phrases, :role, role_text(page.elements[span]))
+    say_traced(edit phrases, :name, names.given_name(page, span))
+    say_traced(edit phrases, :role, Words { text: role_text(page.elements[span]) })
     say_states(edit phrases, page, span)
   }
 
@@ -65,15 +96,26 @@ internal fn describe_element(page: Page, at: Size) -> List<Phrase> {
 
   claim headers_among(result).size == 0
 
+  untraced(trace_element(page, at))
+}
+
+fn trace_element(page: Page, at: Size) -> List<TracedPhrase> {
+  require at < page.elements.size
+
+  claim have_no_header(result)
+
   element = page.elements[at]
   name = names.name(page, at)
-  var phrases = List<Phrase>()
-  say(edit phrases, :name, name)
-  if name.is_empty() and element.role.kind is :cell { say(edit phrases, :value, "blank") }
-  say(edit phrases, :role, role_text(element))
-  say(edit phrases, :value, spoken_value(page, at))
+  var phrases = List<TracedPhrase>()
+  if name.text.is_empty() and element.role.kind is :cell {
+    say_traced(edit phrases, :value, Words { text: "blank" })
+  }
+
+  say_traced(edit phrases, :name, name)
+  say_traced(edit phrases, :role, Words { text: role_text(element) })
+  say_traced(edit phrases, :value, spoken_value(page, at))
   say_states(edit phrases, page, at)
-  say(edit phrases, :description, names.description(page, at))
+  say_traced(edit phrases, :description, names.description(page, at))
   phrases
 }
 
@@ -86,11 +128,11 @@ internal fn describe_details(page: Page, at: Size) -> List<Phrase> {
 
   role = page.elements[at].role
   if not role.frames_items() or page.readings[at] is :whole { return [] }
-  var phrases = List<Phrase>()
-  if role.kind is :cell { say(edit phrases, :name, names.given_name(page, at)) }
+  var phrases = List<TracedPhrase>()
+  if role.kind is :cell { say_traced(edit phrases, :name, names.given_name(page, at)) }
   say_states(edit phrases, page, at)
-  say(edit phrases, :description, names.description(page, at))
-  phrases
+  say_traced(edit phrases, :description, names.description(page, at))
+  untraced(phrases)
 }
 
 // Says what kind of item a word belongs to, if it's more than text.
@@ -118,32 +160,37 @@ fn role_text(element: Element) -> Text {
   element.role.spoken
 }
 
-fn spoken_value(page: Page, at: Size) -> Text {
+fn spoken_value(page: Page, at: Size) -> Words {
   require at < page.elements.size
 
   value = names.value(page, at)
-  if value.is_empty() and page.elements[at].role is :text_box { "blank" } else { value }
+  is_blank = value.text.is_empty() and page.elements[at].role is :text_box
+  if is_blank { Words { text: "blank" } } else { value }
 }
 
-fn say_states(edit phrases: List<Phrase>, page: Page, at: Size) {
+fn say_states(edit phrases: List<TracedPhrase>, page: Page, at: Size) {
   require at < page.elements.size
 
-  claim headers_among(phrases) == headers_among(old phrases)
+  claim if have_no_header(old phrases) { have_no_header(phrases) }
 
   element = page.elements[at]
-  say(edit phrases, :state, checked_text(element.role, element.checked))
+  say_state(edit phrases, checked_text(element.role, element.checked))
   if element.is_expanded is some(is_expanded) {
-    say(edit phrases, :state, if is_expanded { "expanded" } else { "collapsed" })
+    say_state(edit phrases, if is_expanded { "expanded" } else { "collapsed" })
   }
 
-  if element.is_selected { say(edit phrases, :state, "selected") }
-  if element.is_visited { say(edit phrases, :state, "visited") }
-  if element.is_required { say(edit phrases, :state, "required") }
-  if element.is_invalid { say(edit phrases, :state, "invalid") }
-  if element.is_read_only { say(edit phrases, :state, "read only") }
+  if element.is_selected { say_state(edit phrases, "selected") }
+  if element.is_visited { say_state(edit phrases, "visited") }
+  if element.is_required { say_state(edit phrases, "required") }
+  if element.is_invalid { say_state(edit phrases, "invalid") }
+  if element.is_read_only { say_state(edit phrases, "read only") }
   if page.branches[at].is_disabled and element.role.is_operable() {
-    say(edit phrases, :state, "unavailable")
+    say_state(edit phrases, "unavailable")
   }
+}
+
+fn say_state(edit phrases: List<TracedPhrase>, text: Str) {
+  say_traced(edit phrases, :state, Words { text })
 }
 
 table checked_text(role: Role, checked: Checked?) -> Str {

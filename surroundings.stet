@@ -203,7 +203,7 @@ internal fn describe_change(
         name = if is_quiet and known_as is some(earlier) {
           earlier
         } else {
-          names.name(page, header.place)
+          names.name(page, header.place).text
         }
 
         heard[header.id] = name
@@ -271,7 +271,7 @@ fn container_text(page: Page, tables: Tables, frame: Frame) -> Text {
   proved require tables.fit(page) and page.is_reachable(frame.place)
   proved require frame.role == page.elements[frame.place].role
 
-  name = names.given_name(page, frame.place)
+  name = names.given_name(page, frame.place).text
   title: Text = if name.is_empty() { frame.role.spoken } else { "{name} {frame.role.spoken}" }
   match frame.role {
     :list => "{title} with {count_list_items(page, frame.place).with_noun("item", "items")}"

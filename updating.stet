@@ -84,15 +84,11 @@ pub fn Reader.update(edit self, take elements: List<Element>) -> Response fails 
     if @page.is_editable(at) { @keys_go_to() == id }
   }
 
-  // All its news is announced or counted, and a busy item's is kept for later.
+  // All its news is announced or counted, and a busy item's is kept for later. Its announcements
+  // can be recalled, but for a field's words, and nothing else is added to what could be before.
   claim if succeeds {
-    announcing.tell_all(result.announcements, (old self).change_to(@page, @cursor?.item))
+    @announced(old self, result.announcements)
       and (old self).change_to(@page, @cursor?.item).leaves_held(@held)
-  }
-
-  // Its announcements can be recalled, and nothing else is added to those that could before.
-  claim if succeeds {
-    @history.follows(old @history, result.announcements, old @page, @page)
   }
 
   // One that changes nothing announces nothing.
@@ -105,14 +101,14 @@ pub fn Reader.update(edit self, take elements: List<Element>) -> Response fails 
   // Text that's spoken again replaces the old, which would otherwise pile up under a ticking clock.
   if answer.phrases.any(phrase => phrase.is_content()) { @around.forget_what_was_read() }
   @around.note_as_read(answer.phrases)
-  announcements = @announce(before)
+  drafts = @announce(before)
   @history = before.history
-  @history.withhold_passwords(before.page, @page)
-  @history.add(announcements)
+  @history.add(drafts)
+  announcements = announcing.finish(drafts)
   Response { ..with_mode_notice(answer, before.keys_go_to()), announcements }
 }
 
-fn Reader.announce(edit self, before: Reader) -> List<Announcement> {
+fn Reader.announce(edit self, before: Reader) -> List<Draft> {
   // Announcing changes nothing about the cursor, or what it has been told.
   claim identical(self, Reader { ..old self, held: @held })
   claim announcing.tell_all(result, before.change_to(@page, @cursor?.item))

@@ -10,8 +10,8 @@ internal fn of_item(page: Page, item: Size) -> List<Text> {
   claim never panics
   claim terminates
 
-  if page.readings[item] is not :whole { return split(names.own_text(page, item)) }
-  split(names.name(page, item)) + split(names.value(page, item))
+  if page.readings[item] is not :whole { return split(names.own_text(page, item).text) }
+  split(names.name(page, item).text) + split(names.value(page, item).text)
 }
 
 // Returns true if each word of a text is in one of some others.

@@ -182,7 +182,8 @@ fn try_news(title: Str, elements: [Element]) {
   asked = Clock.monotonic()
   recalled = reader.run(:recall(1))
   recalling = Clock.monotonic() - asked
-  if recalled.phrases != latest.phrases { fail Wrong { page: title, why: "it wasn't recalled" } }
+  kept = latest.phrases.filter(it => it.kind is not :value)  // These pages' values are all fields'.
+  if recalled.phrases != kept { fail Wrong { page: title, why: "it wasn't recalled" } }
   Console.print(
     "{title}: {announcements.size} announced in {updating.ms()} ms, recall {recalling.ms()} ms"
   )

@@ -165,19 +165,18 @@ fn sign_in(role: Role, password: Str, status: Str) -> List<Element> {
   ]
 }
 
-test "a password that was showing can't be recalled once it's masked, and the rest can" {
+test "a password that's showing can't be recalled, and masking it withholds nothing else" {
   var reader = Reader.new(sign_in(:password_box, "on", ""))
   _ = reader.update(sign_in(:password_box, "on", "Wrong password"))
   _ = reader.update(sign_in(:text_box, "on", ""))
-  expect hear(edit reader, [:recall(1)]) == ["Password, text box, on"]
+  expect hear(edit reader, [:recall(1)]) == ["Password, text box"]
   _ = reader.update(sign_in(:password_box, "on", ""))
-  expect is_refused(reader.run(:recall(2)))
   _ = reader.update([])
   expect hear(edit reader, [:recall(1), :recall(2), :recall(3)])
-    == ["Password, password box", "no announcement", "Wrong password"]
+    == ["Password, password box", "Password, text box", "Wrong password"]
 }
 
-test "nor can a name that it was part of" {
+test "a name that a password was part of can't be recalled" {
   var page = sign_in(:text_box, "", "")
   page[0].live = none
   page[2] = Element { id: 3, role: :button, text: "Use", labelled_by: [3, 2], live: :polite }
@@ -186,14 +185,15 @@ test "nor can a name that it was part of" {
   expect reader.update(page).speech() == "Use open sesame, button"
   page[1].role = :password_box
   _ = reader.update(page)
-  expect hear(edit reader, [:recall(1), :recall(2)]) == ["Use, button", "no announcement"]
+  expect hear(edit reader, [:recall(1), :recall(2)]) == ["Use, button", "button"]
 }
 
-test "masking an empty field withholds nothing" {
-  var reader = Reader.new(sign_in(:password_box, "", ""))
-  _ = reader.update(sign_in(:text_box, "", ""))
-  _ = reader.update(sign_in(:password_box, "", ""))
-  expect hear(edit reader, [:recall(2)]) == ["Password, text box, blank"]
+test "an empty field is recalled as blank, and one that holds that word isn't" {
+  (password, recalled) = each(("", "Password, text box, blank"), ("blank", "Password, text box"))
+  var reader = Reader.new(sign_in(:password_box, password, ""))
+  _ = reader.update(sign_in(:text_box, password, ""))
+  _ = reader.update(sign_in(:password_box, password, ""))
+  expect reader.run(:recall(2)).speech() == recalled
 }
 
 test "a password that was shown and mended is announced, but never recalled" {
@@ -225,4 +225,49 @@ test "a header with a field's words is left out, and a message with the same wor
   page[3].role = :password_box
   _ = reader.update(page)
   expect hear(edit reader, [:recall(1), :recall(2)]) == ["Choose a stronger password", "weak"]
+}
+
+test "an announcement of nothing but a field's words keeps its number, and is refused" {
+  var page = with_status("") + [
+    Element { id: 3, role: :cell, labelled_by: [4], live: :polite },
+    Element { id: 4, role: :text_box, is_hidden: each(false, true) },
+  ]
+
+  var reader = Reader.new(page)
+  page[1].text = "Saved"
+  page[3].text = "hunter2"
+  expect reader.update(page).speech() == "Saved, hunter2"
+  expect is_refused(reader.run(:recall(1)))
+  expect hear(edit reader, [:recall(2)]) == ["Saved"]
+}
+
+test "words from a field's parts are left out, and those from its inner controls stay" {
+  (source, announced, recalled) = each(
+    (2, "Go, button, Vi", "Go, button"),
+    (3, "Go, button, Clear", "Go, button"),
+    (4, "Go, button, Vienna", "Go, button, Vienna"),
+  )
+
+  var reader = Reader.new([])
+  response = reader.update([
+    Element { id: 1, role: :combo_box },
+    Element { id: 2, parent: 1, role: :text, text: "Vi" },
+    Element { id: 3, parent: 1, role: :button, label: "Clear", is_hidden: true },
+    Element { id: 4, parent: 1, role: :option, text: "Vienna" },
+    Element { id: 5, role: :button, text: "Go", described_by: [source], live: :urgent },
+  ])
+
+  expect response.speech() == announced and reader.run(:recall(1)).speech() == recalled
+}
+
+test "a field's value is left out even if it came by reference, and a progress bar's stays" {
+  (role, recalled) = each((Role.slider, "slider"), (Role.progress_bar, "progress bar, 50%"))
+  var reader = Reader.new([])
+  response = reader.update([
+    Element { id: 1, role, live: :urgent },
+    Element { id: 2, parent: 1, role: :generic, labelled_by: [3] },
+    Element { id: 3, role: :text, text: "50%" },
+  ])
+
+  expect response.speech() == "{role.spoken}, 50%" and reader.run(:recall(1)).speech() == recalled
 }
