@@ -54,3 +54,23 @@ test "a container's description is spoken on the way in" {
     Element { id: 3, parent: 1, role: :button, text: "No" },
   ]) == ["Cancel dialog, This can't be undone, Yes, button", "No, button"]
 }
+
+fn question(label: Str) -> List<Element> {
+  [
+    Element { id: 1, role: :dialog, label },
+    Element { id: 2, parent: 1, role: :group, label: "Answer" },
+    Element { id: 3, parent: 2, role: :button, text: "Yes" },
+    Element { id: 4, parent: 1, role: :text_box, label: "Reason" },
+  ]
+}
+
+test "a dialog that's renamed around the cursor is spoken, unless a field is being edited" {
+  var reader = Reader.new(question("Delete Ann?"))
+  _ = reader.run(:go_to(3))
+  if each(true, false) { expect reader.run(:activate).action == :click(3) }
+  expect reader.update(question("Delete Bob?")).speech() == "Delete Bob? dialog, Yes, button"
+  expect reader.update(question("Delete Bob?")).speech() == ""
+  _ = reader.run(:focus(4))
+  response = reader.update(question("Delete Cy?"))
+  expect response.speech() == "" and response.keys_go_to == 4
+}
