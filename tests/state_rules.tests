@@ -116,3 +116,53 @@ test "an update gives the details that changed, and then the item, unless it's e
       == if is_editing or is_unchanged { [] } else { item_alone(reader) }
   }
 }
+
+fn containers_around(page: [Element], item: Int) -> List<Int> {
+  model.lineage(page, item).filter(it => model.is_container(it.role)).map(it => it.id).reversed()
+}
+
+// Changes a few labels and texts, and so the names that refer to them. Hiding may change a size.
+fn reworded(edit rng: random.Rng, page: [Element]) -> List<Element> {
+  page.map(it => match rng.below(16) {
+    0..=2 => Element { ..it, label: pick<Text>(edit rng, ["", " label ", "other"]) }
+    3..=5 => Element { ..it, text: "new" }
+    6 => Element { ..it, is_invalid: true }
+    7 => Element { ..it, is_hidden: not it.is_hidden }
+    else => it
+  })
+}
+
+test "an update speaks just the containers that it renames, as on the way in, unless editing" (
+  seed: u32,
+) {
+  var rng = random.new(seed)
+  page = model.random_page(edit rng)
+  for item in model.items_under(page, none) {
+    var reader = Reader.new(page)
+    _ = reader.run(pick<Command>(edit rng, [:go_to(item), :focus(item)]))
+    if rng.below(2) == 0 { _ = reader.run(:activate) }
+    known = Map.of(containers_around(page, item), id => (id, reader.name_of(id)))
+    after = reworded(edit rng, page)
+    response = reader.update(after)
+    now_on = response.position?.element else continue
+
+    around = containers_around(after, now_on)
+    renamed = around.filter(id => {
+      response.keys_go_to is none and known.has(id) and known[id] != reader.name_of(id)
+    })
+
+    way_in = Reader.new(after).run(:go_to(now_on)).phrases.filter(it => it.kind is :entered)
+    var due = List<Phrase>()
+    for depth, id in around {
+      if renamed.has(id) or not known.has(id) { due.push(way_in[depth]) }
+    }
+
+    expect response.phrases.filter(it => it.kind is :entered) == due
+    expect response.phrases.count(it => it.kind is :left)
+      == known.count((id, _) => not around.has(id))
+    alone = item_alone(reader)
+    if not renamed.is_empty() {
+      expect gist(response.phrases).last_items(alone.size) == alone
+    }
+  }
+}
