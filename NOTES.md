@@ -18,6 +18,7 @@ None.
 12. Recalling never moves my cursor, takes my keys or changes what I'd click.
 13. Recalling never tells me news that wasn't announced.
 14. Recalling never speaks words that came from a field's value.
+15. Unless I'm editing, no container or landmark around me is renamed in silence.
 
 ## Other rules
 - Roles, states and notices are spoken in English.
@@ -60,7 +61,7 @@ None.
 - When an item goes, the cursor goes to a surviving element around it that's now one item with no others inside it, or else to the first item after the nearest earlier element that's still there, or else to the last item.
 - An update speaks the current item again if its description has changed, unless it's being edited.
 - After a page has had no items, the cursor starts ahead of the first one again.
-- States that change around a field while it's being edited aren't spoken when editing ends.
+- Names and states that change around a field while it's being edited aren't spoken when editing ends.
 - A cell is never its own header, so a click inside a header isn't followed by that header's new words.
 - An inner control isn't in its outer control's region, and isn't busy along with it.
 - An item is busy or atomic if any exposed part of it is, whichever part has its live mark. That includes the parts of a password box.

@@ -134,8 +134,9 @@ spec fn Reader.landed(self, before: Reader, command: Command, answer: Response) 
     and (command is not :next_word | :previous_word or @item_place() != before.item_place())
 }
 
-// An update doesn't speak the cursor's item if it's being edited. Nor does it if the item and the
-// details around it would sound just as they did, and it's still in any link that was read as one.
+// An update doesn't speak the cursor's item if it's being edited. Nor does it if the item and all
+// that's around it would sound just as they did, apart from a container's size, and it's still in
+// any link that was read as one.
 spec fn Reader.is_quiet_after(self, before: Reader) -> Bool {
   was = before.cursor else return false
   now = @cursor else return false
@@ -143,15 +144,18 @@ spec fn Reader.is_quiet_after(self, before: Reader) -> Bool {
     or (@position()?.element == before.position()?.element
       and speech.describe_item(@page, now.item) == speech.describe_item(before.page, was.item)
       and (every frame in before.around.frames {
-        not has_new_details(before.page, frame.place, @page, now.item)
+        not sounds_different(before.page, frame.place, @page, now.item)
       })
       and (was.link is none or @still_in_link(before) is not none))
 }
 
-spec fn has_new_details(before: Page, at: Size, after: Page, item: Int) -> Bool {
+spec fn sounds_different(before: Page, at: Size, after: Page, item: Int) -> Bool {
   recovery.new_place(before, at, after) is some(place)
     and after.holds(place, item)
-    and speech.describe_details(after, place) != speech.describe_details(before, at)
+    and (speech.describe_details(after, place) != speech.describe_details(before, at)
+      or (before.elements[at].role.kind is :container | :landmark
+        and after.elements[place].role.kind is :container | :landmark
+        and names.given_name(after, place).text != names.given_name(before, at).text))
 }
 
 // The new place of the link that was read as one, if it's still a link around the cursor.

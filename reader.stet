@@ -13,7 +13,7 @@ import ./passwords
 import ./recovery
 import ./response { Announcement, Obstacle, Position, Response }
 import ./speech { Phrase, headers_among, say }
-import ./surroundings { Surroundings, headers_of, surround }
+import ./surroundings { Retelling, Surroundings, headers_of, surround }
 import ./tables { TableSpot, Tables }
 import ./targets { Found, Target, none_starts_in, starts_at }
 import ./words

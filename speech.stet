@@ -5,8 +5,8 @@ import ./page { Page }
 
 // A toolkit can use this to choose a voice, or to leave out what its user doesn't want to hear.
 pub type PhraseKind =
-  | left  // A container that the cursor has left.
-  | entered
+  | left        // A container that the cursor has left.
+  | entered     // One that it has come into, or that's spoken again as if it had.
   | coordinate  // The number of a row or a column.
   | header
   | word

@@ -19,6 +19,9 @@ fn Frame.is_announced(self) -> Bool { @role.is_container() or @cell is not none 
 internal data CellFrame { table: Id, row: Int, column: Int, headers: List<Header> }
 internal data Header { place: Size, id: Id }
 
+// What's said again of an element that the cursor was already inside.
+internal type Retelling = details | name_and_details
+
 // What the user has been told about where they are.
 internal type Surroundings {
   internal readonly frames: List<Frame> = [],
@@ -36,14 +39,14 @@ internal fn Surroundings.new() -> Surroundings { Surroundings {} }
 
 // Says what changes on the way to an item. The surroundings may be those of an earlier page. If
 // it's quiet, a header that has only been reworded is left for a later move. The elements in
-// `retold` give their details even if the cursor was already inside them.
+// `retold` are spoken even if the cursor was already inside them.
 internal fn Surroundings.move_to(
   edit self,
   page: Page,
   tables: Tables,
   item: Size,
   is_quiet: Bool = false,
-  retold: Set<Id> = Set(),
+  retold: Map<Id, Retelling> = Map(),
 ) -> List<Phrase> {
   proved require tables.fit(page) and page.has_item_at(item)
 
@@ -162,7 +165,7 @@ internal fn describe_change(
   known: Surroundings,
   after: [Frame],
   is_quiet: Bool = false,
-  retold: Set<Id> = Set(),
+  retold: Map<Id, Retelling> = Map(),
 ) -> (List<Phrase>, Map<Id, Text>) {
   proved require tables.fit(page) and are_on(after, page)
 
@@ -211,7 +214,8 @@ internal fn describe_change(
         was_just_read = cells_before.has(header.id) and words.are_all_in(name, known.read_in_cell)
         if not was_just_read { say(edit phrases, :header, name) }
       }
-    } else if is_entered and frame.role.is_container() {
+    } else if frame.role.is_container()
+        and (is_entered or retold.get(frame.id) == :name_and_details) {
       say(edit phrases, :entered, container_text(page, tables, frame))
       is_due = true
     }

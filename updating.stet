@@ -142,7 +142,7 @@ fn Reader.take_over(edit self, before: Reader) -> Response {
   // If a link that was read as one has gone, the user has to hear what they'd now be clicking.
   link = kept_link(before.page, cursor, @page, item)
   description = speech.describe_item(@page, item)
-  retold = if is_editing { Set<Id>() } else { with_new_details(before, @page, item) }
+  retold = if is_editing { Map<Id, Retelling>() } else { changed_around(before, @page, item) }
   is_unchanged = is_same
     and retold.is_empty()
     and description == speech.describe_item(before.page, cursor.item)
@@ -166,18 +166,24 @@ fn Reader.take_over(edit self, before: Reader) -> Response {
   @respond(if is_quiet { changes } else { changes + description })
 }
 
-// Returns the elements that are still around the cursor, and whose details have changed.
-fn with_new_details(before: Reader, after: Page, item: Size) -> Set<Id> {
+// Returns the elements that are still around the cursor, and whose name or details have changed.
+fn changed_around(before: Reader, after: Page, item: Size) -> Map<Id, Retelling> {
   claim result.is_empty() == every frame in before.around.frames {
-    not has_new_details(before.page, frame.place, after, item)
+    not sounds_different(before.page, frame.place, after, item)
   }
 
-  var changed = Set<Id>()
+  var changed = Map<Id, Retelling>()
   for frame in before.around.frames {
     place = recovery.surviving(before.page, frame.place, after) else continue
     if not place <= item < after.branches[place].end { continue }
-    if speech.describe_details(after, place) != speech.describe_details(before.page, frame.place) {
-      changed.add(frame.id)
+    is_renamed = frame.role.is_container()
+      and after.elements[place].role.is_container()
+      and names.given_name(after, place).text != names.given_name(before.page, frame.place).text
+    if is_renamed {
+      changed[frame.id] = :name_and_details
+    } else if speech.describe_details(after, place)
+        != speech.describe_details(before.page, frame.place) {
+      changed[frame.id] = :details
     }
   }
 

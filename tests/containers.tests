@@ -74,3 +74,22 @@ test "a dialog that's renamed around the cursor is spoken, unless a field is bei
   response = reader.update(question("Delete Cy?"))
   expect response.speech() == "" and response.keys_go_to == 4
 }
+
+test "renamed containers are spoken from the outside in, each with its details" {
+  var page = menu_page()
+  page[0].description = "Main links"
+  var reader = Reader.new(page)
+  _ = reader.run(:go_to(5))
+  page[0].label = ""
+  page[2].is_selected = true
+  page[3].label = "Ages"
+  expect reader.update(page).speech()
+    == "navigation, Main links, selected, Ages list with 1 item, Child"
+}
+
+test "a change of size alone is silent" {
+  var page = menu_page(), reader = Reader.new(menu_page())
+  _ = reader.run(:go_to(5))
+  page[5].is_hidden = false
+  expect reader.update(page).speech() == ""
+}

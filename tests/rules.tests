@@ -2,6 +2,7 @@
 import browse { Command, Element, Position, Reader, Response }
 import random
 import ./model
+import ./table_model { around, count_kept }
 
 // Repeats a command until it's refused, and returns where the cursor was after each move.
 fn walk(edit reader: Reader, command: Command) -> List<Position> {
@@ -83,6 +84,15 @@ fn expect_sound(page: [Element], response: Response, edit depth: Int) {
   }
 }
 
+// Counts the containers that an update has renamed with the cursor still in them.
+fn count_renamed(old_page: [Element], before: Reader, page: [Element], after: Reader) -> Int {
+  was_in = around(old_page, table_model.areas(old_page).keys(), before)
+  kept = count_kept(was_in, around(page, table_model.areas(page).keys(), after))
+  was_in[..kept].count(
+    it => model.is_container(it.role) and before.name_of(it.id) != after.name_of(it.id)
+  )
+}
+
 test "any run of commands and updates leaves the cursor on an item" (seed: u32) {
   var rng = random.new(seed)
   var page = model.random_page(edit rng)
@@ -93,8 +103,12 @@ test "any run of commands and updates leaves the cursor on an item" (seed: u32) 
     }
 
     (was_at, was_editing) = (reader.position(), reader.keys_go_to())
+    (old_page, before) = (page, reader)
     page = model.changed_page(edit rng, page)
     response = reader.update(page)
+
+    // A renamed container is spoken as on the way in, though the user is already in it.
+    if response.keys_go_to is none { depth -= count_renamed(old_page, before, page, reader) }
     expect_sound(page, response, edit depth)
     expect response.keys_go_to is none or response.keys_go_to == was_editing
     if was_at is some(position) {

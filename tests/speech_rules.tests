@@ -3,7 +3,7 @@
 import browse { Element, PhraseKind, Reader, Response }
 import random
 import ./model
-import ./table_model
+import ./table_model { around, count_kept }
 
 fn said(response: Response, kind: PhraseKind) -> List<Text> {
   response.phrases.filter(it => it.kind == kind).map(it => it.text)
@@ -33,22 +33,8 @@ test "a step onto an item ends with its description, which starts with its own w
   }
 }
 
-// Returns the containers and table cells around the cursor, outermost first. If an update replaces
-// either, the containers inside it are left and entered again.
-fn around(page: [Element], cells: [Int], reader: Reader) -> List<Element> {
-  position = reader.position() else return []
-  model.lineage(page, position.element)
-    .filter(it => model.is_container(it.role) or cells.has(it.id))
-    .reversed()
-}
-
 fn expect_change(response: Response, before: [Element], after: [Element]) {
-  var kept = 0
-  while kept < min(before.size, after.size)
-      and (before[kept].id, before[kept].role) == (after[kept].id, after[kept].role) {
-    kept += 1
-  }
-
+  kept = count_kept(before, after)
   left = before[kept..].filter(it => model.is_container(it.role))
   entered = after[kept..].filter(it => model.is_container(it.role))
   expect said(response, :left) == left.reversed().map(it => "out of {it.role.spoken}")

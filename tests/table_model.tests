@@ -1,6 +1,6 @@
 // Random tables, and a slow account of their slots and headers. Like model.tests, it's written from
 // README.md and NOTES.md, and uses none of the package's code.
-import browse { Direction, Element, Role, Span }
+import browse { Direction, Element, Reader, Role, Span }
 import random
 import ./model { pick }
 
@@ -141,6 +141,26 @@ fn headers_above(others: [Area], area: Area, role: Role, exposed: [Int]) -> List
 pub fn cells_around(page: [Element], areas: Map<Int, Area>, item: Int?) -> List<Area> {
   id = item else return []
   model.lineage(page, id).filter_map(it => copy areas.get(it.id)).reversed()
+}
+
+// Returns the containers and table cells around the cursor, outermost first. If an update replaces
+// either, the containers inside it are left and entered again.
+pub fn around(page: [Element], cells: [Int], reader: Reader) -> List<Element> {
+  position = reader.position() else return []
+  model.lineage(page, position.element)
+    .filter(it => model.is_container(it.role) or cells.has(it.id))
+    .reversed()
+}
+
+// Counts those that the cursor has stayed in.
+pub fn count_kept(before: [Element], after: [Element]) -> Size {
+  var kept = 0
+  while kept < min(before.size, after.size)
+      and (before[kept].id, before[kept].role) == (after[kept].id, after[kept].role) {
+    kept += 1
+  }
+
+  kept
 }
 
 pub data Slot { area: Area, row: Int, column: Int }
