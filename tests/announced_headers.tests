@@ -1,4 +1,4 @@
-import browse { Element, Reader }
+import browse { Element, Live, Reader }
 import ./helpers { hear, hear_update, table_of }
 
 fn prices(rows: [Str]) -> List<Element> {
@@ -36,6 +36,18 @@ test "a live text that's alone in a cell is announced with that cell's headers" 
   filled[7].text = "Too long"
   expect hear_update(empty, filled) == "Ann, Error, Too long"
   expect hear_update(filled, empty) == ""
+}
+
+test "clearing an error that's alone in a cell is silent" {
+  live = each(Live.urgent, Live.polite)
+  var page = table_of([">Ann +"]) + [Element { id: 2, parent: 12, role: :text, live }]
+  var reader = Reader.new(page)
+  for _ in 0..2 {
+    page[4].text = "Too high"
+    expect reader.update(page).speech() == "Ann, Too high"
+    page[4].text = ""
+    expect reader.update(page).speech() == ""
+  }
 }
 
 test "a header that a cell lists is given once, even if it's hidden" {

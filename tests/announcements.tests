@@ -78,6 +78,22 @@ test "a link's counter is announced as the link, and doesn't change what's click
   expect reader.run(:activate).action == :click(4)
 }
 
+fn upload(role: Role, status: Str) -> List<Element> {
+  [Element { id: 1, role }, Element { id: 2, parent: 1, role: :text, text: status, live: :polite }]
+}
+
+test "a live text is still announced when it becomes a part of a link or a heading" {
+  (role, status) = (each(Role.link, Role.heading), each("Upload failed", "Uploading"))
+  cancel = Element { id: 3, parent: 1, role: :button, text: "Cancel" }
+  var reader = Reader.new(upload(role, "Uploading") + [cancel])
+  response = reader.update(upload(role, status))
+  expect response.speech() == "{status}, {role.spoken}"
+  expect response.announcements.map(it => (it.region, it.urgency)) == [(1, :polite)]
+  expect hear(edit reader, [:recall(1)]) == [response.speech()]
+  expect reader.update(upload(role, status)).speech() == ""
+  expect hear_update([], upload(role, status)) == ""
+}
+
 test "an item's first exposed live mark wins" {
   is_hidden = each(false, true)
   before: List<Element> = [
