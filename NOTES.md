@@ -68,7 +68,8 @@ None.
 - A region is known by its id. An item that gets another region is new to it, even if only a mark has changed.
 - A region that was off was live then. So turning it polite or urgent announces just what that update changes in it.
 - An atomic region with other news also gives the item that the cursor is on, even a field that's being edited.
-- A live element that was an exposed part of an item was live then. So an empty polite text that's alone in a cell is announced when it gets words. If it's urgent or atomic, emptying it announces the cell, as "blank".
+- A live element that was an exposed part of an item was live then. So an empty polite text that's alone in a cell is announced when it gets words.
+- A cell has no words if its name is blank, whatever its states and description.
 - An item arrived busy if it was busy when the page was loaded, if it's in another region than before it became busy, or if it was removed, hidden or emptied in between. But a region that's silent when it first appears counts as having had its busy items, if they didn't arrive busy.
 - A busy item that the cursor is on is still spoken when it changes.
 - News that's passed over, because the cursor is on it or its region is off or new, isn't announced later.

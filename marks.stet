@@ -90,9 +90,8 @@ fn own_marks(page: Page, at: Size) -> Marks {
   claim result.are_own(page, at) and result.is_busy == is_marked_busy(page, at)
   claim result.region == if result.live is none { none } else { some(at) }
 
-  end = if page.readings[at] is :whole { page.branches[at].end } else { at + 1 }
   var live: Live? = none, is_atomic = false, is_busy = false
-  for inner in at..end {
+  for inner in at..end_of_parts(page, at) {
     invariant is_first_live_mark(live, page, at, inner)
     invariant is_atomic
       == any done in at..inner { bears(page, at, done) and page.elements[done].is_atomic }
@@ -109,8 +108,24 @@ fn own_marks(page: Page, at: Size) -> Marks {
   Marks { live, is_atomic, region: if live is none { none } else { at }, is_busy }
 }
 
+// Returns the place just past an element, and any parts that it has.
+fn end_of_parts(page: Page, at: Size) -> Size {
+  require at < page.elements.size
+
+  if page.readings[at] is :whole { page.branches[at].end } else { at + 1 }
+}
+
+// Returns true if an element, or one of its parts, is exposed and live on both pages.
+internal fn MarkedPage.stays_live(self, before: MarkedPage, at: Size) -> Bool {
+  require at < @page.elements.size
+
+  any inner in at..end_of_parts(@page, at) {
+    @marks[inner].live is not none and before.has_region(@page.elements[inner].id)
+  }
+}
+
 // Returns true if the page has this element, and it's both exposed and live.
-internal fn MarkedPage.has_region(self, id: Id) -> Bool {
+fn MarkedPage.has_region(self, id: Id) -> Bool {
   at = @page.place_of(id) else return false
   @marks[at].live is not none
 }

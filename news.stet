@@ -3,7 +3,8 @@ part news_promises
 
 import ./element { Id }
 import ./marks { MarkedPage }
-import ./page { is_within_hidden }
+import ./names
+import ./page { Page, is_within_hidden }
 import ./speech { Phrase }
 
 // Which region an item is in, and what `:repeat` says of it.
@@ -50,9 +51,18 @@ fn Change.appears_silently(self, region: Size) -> Bool {
   require region < @after.page.elements.size
 
   marks = @after.marks[region]
-  marks.live != :urgent
-    and not marks.is_atomic
-    and not @before.has_region(@after.page.elements[region].id)
+  marks.live != :urgent and not marks.is_atomic and not @after.stays_live(@before, region)
+}
+
+// When a live text that's alone in a cell is emptied, the cell becomes an item and takes its mark.
+fn is_cleared_cell(marked: MarkedPage, at: Size) -> Bool {
+  require at < marked.page.elements.size
+
+  element = marked.page.elements[at]
+  element.role.kind is :cell
+    and element.live is none
+    and marked.marks[at].live is not none
+    and names.name(marked.page, at).text.is_empty()
 }
 
 fn Change.is_news(self, at: Size) -> Bool {
@@ -65,6 +75,7 @@ fn Change.is_news(self, at: Size) -> Bool {
     and @cursor != at
     and @after.marks[region].live != :off
     and not @appears_silently(region)
+    and not is_cleared_cell(@after, at)
     and @earlier_sound(@after.page.elements[at].id) != sound_of(@after, at)
 }
 

@@ -23,9 +23,28 @@ spec fn Change.may_have_news(self, region: Int) -> Bool {
   0 <= region < @after.marks.size
     and (@after.marks[region].live == :urgent
       or @after.marks[region].is_atomic
-      or (@before.page.place_of(@after.page.elements[region].id) is some(was)
-        and not is_within_hidden(@before.page.elements, was)
-        and @before.marks[was].live is not none))
+      or any at, marks in @after.marks {
+        (at == region or @after.page.is_part_of(at, region))
+          and marks.live is not none
+          and @was_live(@after.page.elements[at].id)
+      })
+}
+
+spec fn Change.was_live(self, id: Id) -> Bool {
+  @before.page.place_of(id) is some(was)
+    and not is_within_hidden(@before.page.elements, was)
+    and @before.marks[was].live is not none
+}
+
+// It's a cell that has no words, and has its live mark only from a part.
+spec fn is_blank_with_live_part(page: Page, at: Int) -> Bool {
+  page.has_item_at(at)
+    and page.elements[at].role is :cell | :column_header | :row_header
+    and names.name(page, at).text == ""
+    and page.elements[at].live is none
+    and any inner, element in page.elements {
+      page.is_part_of(inner, at) and element.live is not none
+    }
 }
 
 spec fn Change.is_settled_in(self, region: Int, at: Int) -> Bool {
@@ -37,6 +56,7 @@ spec fn Change.is_news_in(self, region: Int, at: Int) -> Bool {
     and @may_have_news(region)
     and @after.marks[region].live is some(:polite | :urgent)
     and @cursor != at
+    and not is_blank_with_live_part(@after.page, at)
     and @earlier_sound(@after.page.elements[at].id) != sound_of(@after, at)
 }
 

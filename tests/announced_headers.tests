@@ -50,6 +50,14 @@ test "clearing an error that's alone in a cell is silent" {
   }
 }
 
+test "a cell that goes blank is still news if it's live itself, or its table is" {
+  var before = table_of([">Ann 5"])
+  before[each(0, 3)].live = :polite
+  var after = copy before
+  after[3].text = ""
+  expect hear_update(before, after) == "Ann, blank"
+}
+
 test "a header that a cell lists is given once, even if it's hidden" {
   var before = prices(["30"]) + [Element { id: 2, role: :text, text: "Bid", is_hidden: true }]
   before[2].headers = [2, 2]

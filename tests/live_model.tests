@@ -48,14 +48,15 @@ fn bearers(page: [Element], element: Element) -> List<Element> {
   [element] + parts.map(id => model.lineage(page, id)[0])
 }
 
-data Region { element: Element, live: Live, is_atomic: Bool }
+data Region { element: Element, live: Live, is_atomic: Bool, live_parts: List<Int> }
 data Item { id: Int, region: Int?, is_busy: Bool, phrases: List<Phrase> }
 
 fn regions_of(page: [Element]) -> List<Region> {
   model.ids_in_order(page).filter_map(id => {
     marked = bearers(page, model.lineage(page, id)[0])
     live = try marked.filter_map(it => it.live).first()
-    Region { element: marked[0], live, is_atomic: marked.any(it => it.is_atomic) }
+    live_parts = marked[1..].filter(it => it.live is not none).map(it => it.id)
+    Region { element: marked[0], live, is_atomic: marked.any(it => it.is_atomic), live_parts }
   })
 }
 
@@ -89,11 +90,17 @@ pub fn Listener.update(edit self, page: [Element], cursor: Int?) -> List<Announc
   for region in regions.sorted_by(it => it.live is not :urgent) {
     id = region.element.id
     own = items.filter(it => it.region == id)
-    if not (@regions.has(id) or region.live is :urgent or region.is_atomic) {
+    is_known = @regions.has(id) or region.live_parts.any(it => @regions.has(it))
+    if not (is_known or region.live is :urgent or region.is_atomic) {
       for item in own {
         if edit @settled.get(item.id) is some(known) { known.region = id }
       }
 
+      continue
+    }
+
+    is_cell = model.cells.has(region.element.role)
+    if is_cell and region.element.live is none and name_of(Reader.new(copy page), id) == "" {
       continue
     }
 
