@@ -143,3 +143,32 @@ test "what's around both controls is named by the outer one, and then by the inn
   expect Reader.new(page).name_of(11)
     == if label == "" { "Other sum in euros 25" } else { "Gift 25" }
 }
+
+fn city(labelled_by: List<Int>) -> List<Element> {
+  [
+    Element { id: 1, role: :generic, text: "City" },
+    Element { id: 2, parent: 1, role: :combo_box, text: "Vi", labelled_by, is_expanded: true },
+    Element { id: 3, parent: 2, role: :list_box },
+    Element { id: 4, parent: 3, role: :option, text: "Vienna" },
+    Element { id: 5, parent: 3, role: :option, text: "Vilnius" },
+  ]
+}
+
+test "a combo box inside its own label isn't named by its options" {
+  var reader = Reader.new(city([1]))
+  expect hear(edit reader, [:focus(2)]) == ["City, combo box, Vi, expanded, editing"]
+  expect reader.name_of(1) == "City Vi Vienna Vilnius"
+}
+
+fn sizes(labelled_by: List<Int>) -> List<Element> {
+  [
+    Element { id: 1, role: :generic, text: "Size" },
+    Element { id: 2, parent: 1, role: :list_box, labelled_by },
+    Element { id: 3, parent: 2, role: :option, text: "Small" },
+    Element { id: 4, parent: 2, role: :option, text: "Large" },
+  ]
+}
+
+test "a list box inside its own label isn't either" {
+  expect Reader.new(sizes([1])).run(:go_to(3)).speech() == "Size list box, Small, option"
+}
