@@ -1,5 +1,5 @@
 // Tries the rules about names on random pages, in which no two elements have the same words.
-import browse { Element, Reader, Role }
+import browse { Element, Phrase, Reader, Role }
 import random
 import ./model
 
@@ -89,5 +89,54 @@ test "hidden words are never spoken, unless a reference leads to them" (seed: u3
       .words()
       .map(it => Text(it))
     expect not unreferenced.any(it => words.has("text{it.id}") or words.has("label{it.id}"))
+  }
+}
+
+// Random pages have few list boxes, and few controls inside others.
+fn with_more_controls(page: [Element]) -> List<Element> {
+  page.map(it => match it.role {
+    :list => Element { ..it, role: :list_box }
+    :heading => Element { ..it, role: :combo_box }
+    :list_item | :cell => Element { ..it, role: :option }
+    else => it
+  })
+}
+
+// Returns true for all that's in a control's inner controls, and for a list box and its contents.
+fn is_offered_by(page: [Element], id: Int, subject: Element) -> Bool {
+  model.given_lineage(page, id).any(it => if subject.role is :list_box {
+    it.id == subject.id
+  } else {
+    model.outer_control(page, it)?.id == subject.id
+  })
+}
+
+fn name_and_descriptions(page: [Element], id: Int) -> (Text?, List<Phrase>) {
+  var reader = Reader.new(copy page)
+  (reader.name_of(id), reader.run(:go_to(id)).phrases.filter(it => it.kind is :description))
+}
+
+test "what a control or a list box offers makes no difference to what it's called from around" (
+  seed: u32,
+) {
+  first = with_more_controls(page_of_unique_words(seed))
+  for subject in first.filter(it => model.is_control(it.role) or it.role is :list_box) {
+    offered = first.map(it => it.id).filter(id => is_offered_by(first, id, subject))
+    for around in model.given_lineage(first, subject.id) {
+      page = first.map(it => if it.id == subject.id {
+        Element { ..it, labelled_by: [around.id], described_by: [around.id] }
+      } else {
+        Element { ..it, labelled_by: [], described_by: [] }
+      })
+
+      reworded = page.map(it => if offered.has(it.id) {
+        label = if it.id == subject.id { it.label } else { it.label.replace("label", "other") }
+        Element { ..it, text: it.text.replace("text", "other"), label }
+      } else {
+        it
+      })
+
+      expect name_and_descriptions(reworded, subject.id) == name_and_descriptions(page, subject.id)
+    }
   }
 }
