@@ -28,6 +28,7 @@ None.
 - A label's own `labelled_by` isn't followed, a reference to an unknown id is passed over, and no element is used twice in one name.
 - A hidden label is read in full, and a visible one without its hidden parts.
 - A field inside a label adds its value to other elements' names, but not to its own.
+- A field or a list box that's inside what names or describes it adds its own `label` there, if it has one.
 - Nothing inside a password box has a name or a description, or counts as a list item, a row or a cell. The box keeps its own name and description.
 - A label on plain text, a paragraph, a list item or a row only counts toward another element's name.
 - An image inside a link or a heading that's one item is read as part of its name, and jumps by image don't stop at it.

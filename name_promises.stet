@@ -25,7 +25,7 @@ spec fn gives_label(page: Page, subject: Int, at: Int) -> Bool {
   if page.elements[at].role.has_value() {
     at == subject
   } else {
-    has_words(page.elements[at].label)
+    has_words(page.elements[at].label) or (at == subject and page.elements[at].role is :list_box)
   }
 }
 
@@ -39,10 +39,19 @@ spec fn have_element(page: Page, subject: Int, sources: [Source], place: Size) -
   have_words_of(page, sources, Source { place, part })
 }
 
-// It's a part of `top` that no label around it stands for.
+// It's in one of the subject's inner controls, and `top` isn't.
+spec fn is_offered_in(page: Page, subject: Int, top: Int, at: Int) -> Bool {
+  0 <= top <= subject < page.elements.size
+    and page.branches[subject].end <= at < page.end_as_given(subject)
+}
+
+// It's a part of `top` that no label around it stands for, outside the subject's inner controls.
 spec fn is_read_in(page: Page, subject: Int, top: Int, at: Int) -> Bool {
-  counts_in(page, top, at) and every outer in top..at {
-    not (page.holds(outer, at) and gives_label(page, subject, outer))
+  counts_in(page, top, at) and every outer in top..=at {
+    if page.holds(outer, at) {
+      not is_offered_in(page, subject, top, outer)
+        and (outer == at or not gives_label(page, subject, outer))
+    }
   }
 }
 

@@ -212,6 +212,12 @@ fn is_left_out(page: Page, at: Size, top: Size) -> Bool {
   page.branches[at].is_hidden and not page.branches[top].is_hidden
 }
 
+// A control's inner controls are read just after it, so whatever is around it holds them too.
+fn is_own_inner_control(page: Page, subject: Size, top: Size, at: Size) -> Bool {
+  top <= subject < page.elements.size
+    and page.branches[subject].end <= at < page.end_as_given(subject)
+}
+
 fn Wording.add_referenced(edit self, page: Page, references: [Id]) {
   claim @grew_by(old self, page, references) and @has_children_since(page, old @used, 0, 0)
   claim every id in references {
@@ -234,7 +240,9 @@ fn Wording.add_referenced(edit self, page: Page, references: [Id]) {
     while at < page.branches[top].end {
       invariant top <= at <= page.branches[top].end and (at == top or @used.has(top))
       invariant every outer in top..at {
-        if page.holds(outer, at) { counts_in(page, top, outer) }
+        if page.holds(outer, at) {
+          counts_in(page, top, outer) and not is_offered_in(page, @subject, top, outer)
+        }
       }
 
       invariant @grew_by(old self, page, references)
@@ -243,7 +251,8 @@ fn Wording.add_referenced(edit self, page: Page, references: [Id]) {
         if page.place_of(references[earlier]) is some(other) { @used.has(other) }
       }
 
-      at = if is_left_out(page, at, top) { page.branches[at].end } else { @add_element(page, at) }
+      is_skipped = is_left_out(page, at, top) or is_own_inner_control(page, @subject, top, at)
+      at = if is_skipped { page.branches[at].end } else { @add_element(page, at) }
     }
   }
 }
@@ -258,8 +267,14 @@ fn Wording.add_element(edit self, page: Page, at: Size) -> Size {
   if @used.has(at) { return end }
   @used.add(at)
 
-  // A field inside a label gives its value, as in "Repeat 3 times", but not to its own name.
-  is_labelled = if element.role.has_value() { at == @subject } else { has_words(element.label) }
+  // A field inside a label gives its value, as in "Repeat 3 times", but not to its own name. Nor
+  // does a list box give itself its options.
+  is_labelled = if element.role.has_value() {
+    at == @subject
+  } else {
+    has_words(element.label) or (at == @subject and element.role is :list_box)
+  }
+
   @add(page, Source { place: at, part: if is_labelled { :label } else { :text } })
   if is_labelled { end } else { at + 1 }
 }

@@ -31,6 +31,7 @@ spec fn Wording.has_children_since(
         and @used.has(parent)
         and not used_before.has(parent)
         and not gives_label(page, @subject, parent)
+        and not is_offered_in(page, @subject, parent, child)
         and counts_in(page, parent, child) {
       @used.has(child) or parent < start <= child < end
     }

@@ -172,3 +172,9 @@ fn sizes(labelled_by: List<Int>) -> List<Element> {
 test "a list box inside its own label isn't either" {
   expect Reader.new(sizes([1])).run(:go_to(3)).speech() == "Size list box, Small, option"
 }
+
+test "a direct reference to something inside either still counts" {
+  expect Reader.new(city([1, 5])).name_of(2) == "City Vilnius"
+  expect Reader.new(city([3, 1])).name_of(2) == "Vienna Vilnius City"
+  expect Reader.new(sizes([2, 1, 4])).name_of(2) == "Size Large"
+}

@@ -16,8 +16,17 @@ fn page_of_unique_words(seed: u32) -> List<Element> {
 
 fn has_value(role: Role) -> Bool { model.fields.has(role) or role is :progress_bar }
 
+fn is_in_inner_control(page: [Element], id: Int, outer: Int) -> Bool {
+  model.given_lineage(page, id).any(it => model.outer_control(page, it)?.id == outer)
+}
+
 // A plain, recursive account of one name.
-type Naming { subject: Int, used: List<Int> = [], words: List<Text> = [] }
+type Naming {
+  subject: Int,
+  used: List<Int> = [],
+  words: List<Text> = [],
+  is_around: Bool = false,  // The label that's being read is the subject, or is around it.
+}
 
 fn Naming.say(edit self, text: Str) {
   if not text.is_blank() { @words.push(text) }
@@ -25,17 +34,22 @@ fn Naming.say(edit self, text: Str) {
 
 fn Naming.follow(edit self, page: [Element], references: [Int]) {
   for id in references {
-    if page.first_where(it => it.id == id) is some(label) { @read(page, label, false) }
+    if page.first_where(it => it.id == id) is some(label) {
+      @is_around = model.given_lineage(page, @subject).any(it => it.id == id)
+      @read(page, label, false)
+    }
   }
 }
 
 fn Naming.read(edit self, page: [Element], element: Element, follows_references: Bool) {
   if @used.has(element.id) { return }
+  if @is_around and is_in_inner_control(page, element.id, @subject) { return }
   said_before = @words.size
   if follows_references and not has_value(element.role) { @follow(page, element.labelled_by) }
   if @words.size > said_before or @used.has(element.id) { return }
   @used.push(element.id)
-  if (if has_value(element.role) { element.id == @subject } else { element.label != "" }) {
+  is_own = element.id == @subject and (has_value(element.role) or element.role is :list_box)
+  if is_own or (element.label != "" and not has_value(element.role)) {
     @say(element.label)
   } else {
     @read_contents(page, element, follows_references)
@@ -65,11 +79,20 @@ fn plain_name(page: [Element], element: Element) -> Text {
   naming.words.join(" ")
 }
 
+fn labelled_from_around(page: [Element]) -> List<Element> {
+  page.map(element => {
+    outermost = model.given_lineage(page, element.id).last_items(1).map(it => it.id)
+    Element { ..element, labelled_by: outermost + element.labelled_by }
+  })
+}
+
 test "every name agrees with a plain, recursive account" (seed: u32) {
-  page = page_of_unique_words(seed)
-  reader = Reader.new(page)
-  for element in page {
-    expect reader.name_of(element.id) == plain_name(page, element)
+  first = page_of_unique_words(seed)
+  for page in [first, labelled_from_around(with_more_controls(first))] {
+    reader = Reader.new(page)
+    for element in page {
+      expect reader.name_of(element.id) == plain_name(page, element)
+    }
   }
 }
 
@@ -104,11 +127,8 @@ fn with_more_controls(page: [Element]) -> List<Element> {
 
 // Returns true for all that's in a control's inner controls, and for a list box and its contents.
 fn is_offered_by(page: [Element], id: Int, subject: Element) -> Bool {
-  model.given_lineage(page, id).any(it => if subject.role is :list_box {
-    it.id == subject.id
-  } else {
-    model.outer_control(page, it)?.id == subject.id
-  })
+  if subject.role is not :list_box { return is_in_inner_control(page, id, subject.id) }
+  model.given_lineage(page, id).any(it => it.id == subject.id)
 }
 
 fn name_and_descriptions(page: [Element], id: Int) -> (Text?, List<Phrase>) {
