@@ -47,13 +47,6 @@ spec fn tell(phrases: [TracedPhrase], change: Change, region: Size) -> Bool {
   }
 }
 
-proof fn telling(phrases: [TracedPhrase], change: Change, region: Size, items: List<Size>) {
-  require change.are_given(items, region, change.after.marks.size)
-  require read_out(phrases, change.after.page, region, items)
-
-  claim tell(phrases, change, region)
-}
-
 // Apart from headers, they're the region's name, its first 20 items and a count of the rest.
 spec fn read_out(phrases: [TracedPhrase], page: Page, region: Size, items: [Size]) -> Bool {
   start = title(page, region) + descriptions(page, items, min(items.size, 20))

@@ -50,7 +50,7 @@ internal fn announce(change: Change, tables: Tables) -> List<Draft> {
 
     items = items_by_region.get(at) else continue
     (region, phrases) = (page.elements[at].id, describe_news(page, tables, cells, at, items))
-    proof telling(phrases, change, at, items)
+    prove tell(phrases, change, at) by { unfold tell(phrases, change, at) }
     if marks.live == :urgent {
       urgent.push(Draft { region, urgency: :urgent, phrases })
     } else {

@@ -50,6 +50,8 @@ fn Change.earlier_sound(self, id: Id) -> Sound? {
 fn Change.appears_silently(self, region: Size) -> Bool {
   require region < @after.page.elements.size
 
+  claim result == not @may_have_news(region)
+
   marks = @after.marks[region]
   marks.live != :urgent and not marks.is_atomic and not @after.stays_live(@before, region)
 }
@@ -58,11 +60,18 @@ fn Change.appears_silently(self, region: Size) -> Bool {
 fn is_cleared_cell(marked: MarkedPage, at: Size) -> Bool {
   require at < marked.page.elements.size
 
-  element = marked.page.elements[at]
-  element.role.kind is :cell
-    and element.live is none
+  marked.page.elements[at].live is none
     and marked.marks[at].live is not none
-    and names.name(marked.page, at).text.is_empty()
+    and name_of_cell(marked.page, at) == ""
+}
+
+// Returns none for an element that isn't a cell.
+fn name_of_cell(page: Page, at: Size) -> Text? {
+  require at < page.elements.size
+
+  claim (result is not none) == (page.elements[at].role is :cell | :column_header | :row_header)
+
+  if page.elements[at].role.kind is :cell { names.name(page, at).text } else { none }
 }
 
 fn Change.is_news(self, at: Size) -> Bool {

@@ -20,27 +20,30 @@ spec fn Change.was_known_by(self, id: Id, known: Sound?) -> Bool {
 }
 
 spec fn Change.may_have_news(self, region: Int) -> Bool {
+  opaque
+
   0 <= region < @after.marks.size
     and (@after.marks[region].live == :urgent
       or @after.marks[region].is_atomic
-      or any at, marks in @after.marks {
-        (at == region or @after.page.is_part_of(at, region))
-          and marks.live is not none
-          and @was_live(@after.page.elements[at].id)
+      or any at in 0..@after.marks.size {
+        (at == region or @after.page.is_part_of(at, region)) and @is_live_in_both(at)
       })
 }
 
-spec fn Change.was_live(self, id: Id) -> Bool {
-  @before.page.place_of(id) is some(was)
+spec fn Change.is_live_in_both(self, at: Int) -> Bool {
+  0 <= at < @after.marks.size
+    and @after.marks[at].live is not none
+    and @before.page.place_of(@after.page.elements[at].id) is some(was)
     and not is_within_hidden(@before.page.elements, was)
     and @before.marks[was].live is not none
 }
 
 // It's a cell that has no words, and has its live mark only from a part.
 spec fn is_blank_with_live_part(page: Page, at: Int) -> Bool {
+  opaque
+
   page.has_item_at(at)
-    and page.elements[at].role is :cell | :column_header | :row_header
-    and names.name(page, at).text == ""
+    and name_of_cell(page, at) == ""
     and page.elements[at].live is none
     and any inner, element in page.elements {
       page.is_part_of(inner, at) and element.live is not none
