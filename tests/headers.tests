@@ -207,6 +207,22 @@ test "a later header row replaces an earlier one, but not a title above both" {
     == ["Fares Month", "", "Night"]
 }
 
+test "a wide cell doesn't bring back a header that was replaced" {
+  var reader =
+    Reader.new(table_of(["^Starters ^Wine", "Soup ^Red", "^Mains Rioja", "Pie Merlot", "Ask+"]))
+  _ = reader.run(:go_to(41))
+  expect hear(edit reader, [:cell(:down), :where_am_i]) == [
+    "row 5, Wine, Red, Ask",
+    "table with 5 rows and 2 columns, row 5, column 1, Wine, Red, Mains, Ask",
+  ]
+}
+
+test "nor does it if a tall header is beside both" {
+  var reader = Reader.new(table_of(["^Room|| ^Morning", "Yoga", "^Evening", "A Judo", "Closed+"]))
+  _ = reader.run(:go_to(42))
+  expect hear(edit reader, [:cell(:down)]) == ["row 5, column 1, Room, Closed"]
+}
+
 fn hiding(id: Int, elements: [Element]) -> List<Element> {
   elements.map(it => Element { ..it, is_hidden: it.id == id })
 }
