@@ -210,3 +210,75 @@ test "hiding data changes no cell's headers, and hiding a header takes no other 
     }
   }
 }
+
+data Tile { top: Size, left: Size, height: Size, width: Size, is_header: Bool = false }
+
+fn Tile.covers(self, row: Int, column: Int) -> Bool {
+  @top <= row < @top + @height and @left <= column < @left + @width
+}
+
+// Covers a rectangle with cells, most of them headers.
+fn random_tiles(edit rng: random.Rng, rows: Size, columns: Size) -> List<Tile> {
+  var tiles = List<Tile>()
+  for top in 0..rows {
+    for left in 0..columns {
+      if tiles.any(it => it.covers(top, left)) { continue }
+      has_room = left + 1 < columns and not tiles.any(it => it.covers(top, left + 1))
+      width = if has_room and rng.below(4) == 0 { 2 } else { 1 }
+      height = if top + 1 < rows and rng.below(6) == 0 { 2 } else { 1 }
+      tiles.push(Tile { top, left, height, width, is_header: rng.below(3) > 0 })
+    }
+  }
+
+  tiles
+}
+
+// Returns the last tile's headers. If the table is turned, they're row headers.
+fn headers_of_last(given: [Tile], is_turned: Bool) -> List<Text> {
+  tiles = given.map(it => if is_turned {
+    Tile { ..it, top: it.left, left: it.top, height: it.width, width: it.height }
+  } else {
+    it
+  })
+
+  var page: List<Element> = [Element { id: -1, role: :table }]
+  for row in 0..8 {
+    page.push(Element { id: -2 - row, parent: -1, role: :row })
+    for column in 0..8 {
+      id = tiles.find_where(it => it.top == row and it.left == column) else continue
+      page.push(Element {
+        id,
+        parent: -2 - row,
+        role: if not tiles[id].is_header {
+          :cell
+        } else if is_turned {
+          :row_header
+        } else {
+          :column_header
+        },
+        text: "{id}",
+        row_span: u32(tiles[id].height),
+        column_span: u32(tiles[id].width),
+      })
+    }
+  }
+
+  headers_at(page, tiles.size - 1)
+}
+
+// This compares the package with itself too.
+test "a cell that spans has just the headers of the cells that it could be split into" (seed: u32) {
+  var rng = random.new(seed)
+  (rows, columns, is_turned) = (3 + rng.below(5), 2 + rng.below(4), rng.below(2) == 0)
+  above = random_tiles(edit rng, rows, columns)
+  narrow = List.filled_by(columns, left => Tile { top: rows, left, height: 1, width: 1 })
+  for left in 0..columns {
+    var expected = Set<Text>()
+    for last in left..columns {
+      expected.extend(headers_of_last(above + narrow[..last + 1], is_turned))
+      wide = Tile { ..narrow[left], width: last - left + 1 }
+      expect headers_of_last(above + narrow[..left] + [wide], is_turned).sorted()
+        == expected.keys().sorted()
+    }
+  }
+}
