@@ -19,6 +19,7 @@ None.
 13. Recalling never tells me news that wasn't announced.
 14. Recalling never speaks words that came from a field's value.
 15. Unless I'm editing, no container or landmark around me is renamed in silence.
+16. A cell never gets an unlisted header that's replaced in all its columns.
 
 ## Other rules
 - Roles, states and notices are spoken in English.

@@ -2,7 +2,7 @@
 //
 // They're found in the table as it would be if nothing were hidden. Closing up a section's hidden
 // rows would stack its header on the next section's, and both would apply.
-import ./grid { Area, Cell }
+import ./grid { Area, Cell, Line }
 import ./page { Page }
 
 // A table's header cells, nearest to its far edge first. The row headers are transposed, so
@@ -48,10 +48,14 @@ internal fn Headers.of(self, page: Page, cell: Cell) -> List<Size> {
     + headers_above(page, @of_columns, cell.area, element.role is :column_header)
 }
 
+// The rows of the last headers that the search has met in a column, with nothing between them.
+data Stack { top: Line, bottom: Line }
+
 // Headers that are stacked with nothing between them all apply. But once the search has passed a
 // data cell, a header is replaced by any nearer one over the same columns, as happens when a long
-// table repeats its header row. A hidden header holds its stack together, but doesn't apply, and
-// replaces nothing.
+// table repeats its header row. That's settled in each of the cell's columns, and a header applies
+// if it does in any. A hidden header holds its stack together, but doesn't apply, and replaces
+// nothing.
 fn headers_above(page: Page, headers: [Area], cell: Area, is_header: Bool) -> List<Size> {
   proved require are_on(headers, page)
 
@@ -59,28 +63,42 @@ fn headers_above(page: Page, headers: [Area], cell: Area, is_header: Bool) -> Li
     any header in headers { header.place == place }
   }
 
-  var found = List<Size>(), stack_top = cell.top
-  var stack = List<(Int, Int)>(), replaced = Set<(Int, Int)>()
-  if is_header { stack.push((cell.left, cell.right)) }
-  for header in headers {
-    if header.bottom > cell.top or header.right <= cell.left or header.left >= cell.right {
-      continue
+  above =
+    headers.filter(it => it.bottom <= cell.top and it.right > cell.left and it.left < cell.right)
+  bands = bands_of(cell, above)
+  var stacks = List.filled(bands.size, Stack { top: cell.top, bottom: cell.bottom })
+  var found = List<Size>(), nearest_bottoms = Map<(Line, Line), Line>()
+  if is_header { nearest_bottoms[(cell.left, cell.right)] = cell.bottom }
+  for header in above {
+    first = bands.partition_point(left => left < header.left)
+    end = bands.partition_point(left => left < header.right)
+    var stacked_down_to = header.bottom
+    for band in first..end {
+      edit stack = stacks[band]
+      if header.bottom < stack.top { stack.bottom = header.bottom }
+      stack.top = header.top
+      stacked_down_to = max(stacked_down_to, stack.bottom)
     }
 
-    if header.bottom < stack_top {
-      replaced.extend(stack)
-      stack.clear()
-    }
-
-    stack_top = min(stack_top, header.top)
-    if page.branches[header.place].is_hidden or replaced.has((header.left, header.right)) {
-      continue
-    }
-
-    stack.push((header.left, header.right))
-    found.push(header.place)
+    if page.branches[header.place].is_hidden { continue }
+    nearest = nearest_bottoms.get_or_insert((header.left, header.right), header.bottom)
+    if nearest <= stacked_down_to { found.push(header.place) }
   }
 
   found.reverse()
   found
+}
+
+// Divides a cell's columns, which may be billions, into bands that are under the same headers.
+// Returns the first column of each, in order.
+fn bands_of(cell: Area, headers: [Area]) -> List<Line> {
+  var starts: List<Line> = [cell.left]
+  for header in headers {
+    if header.left > cell.left { starts.push(header.left) }
+    if header.right < cell.right { starts.push(header.right) }
+  }
+
+  starts.sort()
+  starts.dedup()
+  starts
 }

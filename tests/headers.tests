@@ -223,6 +223,16 @@ test "nor does it if a tall header is beside both" {
   expect hear(edit reader, [:cell(:down)]) == ["row 5, column 1, Room, Closed"]
 }
 
+test "a wide cell keeps a header that's only replaced in some of its columns" {
+  above: List<Str> = ["^Day+", "a ^Late", "^Night+"]
+  expect headers_heard(table_of(above + ["b c"]), [:go_to(41)]) == ["Night"]
+  expect headers_heard(table_of(above + ["b+"]), [:go_to(41)]) == ["Day Late Night"]
+}
+
+test "a wide header replaces an earlier one over the same columns, for itself too" {
+  expect headers_heard(table_of(["^Fruit+", "apple 1", "^Greens+"]), [:go_to(31)]) == [""]
+}
+
 fn hiding(id: Int, elements: [Element]) -> List<Element> {
   elements.map(it => Element { ..it, is_hidden: it.id == id })
 }

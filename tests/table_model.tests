@@ -120,11 +120,23 @@ pub fn headers_of(page: [Element], areas: Map<Int, Area>, area: Area) -> List<In
 
 fn turned(area: Area) -> Area { Area { ..area, rows: area.columns, columns: area.rows } }
 
-// A header is replaced by a later one over the same columns, if a row without headers is between.
-// A hidden one neither applies nor replaces another.
 fn headers_above(others: [Area], area: Area, role: Role, exposed: [Int]) -> List<Int> {
+  ids = area.columns.flat_map(column => headers_in_column(others, area, column, role, exposed))
+  kept = others.filter(it => ids.has(it.cell.id))
+  kept.sorted_by(it => (it.rows[0] + it.rows.size, it.columns[0])).map(it => it.cell.id)
+}
+
+// A header is replaced by a later one over the same columns, if a slot without a header is between.
+// A hidden one neither applies nor replaces another.
+fn headers_in_column(
+  others: [Area],
+  area: Area,
+  column: Int,
+  role: Role,
+  exposed: [Int],
+) -> List<Int> {
   above = others.filter(it => {
-    it.cell.role == role and it.rows[0] < area.rows[0] and it.columns.any(x => area.columns.has(x))
+    it.cell.role == role and it.rows[0] < area.rows[0] and it.columns.has(column)
   })
 
   shown = above.filter(it => exposed.has(it.cell.id))
@@ -134,7 +146,7 @@ fn headers_above(others: [Area], area: Area, role: Role, exposed: [Int]) -> List
     other.columns == header.columns and between.any(y => not above.any(it => it.rows.has(y)))
   }))
 
-  kept.sorted_by(it => (it.rows[0] + it.rows.size, it.columns[0])).map(it => it.cell.id)
+  kept.map(it => it.cell.id)
 }
 
 // Returns the cells around an item, outermost first.
