@@ -58,6 +58,12 @@ fn crowded_combo_box() -> List<Element> {
   })
 }
 
+fn in_its_own_label(take elements: List<Element>) -> List<Element> {
+  elements[0].parent = -2
+  elements[0].labelled_by = [-2]
+  [Element { id: -2, role: :generic, text: "City" }] + elements
+}
+
 // Every child of one link is labelled by the next child, by the link and by a huge hidden element.
 fn tangled_labels() -> List<Element> {
   half = size / 2
@@ -95,6 +101,30 @@ fn table(columns: Int, row_span: browse.Span) -> List<Element> {
         row_span,
       })
     }
+  }
+
+  elements
+}
+
+// Two rows of wide headers have data between them, and the last cell is under them all.
+fn one_wide_cell() -> List<Element> {
+  var elements: List<Element> = [Element { id: 0, role: :table }]
+  for _ in 0..2 {
+    parent = elements.size
+    elements.push(Element { id: parent, parent: 0, role: :row })
+    for _ in 0..size / 2 {
+      elements.push(Element {
+        id: elements.size,
+        parent,
+        role: :column_header,
+        text: "word",
+        column_span: 1000,
+      })
+    }
+
+    row = elements.size
+    elements.push(Element { id: row, parent: 0, role: :row })
+    elements.push(Element { id: row + 1, parent: row, role: :cell, column_span: 0xffff_ffff })
   }
 
   elements
@@ -203,7 +233,26 @@ fn try_masking() {
 
   started = Clock.monotonic()
   _ = reader.update(masked)
+  for n in 1..=10 {
+    if reader.run(:recall(n)).speech().contains("pin") {
+      fail Wrong { page: "many fields", why: "a value was recalled" }
+    }
+  }
+
   Console.print("many fields: masked in {(Clock.monotonic() - started).ms()} ms")
+}
+
+fn try_renaming() {
+  var reader = Reader.new(deep_nest())
+  _ = reader.run(:last)
+  renamed = deep_nest().map(it => Element { ..it, label: "new" })
+  started = Clock.monotonic()
+  count = reader.update(renamed).phrases.count(it => it.kind is :entered)
+  if count != size / 2 {
+    fail Wrong { page: "deep nest", why: "{count} new names were spoken" }
+  }
+
+  Console.print("deep nest: {count} lists renamed in {(Clock.monotonic() - started).ms()} ms")
 }
 
 fn read_through(title: Str, elements: [Element], expected: Int) {
@@ -220,16 +269,19 @@ fn main() {
   try_page("nested tables", nested_tables())
   try_page("nested menus", nested_menus())
   try_page("crowded combo box", crowded_combo_box())
+  try_page("combo box in its label", in_its_own_label(crowded_combo_box()))
   try_page("tangled labels", tangled_labels())
   try_page("crowded link", crowded_link())
   try_page("long table", table(9, 1))
   try_page("staircase of spans", table(1, 0xffff_ffff))
+  try_page("one wide cell", one_wide_cell())
   try_page("crowded header", crowded_header())
   try_page("one long text", one_long_text())
   try_news("long article, all live", all_live(long_article()))
   try_news("deep nest, all live", all_live(deep_nest()))
   try_news("long table, all live", all_live(table(9, 1)))
   try_masking()
+  try_renaming()
   read_through("long article", long_article(), size)
   read_through("crowded combo box", crowded_combo_box(), size)
   read_through("crowded header", crowded_header(), size - 3)
