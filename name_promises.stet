@@ -87,3 +87,14 @@ spec fn show_all(page: Page, subject: Size, sources: [Source]) -> Bool {
       if is_shown_in(page, subject, at) { have_element(page, subject, sources, at) }
     }
 }
+
+// If the subject is a field, any words that it shows are known to be a field's.
+spec fn Wording.traces_value(self, page: Page) -> Bool {
+  if @subject >= page.elements.size or page.elements[@subject].role.kind is not :field {
+    return true
+  }
+
+  @is_through_field or every source in @sources {
+    source.place < page.elements.size and is_in_field(page, source)
+  }
+}

@@ -87,6 +87,7 @@ internal fn value(page: Page, at: Size) -> Words {
   require at < page.elements.size
 
   claim terminates
+  claim if page.elements[at].role.kind is :field { result.is_from_field or result.text.is_empty() }
 
   if page.elements[at].role.has_value() { shown(page, at).words(page) } else { Words { text: "" } }
 }
@@ -169,6 +170,7 @@ fn shown(page: Page, subject: Size) -> Wording {
 
   claim every source in result.sources { may_name(page, subject, source.place) }
   claim show_all(page, subject, result.sources)
+  claim result.traces_value(page) and result.subject == subject
 
   var wording = Wording { subject, used: Set.of([subject]) }, at = subject + 1
   wording.add(page, Source { place: subject, part: :text })
@@ -179,7 +181,9 @@ fn shown(page: Page, subject: Size) -> Wording {
       and have_words_of(page, wording.sources, Source { place: subject, part: :text })
     invariant wording.has_words_since(page, Set.of([subject]))
     invariant wording.has_shown_children(page, at)
+    invariant wording.traces_value(page)
 
+    proof staying_in_a_field(page, subject, at)
     element = page.elements[at]
     size_before = wording.sources.size
     is_skipped = is_left_out(page, at, subject)

@@ -58,6 +58,12 @@ spec fn have_no_header(traced: [TracedPhrase]) -> Bool {
   every it in traced { it.phrase.kind is not :header }
 }
 
+spec fn trace_every_value(traced: [TracedPhrase]) -> Bool {
+  every it in traced {
+    it.phrase.kind is not :value or it.is_from_field or it.phrase.text == "blank"
+  }
+}
+
 // Returns true for the page's own words, and false for what's said about them.
 internal fn Phrase.is_content(self) -> Bool { @kind is :name | :value | :word }
 
@@ -73,6 +79,7 @@ internal fn trace_item(page: Page, at: Size) -> List<TracedPhrase> {
   require at < page.elements.size
 
   claim have_no_header(result)
+  claim if page.elements[at].role.kind is :field { trace_every_value(result) }
 
   var phrases = List<TracedPhrase>()
   if page.readings[at] is :whole {
@@ -103,6 +110,7 @@ fn trace_element(page: Page, at: Size) -> List<TracedPhrase> {
   require at < page.elements.size
 
   claim have_no_header(result)
+  claim if page.elements[at].role.kind is :field { trace_every_value(result) }
 
   element = page.elements[at]
   name = names.name(page, at)
@@ -172,6 +180,7 @@ fn say_states(edit phrases: List<TracedPhrase>, page: Page, at: Size) {
   require at < page.elements.size
 
   claim if have_no_header(old phrases) { have_no_header(phrases) }
+  claim if trace_every_value(old phrases) { trace_every_value(phrases) }
 
   element = page.elements[at]
   say_state(edit phrases, checked_text(element.role, element.checked))

@@ -12,6 +12,8 @@ spec fn Wording.grew_by(self, before: Wording, page: Page, references: [Id]) -> 
   @subject == before.subject
     and (every at in before.used { @used.has(at) })
     and (every source in before.sources { @sources.has(source) })
+    and (@sources.size > before.sources.size or @sources == before.sources)
+    and @is_through_field == before.is_through_field
     and (every source in @sources {
       before.sources.has(source) or lead_to(page, references, source.place)
     })
@@ -91,5 +93,16 @@ proof fn reading_what_is_shown(wording: Wording, page: Page, at: Size) {
 
   if at > wording.subject and page.branches[at].parent is some(parent) {
     reading_what_is_shown(wording, page, parent)
+  }
+}
+
+proof fn staying_in_a_field(page: Page, outer: Size, at: Size) {
+  require outer < at and page.holds(outer, at)
+  decreases at
+
+  claim if page.elements[outer].role.kind is :field { page.branches[at].is_in_field }
+
+  if page.branches[at].parent is some(parent) and parent > outer {
+    staying_in_a_field(page, outer, parent)
   }
 }
