@@ -64,7 +64,7 @@ fn headers_above(page: Page, headers: [Area], cell: Area, is_header: Bool) -> Li
   }
 
   above =
-    headers.filter(it => it.bottom <= cell.top and it.right > cell.left and it.left < cell.right)
+    headers.filter(it => it.right > cell.left and it.left < cell.right and it.bottom <= cell.top)
   bands = bands_of(cell, above)
   var stacks = List.filled(bands.size, Stack { top: cell.top, bottom: cell.bottom })
   var found = List<Size>(), nearest_bottoms = Map<(Line, Line), Line>()
