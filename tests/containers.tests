@@ -87,6 +87,33 @@ test "renamed containers are spoken from the outside in, each with its details" 
     == "navigation, Main links, selected, Ages list with 1 item, Child"
 }
 
+test "a container that changes its role along with its name is left, and then entered once" {
+  var page: List<Element> = [
+    Element { id: 1, role: :group, label: "Delete Ann?" },
+    Element { id: 2, parent: 1, role: :button, text: "Yes" },
+  ]
+
+  var reader = Reader.new(page)
+  _ = reader.run(:next)
+  page[0] = Element { id: 1, role: :dialog, label: "Delete Bob?" }
+  expect reader.update(page).speech() == "out of group, Delete Bob? dialog, Yes, button"
+}
+
+test "a name that changes during editing is only spoken if the user asks where they are" {
+  var page: List<Element> = [
+    Element { id: 1, role: :form, label: "Step 1" },
+    Element { id: 2, parent: 1, role: :text_box, label: "Name" },
+  ]
+
+  var reader = Reader.new(page)
+  _ = reader.run(:focus(2))
+  page[0].label = "Step 2"
+  expect reader.update(page).speech() == ""
+  expect hear(edit reader, [:stop_editing]) == ["browsing"]
+  expect reader.update(page).speech() == ""
+  expect hear(edit reader, [:where_am_i]) == ["Step 2 form, Name, text box, blank"]
+}
+
 test "a change of size alone is silent" {
   var page = menu_page(), reader = Reader.new(menu_page())
   _ = reader.run(:go_to(5))

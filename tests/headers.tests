@@ -223,6 +223,15 @@ test "nor does it if a tall header is beside both" {
   expect hear(edit reader, [:cell(:down)]) == ["row 5, column 1, Room, Closed"]
 }
 
+test "a tall cell doesn't bring back a row header that was replaced" {
+  var reader = Reader.new(table_of([">Starters Soup >Mains Pie Ask|", ">Wine >Red Rioja Merlot"]))
+  _ = reader.run(:go_to(14))
+  expect hear(edit reader, [:cell(:right), :where_am_i]) == [
+    "column 5, Wine, Red, Ask",
+    "table with 2 rows and 5 columns, row 1, column 5, Wine, Red, Mains, Ask",
+  ]
+}
+
 test "a wide cell keeps a header that's only replaced in some of its columns" {
   above: List<Str> = ["^Day+", "a ^Late", "^Night+"]
   expect headers_heard(table_of(above + ["b c"]), [:go_to(41)]) == ["Night"]

@@ -173,6 +173,12 @@ test "a list box inside its own label isn't either" {
   expect Reader.new(sizes([1])).run(:go_to(3)).speech() == "Size list box, Small, option"
 }
 
+test "a list box inside what names it adds its own label to that" {
+  var page = copy sizes([1])[..3]
+  page[1].label = "in inches"
+  expect read_all(page) == ["Size", "Size in inches list box, Small, option"]
+}
+
 test "a direct reference to something inside either still counts" {
   expect Reader.new(city([1, 5])).name_of(2) == "City Vilnius"
   expect Reader.new(city([3, 1])).name_of(2) == "Vienna Vilnius City"

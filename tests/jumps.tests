@@ -62,6 +62,19 @@ test "a jump doesn't wrap around" {
     == ["Trains, heading level 1", "no more above", "Go, button", "no more below"]
 }
 
+test "a jump backward from the middle of a list goes to the start of that list" {
+  var reader = Reader.new([
+    Element { id: 1, role: :text, text: "Menu" },
+    Element { id: 2, role: :list },
+    Element { id: 3, parent: 2, role: :list_item, text: "Tea" },
+    Element { id: 4, parent: 2, role: :list_item, text: "Milk" },
+    Element { id: 5, parent: 2, role: :list_item, text: "Juice" },
+  ])
+
+  expect hear(edit reader, [:last, :previous_of(:list), :previous_of(:list)])
+    == ["list with 3 items, Juice", "Tea", "no more above"]
+}
+
 test "a link that's read as several items is outlined as a whole" {
   var reader = Reader.new([
     Element { id: 1, role: :link },

@@ -66,6 +66,20 @@ test "only the last ten of one update's are kept" {
   expect hear(edit reader, [:recall(1), :recall(10), :recall(11)]) == ["12", "3", "no announcement"]
 }
 
+test "an update's urgent announcement is forgotten before its polite ones" {
+  var page =
+    List.filled_by(10, id => Element { id, role: :text, text: "{id + 1}: 0", live: :polite })
+  page.push(Element { id: 10, role: :text, live: :urgent })
+  var reader = Reader.new(page)
+  for at in 0..10 { page[at].text = "{at + 1}: 1" }
+  page[10].text = "Connection lost"
+  announcements = reader.update(page).announcements
+  expect announcements.size == 11
+  expect announcements[0].phrases.map(it => it.text) == ["Connection lost"]
+  expect hear(edit reader, [:recall(1), :recall(10)]) == ["10: 1", "1: 1"]
+  expect is_refused(reader.run(:recall(11)))
+}
+
 test "announcements that sound the same each count" {
   var reader = Reader.new(with_status(""))
   for text in ["Saved", "", "Saved"] { _ = reader.update(with_status(text)) }
@@ -206,6 +220,27 @@ test "a password that was shown and mended is announced, but never recalled" {
   _ = reader.update([])
   expect hear(edit reader, [:recall(1), :recall(2), :recall(3)])
     == ["Password, password box", "Password, text box", "Password, text box"]
+}
+
+test "an atomic region reads back what's typed in it, and is recalled without that" {
+  var page: List<Element> = [
+    Element { id: 1, role: :generic, live: :polite, is_atomic: true },
+    Element { id: 2, parent: 1, role: :text_box, label: "Find" },
+    Element { id: 3, parent: 1, role: :text, text: "3 results" },
+  ]
+
+  var reader = Reader.new(page)
+  expect reader.run(:focus(2)).keys_go_to == 2
+  page[1].text = "r"
+  typed = reader.update(page)
+  expect typed.speech() == "" and typed.keys_go_to == 2
+  page[1].text = "ro"
+  page[2].text = "12 results"
+  counted = reader.update(page)
+  expect counted.speech() == "Find, text box, ro, 12 results" and counted.phrases.is_empty()
+  expect counted.keys_go_to == 2
+  recalled = reader.run(:recall(1))
+  expect recalled.speech() == "Find, text box, 12 results" and recalled.keys_go_to == 2
 }
 
 test "a header with a field's words is left out, and a message with the same words isn't" {

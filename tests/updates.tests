@@ -55,6 +55,14 @@ test "when a row goes, only the header that changed is announced" {
   expect reader.update(without_york).speech() == "column 1, To, Hull, row header"
 }
 
+test "an update that only renumbers the cursor's cell is silent" {
+  page = table_of(["c", "a", "b"])
+  var reader = Reader.new(page[..1] + page[3..])
+  _ = reader.run(:last)
+  expect reader.update(page).speech() == ""
+  expect hear(edit reader, [:where_am_i]) == ["table with 3 rows and 1 column, row 3, column 1, b"]
+}
+
 test "a change to the current item is spoken, unless the user is typing it" {
   box = Element { id: 1, role: :check_box, text: "Meal" }
   field = Element { id: 2, role: :text_box }
