@@ -1,12 +1,5 @@
 import browse { Element, Live, Reader }
-import ./helpers { hear, hear_update, table_of }
-
-fn prices(rows: [Str]) -> List<Element> {
-  var page = table_of(rows)
-  page[0].label = "Prices"
-  page[0].live = :polite
-  page
-}
+import ./helpers { hear, hear_update, prices, table_of }
 
 test "news in a table comes after its headers, which don't then count as heard" {
   var reader = Reader.new(prices(["^Stock ^Bid ^Ask", ">Acme 30 31", ">Bolt 10 11"]))

@@ -1,12 +1,5 @@
 import browse { Announcement, Element, Live, Phrase, Reader, Role }
-import ./helpers { chat, hear, hear_update }
-
-fn with_status(text: Str) -> List<Element> {
-  [
-    Element { id: 1, role: :button, text: "Save" },
-    Element { id: 2, role: :text, text, live: :polite },
-  ]
-}
+import ./helpers { basket, chat, hear, hear_update, with_status }
 
 test "a status is announced each time that it gets new words, unless the cursor is on it" {
   var reader = Reader.new(with_status(""))
@@ -60,15 +53,7 @@ test "a chat's history is silent, and urgent news is spoken ahead of the cursor'
 }
 
 test "a link's counter is announced as the link, and doesn't change what's clicked" {
-  var page: List<Element> = [
-    Element { id: 1, role: :link },
-    Element { id: 2, parent: 1, role: :text, text: "Basket" },
-    Element { id: 3, parent: 1, role: :text, text: "2", live: :polite },
-    Element { id: 4, role: :link },
-    Element { id: 5, parent: 4, role: :button, text: "Remove" },
-    Element { id: 6, parent: 4, role: :text, text: "Rome in May" },
-  ]
-
+  var page = basket()
   var reader = Reader.new(page)
   expect hear(edit reader, [:go_to(4)]) == ["Remove Rome in May, link"]
   page[2].text = "3"

@@ -1,14 +1,10 @@
 import browse { Command, Element, Reader }
-import ./helpers { hear, table_of }
+import ./helpers { hear, hiding, person, said, table_of }
 
 // Returns the headers that each command announces.
 fn headers_heard(elements: [Element], commands: [Command]) -> List<Text> {
   var reader = Reader.new(copy elements), heard = List<Text>()
-  for command in commands {
-    phrases = reader.run(command).phrases.filter(phrase => phrase.kind is :header)
-    heard.push(phrases.map(phrase => phrase.text).join(" "))
-  }
-
+  for command in commands { heard.push(said(reader.run(command), [:header]).join(" ")) }
   heard
 }
 
@@ -126,13 +122,6 @@ test "a reworded header isn't announced if it's changed back, or the user has as
   expect hear(edit reader, [:cell(:right)]) == ["column 3, Child, 15"]
 }
 
-fn person(name: Str) -> List<Element> {
-  table_of([">{name} +"]) + [
-    Element { id: 2, parent: 12, role: :button, text: "Delete" },
-    Element { id: 3, role: :button, text: "Add" },
-  ]
-}
-
 fn after_deleting_ann() -> Reader {
   var reader = Reader.new(person("Ann"))
   _ = reader.run(:go_to(2))
@@ -240,10 +229,6 @@ test "a wide cell keeps a header that's only replaced in some of its columns" {
 
 test "a wide header replaces an earlier one over the same columns, for itself too" {
   expect headers_heard(table_of(["^Fruit+", "apple 1", "^Greens+"]), [:go_to(31)]) == [""]
-}
-
-fn hiding(id: Int, elements: [Element]) -> List<Element> {
-  elements.map(it => Element { ..it, is_hidden: it.id == id })
 }
 
 test "a section whose rows are hidden doesn't lend its header to the next" {

@@ -1,5 +1,5 @@
 import browse { Element, Reader, Role }
-import ./helpers { hear, read_all, table_of }
+import ./helpers { hear, hiding, read_all, table_of }
 
 fn donation(amount: Str = "") -> List<Element> {
   [
@@ -35,15 +35,15 @@ test "words and jumps reach it too" {
   expect reader.run(:activate).action == :focus(2)
 }
 
-fn share_menu(hidden: [Int] = []) -> List<Element> {
+fn share_menu(is_expanded: Bool = true) -> List<Element> {
   [
     Element { id: 1, role: :menu },
-    Element { id: 2, parent: 1, role: :menu_item, text: "Share", is_expanded: not hidden.has(3) },
-    Element { id: 3, parent: 2, role: :menu, labelled_by: [2] },
+    Element { id: 2, parent: 1, role: :menu_item, text: "Share", is_expanded },
+    Element { id: 3, parent: 2, role: :menu, labelled_by: [2], is_hidden: not is_expanded },
     Element { id: 4, parent: 3, role: :menu_item, text: "Mail" },
     Element { id: 5, parent: 3, role: :menu_item, text: "Print" },
     Element { id: 6, parent: 1, role: :menu_item, text: "Quit" },
-  ].map(it => Element { ..it, is_hidden: hidden.has(it.id) })
+  ]
 }
 
 test "a submenu is read after its menu item, where the cursor goes when it closes" {
@@ -57,14 +57,15 @@ test "a submenu is read after its menu item, where the cursor goes when it close
 
   _ = reader.run(:previous)
   expect reader.run(:activate).action == :click(5)
-  expect reader.update(share_menu([3])).speech() == "out of menu, Share, menu item, collapsed"
+  expect reader.update(share_menu(is_expanded: false)).speech()
+    == "out of menu, Share, menu item, collapsed"
 }
 
 test "while other items are left in the outer control, one that goes is replaced as usual" {
   (gone, landing) = each((4, 5), (5, 6))
   var reader = Reader.new(share_menu())
   _ = reader.run(:go_to(gone))
-  expect reader.update(share_menu([gone])).position?.element == landing
+  expect reader.update(hiding(gone, share_menu())).position?.element == landing
 }
 
 test "the cursor goes to the nearest outer control that's left" {
@@ -72,8 +73,7 @@ test "the cursor goes to the nearest outer control that's left" {
   (gone, landing) = each((7, 5), (3, 2))
   var reader = Reader.new(page)
   _ = reader.run(:go_to(7))
-  expect reader.update(page.map(it => Element { ..it, is_hidden: it.id == gone })).outline
-    == landing
+  expect reader.update(hiding(gone, page)).outline == landing
 }
 
 test "a combo box's options aren't its value, and a password box has no items inside it" {
@@ -125,8 +125,7 @@ test "all else is part of the outer control, even if it's around the inner one" 
 
 test "an inner control is hidden or disabled along with what's around it" {
   around = each(1, 2)
-  hidden = wrapped().map(it => Element { ..it, is_hidden: it.is_hidden or it.id == around })
-  expect not read_all(hidden).any(speech => speech.contains("25"))
+  expect not read_all(hiding(around, wrapped())).any(speech => speech.contains("25"))
   var reader = Reader.new(wrapped().map(it => Element { ..it, is_disabled: it.id == around }))
   expect hear(edit reader, [:focus(3), :activate]) == ["text box, 25, unavailable", "unavailable"]
 }

@@ -1,12 +1,5 @@
 import browse { Element, Reader, Response, Role }
-import ./helpers { chat, hear, table_of }
-
-fn with_status(text: Str) -> List<Element> {
-  [
-    Element { id: 1, role: :button, text: "Save" },
-    Element { id: 2, role: :text, text, live: :polite },
-  ]
-}
+import ./helpers { basket, chat, hear, person, prices, with_status }
 
 fn is_refused(response: Response) -> Bool {
   response.obstacle == :no_announcement and response.speech() == "no announcement"
@@ -103,18 +96,11 @@ test "a field keeps the keys" {
   expect is_refused(refused) and refused.keys_go_to == 1
 }
 
-fn prices(ask: Int) -> List<Element> {
-  var page = table_of(["^Stock ^Bid ^Ask", ">Acme 30 {ask}"])
-  page[0].label = "Prices"
-  page[0].live = :polite
-  page
-}
-
 test "recalled headers don't count as heard" {
-  var reader = Reader.new(prices(31))
+  var reader = Reader.new(prices(["^Stock ^Bid ^Ask", ">Acme 30 31"]))
   _ = reader.run(:go_to(22))
-  _ = reader.update(prices(32))
-  _ = reader.update(prices(33))
+  _ = reader.update(prices(["^Stock ^Bid ^Ask", ">Acme 30 32"]))
+  _ = reader.update(prices(["^Stock ^Bid ^Ask", ">Acme 30 33"]))
   expect hear(edit reader, [:recall(2), :cell(:right)])
     == ["Prices, Acme, Ask, 32", "column 3, Ask, 33"]
 }
@@ -138,15 +124,7 @@ test "recalled words don't count as having read the header that the cursor is in
 }
 
 test "a link that was read as one is still clicked" {
-  var page: List<Element> = [
-    Element { id: 1, role: :link },
-    Element { id: 2, parent: 1, role: :text, text: "Basket" },
-    Element { id: 3, parent: 1, role: :text, text: "2", live: :polite },
-    Element { id: 4, role: :link },
-    Element { id: 5, parent: 4, role: :button, text: "Remove" },
-    Element { id: 6, parent: 4, role: :text, text: "Rome in May" },
-  ]
-
+  var page = basket()
   var reader = Reader.new(page)
   expect hear(edit reader, [:go_to(4)]) == ["Remove Rome in May, link"]
   page[2].text = "3"
@@ -156,19 +134,12 @@ test "a link that was read as one is still clicked" {
   expect reader.run(:activate).action == :click(4)
 }
 
-fn person(name: Str, status: Str) -> List<Element> {
-  table_of([">{name} +"]) + [
-    Element { id: 2, parent: 12, role: :button, text: "Delete" },
-    Element { id: 3, role: :text, text: status, live: :polite },
-  ]
-}
-
 test "a click is still remembered" {
-  var reader = Reader.new(person("Ann", ""))
+  var reader = Reader.new(person("Ann"))
   _ = hear(edit reader, [:go_to(2), :activate])
   _ = reader.update(person("Ann", "Deleting"))
   expect hear(edit reader, [:recall(1)]) == ["Deleting"]
-  expect reader.update(person("Bob", "")).speech() == "Bob"
+  expect reader.update(person("Bob")).speech() == "Bob"
 }
 
 fn sign_in(role: Role, password: Str, status: Str) -> List<Element> {

@@ -1,6 +1,7 @@
 // Tries the rules in NOTES.md on random pages.
 import browse { Command, Element, Position, Reader, Response }
 import random
+import ./helpers { said }
 import ./model
 import ./table_model { around, count_kept }
 
@@ -159,7 +160,7 @@ test "a walk around a table announces a header exactly when its row or column ch
       }
     }
 
-    expect response.phrases.filter(it => it.kind is :header).map(it => it.text) == changed
+    expect said(response, [:header]) == changed
     if (row, column) != (new_row, new_column) { unread = Set.of([0, 1]) }
     if response.phrases.any(it => it.kind is :name) { unread.clear() }
     if response.position?.word is some(word) { unread.swap_remove(word) }

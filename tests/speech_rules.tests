@@ -1,13 +1,10 @@
 // Tries what's said of items and containers on random pages. The claims only cover a response's
 // headers, so they'd all hold if it described the wrong item, or nothing.
-import browse { Element, PhraseKind, Reader, Response }
+import browse { Element, Reader, Response }
 import random
+import ./helpers { said }
 import ./model
 import ./table_model { around, count_kept }
-
-fn said(response: Response, kind: PhraseKind) -> List<Text> {
-  response.phrases.filter(it => it.kind == kind).map(it => it.text)
-}
 
 // Gives each element words of its own, and each container a label.
 fn told_apart(page: [Element]) -> List<Element> {
@@ -29,7 +26,7 @@ test "a step onto an item ends with its description, which starts with its own w
     step = reader.run(:next)
     alone = reader.run(:repeat)
     expect step.phrases.last_items(alone.phrases.size) == alone.phrases
-    if words != "" { expect said(alone, :name).first() == words }
+    if words != "" { expect said(alone, [:name]).first() == words }
   }
 }
 
@@ -37,8 +34,9 @@ fn expect_change(response: Response, before: [Element], after: [Element]) {
   kept = count_kept(before, after)
   left = before[kept..].filter(it => model.is_container(it.role))
   entered = after[kept..].filter(it => model.is_container(it.role))
-  expect said(response, :left) == left.reversed().map(it => "out of {it.role.spoken}")
-  expect said(response, :entered).map(text => Text(text.cut(' ').0)) == entered.map(it => it.label)
+  expect said(response, [:left]) == left.reversed().map(it => "out of {it.role.spoken}")
+  expect said(response, [:entered]).map(text => Text(text.cut(' ').0))
+    == entered.map(it => it.label)
 }
 
 test "just the containers that were left or entered are announced, in order" (seed: u32) {

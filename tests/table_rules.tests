@@ -1,13 +1,9 @@
 // Tries the rules about tables on random ones.
-import browse { Command, Direction, Element, PhraseKind, Reader, Response }
+import browse { Command, Direction, Element, Reader, Response }
 import random
-import ./helpers
+import ./helpers { hiding, said, table_of }
 import ./model { pick }
 import ./table_model { Area, Slot }
-
-fn said(response: Response, kinds: [PhraseKind]) -> List<Text> {
-  response.phrases.filter(it => kinds.has(it.kind)).map(it => it.text)
-}
 
 // A user, and what they know of the table that they're in.
 type Listener {
@@ -185,7 +181,7 @@ fn plain_table(edit rng: random.Rng) -> List<Element> {
     rows.push(row)
   }
 
-  helpers.table_of(rows.map(row => row[..]))
+  table_of(rows.map(row => row[..]))
 }
 
 fn headers_at(page: [Element], cell: Int) -> List<Text> {
@@ -197,7 +193,7 @@ test "hiding data changes no cell's headers, and hiding a header takes no other 
   var rng = random.new(seed)
   full = plain_table(edit rng)
   for hidden in full[1..] {
-    page = full.map(it => Element { ..it, is_hidden: it.id == hidden.id })
+    page = hiding(hidden.id, full)
     gone =
       page.filter(it => it.role is :column_header | :row_header and model.is_hidden(page, it.id))
     for cell in page.filter(it => model.cells.has(it.role) and not model.is_hidden(page, it.id)) {

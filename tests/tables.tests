@@ -1,5 +1,5 @@
 import browse { Element, Position, Reader }
-import ./helpers { hear, read_all, table_of }
+import ./helpers { hear, hiding, read_all, table_of }
 
 test "reading a table gives its size, and the row or the column when it changes" {
   expect read_all(table_of(["a b", "c"]) + [Element { id: 2, role: :text, text: "after" }]) == [
@@ -78,7 +78,7 @@ test "a nested table doesn't capture moves across the outer one" {
 }
 
 test "a hidden row isn't visited or counted" {
-  elements = table_of(["a", "b", "c"]).map(it => Element { ..it, is_hidden: it.id == 20 })
+  elements = hiding(20, table_of(["a", "b", "c"]))
   var reader = Reader.new(elements)
   expect hear(edit reader, [:next, :cell(:down)])
     == ["table with 2 rows and 1 column, row 1, column 1, a", "row 2, c"]

@@ -1,5 +1,5 @@
 import browse { Element, Position, Reader }
-import ./helpers { hear, table_of }
+import ./helpers { hear, hiding, table_of }
 
 fn texts(ids: [Int]) -> List<Element> { ids.map(id => Element { id, role: :text, text: "t{id}" }) }
 
@@ -22,7 +22,7 @@ test "when an item goes, the cursor goes to what's now in its place" {
   page = texts([1, 2, 3])
   expect landing(page, 2, texts([1, 3])) == 3
   expect landing(page, 2, texts([1, 8, 9, 3])) == 8
-  expect landing(page, 2, page.map(it => Element { ..it, is_hidden: it.id == 2 })) == 3
+  expect landing(page, 2, hiding(2, page)) == 3
   expect landing(page, 3, texts([1])) == 1
   expect landing(page, 2, texts([8, 9])) == 8
 }
