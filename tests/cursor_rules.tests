@@ -20,7 +20,7 @@ fn activation(page: [Element], item: Int?, link: Int?) -> Action? {
   if editable(page, item) is some(field) { return :focus(field) }
   lineage = model.lineage(page, try item)
   if model.fields.has(lineage[0].role) { return none }
-  target = try lineage.first_where(it => model.controls.has(it.role) or it.role is :link)
+  target = try lineage.first_where(it => model.clicked_controls.has(it.role) or it.role is :link)
   click(page, target.id)
 }
 

@@ -7,7 +7,7 @@ fn roles_of(target: Target) -> List<Role> {
   match target {
     :heading | :heading_at(_) => [:heading]
     :link => [:link]
-    :control => model.controls + model.fields
+    :control => model.controls
     :button => [:button]
     :field => model.fields
     :image => [:image]

@@ -75,15 +75,15 @@ fn items_of(page: [Element], regions: [Int]) -> List<Item> {
 }
 
 // `settled` has each item as it was when it last wasn't busy.
-pub type Listener { regions: List<Int> = [], settled: Map<Int, Item> = Map() }
+pub type Announcer { regions: List<Int> = [], settled: Map<Int, Item> = Map() }
 
-pub fn Listener.new(page: [Element]) -> Listener {
-  var listener = Listener {}
-  _ = listener.update(page, none)
-  listener
+pub fn Announcer.new(page: [Element]) -> Announcer {
+  var announcer = Announcer {}
+  _ = announcer.update(page, none)
+  announcer
 }
 
-pub fn Listener.update(edit self, page: [Element], cursor: Int?) -> List<Announcement> {
+pub fn Announcer.update(edit self, page: [Element], cursor: Int?) -> List<Announcement> {
   regions = regions_of(page)
   items = items_of(page, regions.map(it => it.element.id))
   var announcements = List<Announcement>()

@@ -1,7 +1,7 @@
 // Tries the rules about announcements on random pages.
 import browse { Element, Live, Reader, Response }
 import random
-import ./live_model { Listener }
+import ./live_model { Announcer }
 import ./model
 
 test "updates announce just what a plain account says, and nothing when they're repeated" (
@@ -9,12 +9,12 @@ test "updates announce just what a plain account says, and nothing when they're 
 ) {
   var rng = random.new(seed)
   first = live_model.marked_page(edit rng)
-  var reader = Reader.new(first), listener = Listener.new(first)
+  var reader = Reader.new(first), announcer = Announcer.new(first)
   for _ in 0..6 {
     expect reader.run(model.random_command(edit rng)).announcements.is_empty()
     page = live_model.version_of(edit rng, first)
     response = reader.update(page)
-    expect response.announcements == listener.update(page, response.position?.element)
+    expect response.announcements == announcer.update(page, response.position?.element)
     if rng.below(3) == 0 { expect reader.update(page).announcements.is_empty() }
   }
 }
@@ -39,12 +39,10 @@ test "marks change nothing in any response but its announcements" (seed: u32) {
 
 // Makes every password a secret, and every hidden element that no reference leads to.
 fn with_secrets(page: [Element]) -> List<Element> {
-  referenced = page.flat_map(it => it.labelled_by + it.described_by + it.headers)
   page.map(element => {
     lineage = model.given_lineage(page, element.id)
-    hidden = lineage.filter(it => model.is_hidden(page, it.id))
     if lineage[1..].any(it => it.role is :password_box)
-        or (not hidden.is_empty() and not hidden.any(it => referenced.has(it.id))) {
+        or model.is_hidden_and_unreferenced(page, element.id) {
       return Element { ..element, text: "secret{element.text}", label: "secret" }
     }
 

@@ -20,7 +20,8 @@ const common_roles: List<Role> = [
   :password_box,
 ]
 
-pub const controls: List<Role> = [
+// A control is either clicked, or is a field.
+pub const clicked_controls: List<Role> = [
   :button,
   :check_box,
   :radio_button,
@@ -31,6 +32,7 @@ pub const controls: List<Role> = [
 ]
 
 pub const fields: List<Role> = [:text_box, :password_box, :combo_box, :spin_button, :slider]
+pub const controls: List<Role> = clicked_controls + fields
 pub const cells: List<Role> = [:cell, :column_header, :row_header]
 const graphics: List<Role> = [:image, :separator, :progress_bar]
 const unannounced: List<Role> = [:generic, :text, :paragraph, :list_item, :row, :heading, :link]
@@ -149,11 +151,19 @@ pub fn is_hidden(page: [Element], id: Int) -> Bool {
   given_lineage(page, id).any(it => it.is_hidden)
 }
 
+// Returns true if an element is hidden, and no reference leads to it, or to anything hidden around
+// it.
+pub fn is_hidden_and_unreferenced(page: [Element], id: Int) -> Bool {
+  hidden = given_lineage(page, id).filter(it => is_hidden(page, it.id))
+  referenced = page.flat_map(it => it.labelled_by + it.described_by + it.headers)
+  not hidden.is_empty() and not hidden.any(it => referenced.has(it.id))
+}
+
 pub fn is_disabled(page: [Element], id: Int) -> Bool {
   given_lineage(page, id).any(it => it.is_disabled)
 }
 
-pub fn is_control(role: Role) -> Bool { controls.has(role) or fields.has(role) }
+pub fn is_control(role: Role) -> Bool { controls.has(role) }
 
 fn has_a_control(page: [Element], element: Element) -> Bool {
   if element.is_hidden or graphics.has(element.role) { return false }
@@ -214,8 +224,8 @@ pub fn item_for(page: [Element], id: Int) -> Int? {
 }
 
 // Returns the containers that an item is announced as being in, outermost first.
-pub fn containers_around(page: [Element], id: Int) -> List<Role> {
-  lineage(page, id).map(it => it.role).filter(is_container).reversed()
+pub fn containers_around(page: [Element], id: Int) -> List<Int> {
+  lineage(page, id).filter(it => is_container(it.role)).map(it => it.id).reversed()
 }
 
 pub fn is_container(role: Role) -> Bool {
@@ -239,7 +249,7 @@ pub fn items_under(page: [Element], parent: Int?) -> List<Int> {
 }
 
 pub fn is_one_item(page: [Element], element: Element) -> Bool {
-  if (controls + fields + graphics).has(element.role) { return true }
+  if (controls + graphics).has(element.role) { return true }
   is_cell = cells.has(element.role)
   if is_cell and element.label == "" and element.labelled_by.is_empty() {
     return items_under(page, element.id).is_empty()
@@ -251,7 +261,7 @@ pub fn is_one_item(page: [Element], element: Element) -> Bool {
 fn holds_a_stop(page: [Element], element: Element) -> Bool {
   children(page, element.id).any(child => {
     if child.is_hidden or graphics.has(child.role) { return false }
-    (controls + fields + cells).has(child.role)
+    (controls + cells).has(child.role)
       or child.role is :heading | :link
       or holds_a_stop(page, child)
   })

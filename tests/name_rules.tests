@@ -98,12 +98,7 @@ test "every name agrees with a plain, recursive account" (seed: u32) {
 
 test "hidden words are never spoken, unless a reference leads to them" (seed: u32) {
   page = page_of_unique_words(seed)
-  referenced = page.flat_map(it => it.labelled_by + it.described_by + it.headers)
-  unreferenced = page.filter(element => {
-    hidden = model.lineage(page, element.id).filter(it => model.is_hidden(page, it.id))
-    not hidden.is_empty() and not hidden.any(it => referenced.has(it.id))
-  })
-
+  unreferenced = page.filter(it => model.is_hidden_and_unreferenced(page, it.id))
   var rng = random.new(seed), reader = Reader.new(page)
   for _ in 0..60 {
     words = reader.run(model.random_command(edit rng))

@@ -117,10 +117,6 @@ test "an update gives the details that changed, and then the item, unless it's e
   }
 }
 
-fn containers_around(page: [Element], item: Int) -> List<Int> {
-  model.lineage(page, item).filter(it => model.is_container(it.role)).map(it => it.id).reversed()
-}
-
 // Changes a few labels and texts, and so the names that refer to them. Hiding may change a size.
 fn reworded(edit rng: random.Rng, page: [Element]) -> List<Element> {
   page.map(it => match rng.below(16) {
@@ -141,12 +137,12 @@ test "an update speaks just the containers that it renames, as on the way in, un
     var reader = Reader.new(page)
     _ = reader.run(pick<Command>(edit rng, [:go_to(item), :focus(item)]))
     if rng.below(2) == 0 { _ = reader.run(:activate) }
-    known = Map.of(containers_around(page, item), id => (id, reader.name_of(id)))
+    known = Map.of(model.containers_around(page, item), id => (id, reader.name_of(id)))
     after = reworded(edit rng, page)
     response = reader.update(after)
     now_on = response.position?.element else continue
 
-    around = containers_around(after, now_on)
+    around = model.containers_around(after, now_on)
     renamed = around.filter(id => {
       response.keys_go_to is none and known.has(id) and known[id] != reader.name_of(id)
     })

@@ -6,7 +6,7 @@ import ./model { pick }
 import ./table_model { Area, Slot }
 
 // A user, and what they know of the table that they're in.
-type Listener {
+type TableUser {
   reader: Reader,
   page: List<Element>,
   areas: Map<Int, Area>,
@@ -16,12 +16,16 @@ type Listener {
   clicked_on: Int? = none,  // The item where they're waiting to hear what a click did.
 }
 
-fn Listener.new(take page: List<Element>) -> Listener {
-  Listener { reader: Reader.new(page), areas: table_model.areas(page), page }
+fn TableUser.new(take page: List<Element>) -> TableUser {
+  TableUser { reader: Reader.new(page), areas: table_model.areas(page), page }
 }
 
 // Returns true if a header that the user knew by other words was announced.
-fn Listener.expect_changed_headers(edit self, response: Response, are_new_words_due: Bool) -> Bool {
+fn TableUser.expect_changed_headers(
+  edit self,
+  response: Response,
+  are_new_words_due: Bool,
+) -> Bool {
   around = table_model.cells_around(@page, @areas, response.position?.element)
   var headers = Map<Int, Text>(), changed = List<Text>(), was_reworded = false
   for id in around.flat_map(area => table_model.headers_of(@page, @areas, area)) {
@@ -50,7 +54,7 @@ fn words_in(response: Response) -> List<Text> {
 }
 
 // A header's new words are due once the cursor lands on an item.
-fn Listener.run(edit self, command: Command) {
+fn TableUser.run(edit self, command: Command) {
   was_on = @reader.position()?.element
   response = @reader.run(command)
   has_landed = response.position?.element != was_on
@@ -61,7 +65,7 @@ fn Listener.run(edit self, command: Command) {
 }
 
 // They're also due in an update that speaks the item, or that follows a click.
-fn Listener.update(edit self, take page: List<Element>) {
+fn TableUser.update(edit self, take page: List<Element>) {
   @page = page
   @areas = table_model.areas(@page)
   response = @reader.update(@page)
@@ -79,10 +83,10 @@ fn Listener.update(edit self, take page: List<Element>) {
 test "a walk around changing tables announces each header that changed, and no other" (seed: u32) {
   var rng = random.new(seed)
   original = table_model.random_tables(edit rng)
-  var listener = Listener.new(original)
+  var user = TableUser.new(original)
   for _ in 0..4 {
     for _ in 0..25 {
-      listener.run(pick<Command>(edit rng, [
+      user.run(pick<Command>(edit rng, [
         :next,
         :cell(pick(edit rng, Direction.all)),
         :go_to(rng.below(original.size)),
@@ -90,7 +94,7 @@ test "a walk around changing tables announces each header that changed, and no o
       ]))
     }
 
-    listener.update(model.changed_page(edit rng, original))
+    user.update(model.changed_page(edit rng, original))
   }
 }
 
@@ -108,19 +112,13 @@ fn reworded(edit rng: random.Rng, take page: List<Element>) -> List<Element> {
 test "so does a run of clicks and updates that mostly stays on one item" (seed: u32) {
   var rng = random.new(seed)
   original = table_model.random_tables(edit rng)
-  var listener = Listener.new(original)
+  var user = TableUser.new(original)
   for control in original.filter(it => it.role is :check_box | :link).last_items(2) {
-    listener.run(:go_to(control.id))
+    user.run(:go_to(control.id))
     for _ in 0..6 {
       other = model.random_command(edit rng)
-      listener.run(pick<Command>(edit rng, [
-        :activate,
-        :activate,
-        :repeat,
-        :focus(control.id),
-        other,
-      ]))
-      listener.update(reworded(edit rng, original))
+      user.run(pick<Command>(edit rng, [:activate, :activate, :repeat, :focus(control.id), other]))
+      user.update(reworded(edit rng, original))
     }
   }
 }
