@@ -2,6 +2,7 @@
 import browse { Action, Command, Element, Reader, Response }
 import random
 import ./model { is_disabled, pick }
+import ./table_model { around, count_kept }
 
 // Returns the item, if it's a field that the user can change.
 fn editable(page: [Element], item: Int?) -> Int? {
@@ -111,5 +112,59 @@ test "an update puts the cursor on the item that stands for its own" (seed: u32)
     expect response.position?.element == landing and response.action is none
     expect response.keys_go_to
       == if landing == was_editing { editable(after, landing) } else { none }
+  }
+}
+
+// `depth` is how many containers the user has been told that they're in.
+fn expect_sound(page: [Element], response: Response, edit depth: Int) {
+  depth += response.phrases.count(it => it.kind is :entered)
+    - response.phrases.count(it => it.kind is :left)
+  position = response.position else {
+    expect depth == 0 and response.keys_go_to is none and response.outline is none
+    return
+  }
+
+  expect model.items_under(page, none).has(position.element)
+  expect depth == model.containers_around(page, position.element).size
+  expect response.outline is some(id) and not model.is_hidden(page, id)
+  if response.keys_go_to is some(id) {
+    lineage = model.lineage(page, id)
+    expect id == position.element and model.fields.has(lineage[0].role)
+    expect not lineage[0].is_read_only and not model.is_disabled(page, id)
+  }
+}
+
+// Counts the containers that an update has renamed with the cursor still in them.
+fn count_renamed(old_page: [Element], before: Reader, page: [Element], after: Reader) -> Int {
+  was_in = around(old_page, table_model.areas(old_page).keys(), before)
+  kept = count_kept(was_in, around(page, table_model.areas(page).keys(), after))
+  was_in[..kept].count(
+    it => model.is_container(it.role) and before.name_of(it.id) != after.name_of(it.id)
+  )
+}
+
+test "any run of commands and updates leaves the cursor on an item" (seed: u32) {
+  var rng = random.new(seed)
+  var page = model.random_page(edit rng)
+  var reader = Reader.new(page), depth = 0
+  for _ in 0..12 {
+    for _ in 0..8 {
+      expect_sound(page, reader.run(model.random_command(edit rng)), edit depth)
+    }
+
+    (was_at, was_editing) = (reader.position(), reader.keys_go_to())
+    (old_page, before) = (page, reader)
+    page = model.changed_page(edit rng, page)
+    response = reader.update(page)
+
+    // A renamed container is spoken as on the way in, though the user is already in it.
+    if response.keys_go_to is none { depth -= count_renamed(old_page, before, page, reader) }
+    expect_sound(page, response, edit depth)
+    expect response.keys_go_to is none or response.keys_go_to == was_editing
+    if was_at is some(position) {
+      items = model.items_under(page, none)
+      expect (response.position is none) == items.is_empty()
+      if items.has(position.element) { expect response.position?.element == position.element }
+    }
   }
 }

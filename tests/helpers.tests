@@ -1,5 +1,5 @@
 // Ways to listen to a reader, and the pages that several files of examples share.
-import browse { Command, Element, PhraseKind, Reader, Response, Role }
+import browse { Command, Element, PhraseKind, Position, Reader, Response, Role }
 
 // Runs each command, and returns what was said for it.
 pub fn hear(edit reader: Reader, commands: [Command]) -> List<Text> {
@@ -15,6 +15,16 @@ pub fn read_all(elements: [Element]) -> List<Text> {
     response = reader.run(:next)
     if response.obstacle is not none { return heard }
     heard.push(response.speech())
+  }
+}
+
+// Repeats a command until it's refused, and returns where the cursor was after each move.
+pub fn walk(edit reader: Reader, command: Command) -> List<Position> {
+  var positions = List<Position>()
+  loop {
+    response = reader.run(command)
+    if response.obstacle is not none { return positions }
+    positions.push(response.position else panic("a move ends somewhere"))
   }
 }
 

@@ -1,6 +1,7 @@
 // Tries every kind of jump, from every item of a random page.
 import browse { Element, Reader, Role, Target }
 import random
+import ./helpers { walk }
 import ./model
 
 fn roles_of(target: Target) -> List<Role> {
@@ -60,6 +61,22 @@ test "a jump reaches the nearest start of its target, or else stays put" (seed: 
       expect backward.obstacle == if behind is none { :none_behind } else { none }
     }
   }
+}
+
+test "jumps reach the first item of every heading, in both directions" (seed: u32) {
+  var rng = random.new(seed)
+  page = model.random_page(edit rng)
+  var starts = List<Int>(), begun = Set<Int>()
+  for item in model.items_under(page, none) {
+    headings = model.lineage(page, item).filter(it => it.role is :heading).map(it => it.id)
+    if headings.any(id => not begun.has(id)) { starts.push(item) }
+    begun.extend(headings)
+  }
+
+  var reader = Reader.new(page)
+  forward = walk(edit reader, :next_of(:heading))
+  expect forward.map(it => it.element) == starts
+  expect forward.last_items(1) + walk(edit reader, :previous_of(:heading)) == forward.reversed()
 }
 
 test "each role is reached by its own targets, and no others" {

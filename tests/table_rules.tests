@@ -123,6 +123,54 @@ test "so does a run of clicks and updates that mostly stays on one item" (seed: 
   }
 }
 
+// The table's top row and left column are headers. Each cell's id is 100 + 10 * row + column.
+test "a walk around a table announces a header exactly when its row or column changes" (seed: u32) {
+  var page: List<Element> = [Element { id: 1, role: :table }]
+  for row in 0..5 {
+    page.push(Element { id: 10 + row, parent: 1, role: :row })
+    for column in 0..4 {
+      page.push(Element {
+        id: 100 + 10 * row + column,
+        parent: 10 + row,
+        role: if row + column == 0 {
+          :cell
+        } else if row == 0 {
+          :column_header
+        } else if column == 0 {
+          :row_header
+        } else {
+          :cell
+        },
+        text: "{row}-{column}",
+      })
+    }
+  }
+
+  var rng = random.new(seed), reader = Reader.new(page), row = 0, column = 0
+  _ = reader.run(:next)
+
+  // Each cell has two words, such as "1-" and "0". These are the ones that haven't been read.
+  var unread = Set<Size>()
+  for _ in 0..60 {
+    response = reader.run(model.random_command(edit rng))
+    id = try response.position?.element
+    (new_row, new_column) = ((id - 100) / 10, id % 10)
+    var changed = List<Text>()
+    if new_row > 0 and new_column > 0 {
+      if new_row != row or (column == 0 and not unread.is_empty()) { changed.push("{new_row}-0") }
+      if new_column != column or (row == 0 and not unread.is_empty()) {
+        changed.push("0-{new_column}")
+      }
+    }
+
+    expect said(response, [:header]) == changed
+    if (row, column) != (new_row, new_column) { unread = Set.of([0, 1]) }
+    if response.phrases.any(it => it.kind is :name) { unread.clear() }
+    if response.position?.word is some(word) { unread.swap_remove(word) }
+    (row, column) = (new_row, new_column)
+  }
+}
+
 test "a move by cell reaches the nearest cell in line, and says where that is" (seed: u32) {
   var rng = random.new(seed)
   page = table_model.random_tables(edit rng)
