@@ -185,7 +185,7 @@ test "the items past the twentieth are counted, and never announced later" {
   expect reader.update(page).speech() == "Copied"
 }
 
-test "just twenty items have no count" {
+test "an announcement of just twenty items has no count" {
   expect hear_update(numbered_list(0), numbered_list(20)) == one_to_twenty
 }
 

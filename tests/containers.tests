@@ -25,7 +25,7 @@ test "containers are left from the inside out, and entered from the outside in" 
   ]
 }
 
-test "containers are announced when reading backward too" {
+test "containers are announced when reading backward" {
   var reader = Reader.new(menu_page())
   expect hear(edit reader, [:last, :previous])
     == ["main content, Welcome", "out of main content, Site navigation, list with 2 items, Help"]

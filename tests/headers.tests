@@ -51,7 +51,7 @@ test "a header that has only been read in part is announced" {
   expect headers_on_leaving([:next, :next, :next, :previous]) == "Select No. 1"
 }
 
-test "a header that has been read in full isn't, however it was read" {
+test "a header that has been read in full isn't announced, however it was read" {
   expect headers_on_leaving([:next, :next]) == ""
   expect headers_on_leaving([:go_to(3), :previous]) == ""
   expect headers_on_leaving([:next_word, :next_word, :next_word]) == ""
@@ -105,7 +105,7 @@ test "an update that speaks the cell also announces a header that it has reworde
   expect hear(edit reader, [:cell(:right)]) == ["column 3, Child, 25"]
 }
 
-test "otherwise a reworded header doesn't interrupt, and waits for the next move" {
+test "a reworded header waits for the next move, if the update doesn't speak the cell" {
   var reader = on_a_fare()
   for _ in 0..2 {
     expect reader.update(with_first_row(">Bath 30 25")).phrases.is_empty()
@@ -137,19 +137,19 @@ test "after a click, a reworded header is announced at once, but only once" {
   expect reader.update(person("Di")).speech() == "Di"
 }
 
-test "that lasts through commands that stay on the item, such as the click's own focus" {
+test "a click is remembered through commands that stay on the item, such as its own focus" {
   var reader = after_deleting_ann()
   _ = reader.run(each(Command.focus(2), :go_to(2), :next_word, :repeat, :where_am_i, :cell(:up)))
   expect reader.update(person("Bob")).speech() == "Bob"
 }
 
-test "it lasts through updates that announce no reworded header, too" {
+test "a click is remembered through updates that announce no reworded header" {
   var reader = after_deleting_ann()
   expect reader.update(person(each("Ann", ""))).speech() == ""
   expect reader.update(person("Bob")).speech() == "Bob"
 }
 
-test "it ends when the cursor leaves the item, even if it comes back" {
+test "a click is forgotten when the cursor leaves the item, even if it comes back" {
   var reader = after_deleting_ann()
   _ = hear(edit reader, [:next, :previous])
   expect reader.update(person("Bob")).speech() == ""
@@ -206,7 +206,7 @@ test "a wide cell doesn't bring back a header that was replaced" {
   ]
 }
 
-test "nor does it if a tall header is beside both" {
+test "a wide cell doesn't bring back a replaced header that has a tall header beside it" {
   var reader = Reader.new(table_of(["^Room|| ^Morning", "Yoga", "^Evening", "A Judo", "Closed+"]))
   _ = reader.run(:go_to(42))
   expect hear(edit reader, [:cell(:down)]) == ["row 5, column 1, Room, Closed"]

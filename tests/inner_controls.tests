@@ -22,7 +22,7 @@ test "a text box inside a radio button can be read and typed in" {
   expect hear(edit reader, [:previous]) == ["Other, radio button, not checked, browsing"]
 }
 
-test "words and jumps reach it too" {
+test "moves by word and jumps reach a text box inside a radio button" {
   var reader = Reader.new(donation("25"))
   expect hear(edit reader, [:next_word, :next_word, :next_word, :first, :next_of(:field)]) == [
     "Other, radio button",
@@ -116,7 +116,7 @@ fn wrapped() -> List<Element> {
   ]
 }
 
-test "all else is part of the outer control, even if it's around the inner one" {
+test "all but an inner control is part of the outer one, even if it's around the inner one" {
   expect read_all(wrapped()) == ["Other sum in euros, radio button, not checked", "text box, 25"]
   var reader = Reader.new(wrapped())
   expect reader.run(:next_of(:link)).obstacle == :none_ahead
@@ -168,7 +168,7 @@ fn sizes(labelled_by: List<Int>) -> List<Element> {
   ]
 }
 
-test "a list box inside its own label isn't either" {
+test "a list box inside its own label isn't named by its options" {
   expect Reader.new(sizes([1])).run(:go_to(3)).speech() == "Size list box, Small, option"
 }
 
@@ -178,7 +178,7 @@ test "a list box inside what names it adds its own label to that" {
   expect read_all(page) == ["Size", "Size in inches list box, Small, option"]
 }
 
-test "a direct reference to something inside either still counts" {
+test "a combo box or a list box can be named by a direct reference to something inside it" {
   expect Reader.new(city([1, 5])).name_of(2) == "City Vilnius"
   expect Reader.new(city([3, 1])).name_of(2) == "Vienna Vilnius City"
   expect Reader.new(sizes([2, 1, 4])).name_of(2) == "Size Large"

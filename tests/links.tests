@@ -27,14 +27,14 @@ test "a link that was read as one is clicked, until its item is spoken alone" {
   expect reader.run(:activate).action == :click(3)
 }
 
-test "that link is clicked however it was reached, and whatever it starts with" {
+test "a link that was read as one is clicked however it was reached, and whatever it starts with" {
   var reader = Reader.new(trips(each(Role.button, :text_box, :link)))
   _ = reader.run(each(Command.go_to(2), :focus(2)))
   response = reader.run(:activate)
   expect response.action == :click(2) and response.keys_go_to is none
 }
 
-test "it's the link that has to be enabled, and not its first item" {
+test "a link that was read as one has to be enabled to be clicked, and its first item doesn't" {
   disabled = each(2, 3)
   var reader = on_the_link(trips().map(it => Element { ..it, is_disabled: it.id == disabled }))
   response = reader.run(:activate)
@@ -48,13 +48,13 @@ test "a command that neither moves nor speaks the item leaves the link to be cli
   expect reader.run(:activate).action == :click(2)
 }
 
-test "any other command makes it the item that's clicked" {
+test "after a command that moves or speaks a link's item, the item is clicked and not the link" {
   var reader = on_the_link(trips())
   _ = reader.run(each(Command.where_am_i, :next_word, :go_to(3), :focus(3)))
   expect reader.run(:activate).action == :click(3)
 }
 
-test "so does an update that speaks the item" {
+test "after an update that speaks a link's item, the item is clicked and not the link" {
   var reader = on_the_link(trips()), page = trips()
   page[2].text = "Undo"
   expect reader.update(page).speech() == "Undo, button, link"

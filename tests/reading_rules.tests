@@ -13,7 +13,9 @@ test "reading forward reaches each item once, and reading backward reverses that
   expect forward.last_items(1) + walk(edit reader, :previous) == forward.reversed()
 }
 
-test "the same holds of words" (seed: u32) {
+test "reading forward by word reaches each word once, and reading backward reverses that" (
+  seed: u32,
+) {
   var rng = random.new(seed)
   page = model.random_page(edit rng)
   var reader = Reader.new(page)

@@ -19,7 +19,7 @@ test "a status can be heard again after it has gone" {
   expect is_refused(reader.run(:recall(each(2, 0, -1, Int.min_value(), Int.max_value()))))
 }
 
-test "the last that an update lists is the latest, even once the page is empty" {
+test "the last announcement that an update lists is the latest, even once the page is empty" {
   var reader = Reader.new(chat())
   _ = reader.update(
     chat() + [
@@ -38,7 +38,7 @@ fn counter(count: Int) -> List<Element> {
   [Element { id: 1, role: :text, text: "{count}", live: :polite }]
 }
 
-test "the last ten are kept, and a refused update changes none of them" {
+test "the last ten announcements are kept, and a refused update changes none of them" {
   var reader = Reader.new(counter(0))
   for count in 1..=12 { _ = reader.update(counter(count)) }
   expect hear(edit reader, [:recall(1), :recall(10)]) == ["12", "3"]
@@ -47,7 +47,7 @@ test "the last ten are kept, and a refused update changes none of them" {
   expect hear(edit reader, [:recall(10)]) == ["3"]
 }
 
-test "only the last ten of one update's are kept" {
+test "only the last ten of one update's announcements are kept" {
   var reader = Reader.new([])
   _ = reader.update(List.filled_by(12, id => Element {
     id,
@@ -80,7 +80,7 @@ test "announcements that sound the same each count" {
     == ["Saved", "Saved", "no announcement"]
 }
 
-test "a field keeps the keys" {
+test "a field keeps the keys through a recall" {
   var page: List<Element> = [
     Element { id: 1, role: :text_box, label: "Find" },
     Element { id: 2, role: :text, text: "3 results", live: :polite },
@@ -123,7 +123,7 @@ test "recalled words don't count as having read the header that the cursor is in
     == ["Vienna", "column 2, Select Vienna, €49"]
 }
 
-test "a link that was read as one is still clicked" {
+test "a link that was read as one is still clicked after a recall" {
   var page = basket()
   var reader = Reader.new(page)
   expect hear(edit reader, [:go_to(4)]) == ["Remove Rome in May, link"]
@@ -134,7 +134,7 @@ test "a link that was read as one is still clicked" {
   expect reader.run(:activate).action == :click(4)
 }
 
-test "a click is still remembered" {
+test "a click is still remembered after a recall" {
   var reader = Reader.new(person("Ann"))
   _ = hear(edit reader, [:go_to(2), :activate])
   _ = reader.update(person("Ann", "Deleting"))
@@ -150,7 +150,7 @@ fn sign_in(role: Role, password: Str, status: Str) -> List<Element> {
   ]
 }
 
-test "a password that's showing can't be recalled, and masking it withholds nothing else" {
+test "a password that was shown is never recalled, while its label and other messages are" {
   var reader = Reader.new(sign_in(:password_box, "on", ""))
   _ = reader.update(sign_in(:password_box, "on", "Wrong password"))
   _ = reader.update(sign_in(:text_box, "on", ""))

@@ -25,7 +25,7 @@ test "a row's and a cell's states are spoken on the way in, on request and when 
   expect hear(edit reader, [:cell(:left)]) == ["column 1, Name, Ann"]
 }
 
-test "they're spoken however the cursor comes in" {
+test "a cell's states are spoken however the cursor comes in" {
   var reader = Reader.new(people())
   _ = hear(edit reader, [:go_to(21), :next_word])
   expect hear(edit reader, [each(Command.next_word, :cell(:right), :focus(22), :last)])
@@ -66,7 +66,7 @@ fn around_a_field(outer: Element) -> List<Element> {
   ]
 }
 
-test "they don't need a table or a list, and aren't spoken for a paragraph" {
+test "states around the cursor don't need a table or a list, and aren't spoken for a paragraph" {
   role = each(Role.row, :list_item, :cell, :row_header, :paragraph)
   outer = Element { id: 1, role, checked: :yes, is_expanded: false, described_by: [3] }
   states: Text = if role is :paragraph { "" } else { "checked, collapsed, euros, " }
@@ -80,7 +80,7 @@ test "an update that takes the last state away speaks just the item" {
   expect reader.update(around_a_field(row)).speech() == "euros"
 }
 
-test "they don't interrupt typing, or catch up afterward" {
+test "states that change around a field don't interrupt typing, or catch up afterward" {
   cell = Element { id: 1, role: :cell }
   var reader = Reader.new(around_a_field(cell))
   _ = reader.run(:focus(2))
