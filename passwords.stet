@@ -35,7 +35,7 @@ spec fn erased_at(given: [Element], at: Int) -> Element {
   }
 }
 
-internal spec fn is_erased(kept: [Element], given: [Element]) -> Bool {
+spec fn is_erased(kept: [Element], given: [Element]) -> Bool {
   kept.size == given.size and every at in 0..given.size { kept[at] == erased_at(given, at) }
 }
 

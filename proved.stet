@@ -1,7 +1,7 @@
 // Laws about a run of commands. This file is only here for its proofs, and users can't import it.
 import ./element { Element, Id }
 import ./page { Page, TreeError }
-import ./passwords { is_erased, is_inside_password_box }
+import ./passwords { is_inside_password_box }
 import ./reader { Command, Reader }
 import ./response { Response }
 

@@ -1,4 +1,4 @@
-// Carries the cursor over to a changed page.
+// Carries the cursor over to a changed page, and announces that page's news.
 part of reader
 
 // Replaces the page, and says what the user needs to know: where the cursor is now if its item has

@@ -219,27 +219,36 @@ fn try_news(title: Str, elements: [Element]) {
   )
 }
 
-// Fills the history, and then masks every field at once.
-fn try_masking() {
-  fields =
-    in_one_region(List.filled_by(size, id => Element { id, role: :text_box, text: "pin{id}" }))
-  var reader = Reader.new(fields)
-  for round in 0..10 {
-    _ = reader.update(fields.map(it => Element { ..it, label: "round {round}" }))
+// Every other field is a password box.
+fn many_fields(label: Str) -> List<Element> {
+  in_one_region(List.filled_by(size, id => Element {
+    id,
+    role: if id % 2 == 0 { :text_box } else { :password_box },
+    label,
+    text: "pin{id}",
+  }))
+}
+
+// Fills the history with announcements of fields' values, and recalls each one.
+fn try_recalling_fields() {
+  var reader = Reader.new(many_fields("")), slowest = 0s
+  for round in 0..=10 {
+    relabelled = many_fields("round {round}")
+    started = Clock.monotonic()
+    response = reader.update(relabelled)
+    slowest = max(slowest, Clock.monotonic() - started)
+    if not response.speech().contains("pin") {
+      fail Wrong { page: "many fields", why: "no value was announced" }
+    }
   }
 
-  masked =
-    fields.map(it => Element { ..it, role: if it.id < 20 { it.role } else { :password_box } })
-
-  started = Clock.monotonic()
-  _ = reader.update(masked)
   for n in 1..=10 {
     if reader.run(:recall(n)).speech().contains("pin") {
       fail Wrong { page: "many fields", why: "a value was recalled" }
     }
   }
 
-  Console.print("many fields: masked in {(Clock.monotonic() - started).ms()} ms")
+  Console.print("many fields: slowest update {slowest.ms()} ms")
 }
 
 fn try_renaming() {
@@ -280,7 +289,7 @@ fn main() {
   try_news("long article, all live", all_live(long_article()))
   try_news("deep nest, all live", all_live(deep_nest()))
   try_news("long table, all live", all_live(table(9, 1)))
-  try_masking()
+  try_recalling_fields()
   try_renaming()
   read_through("long article", long_article(), size)
   read_through("crowded combo box", crowded_combo_box(), size)
