@@ -109,7 +109,7 @@ fn reworded(edit rng: random.Rng, take page: List<Element>) -> List<Element> {
   model.with_new_id(page, rng.below(2 * page.size))
 }
 
-test "so does a run of clicks and updates that mostly stays on one item" (seed: u32) {
+test "clicks and updates on one item announce each header that changed, and no other" (seed: u32) {
   var rng = random.new(seed)
   original = table_model.random_tables(edit rng)
   var user = TableUser.new(original)
