@@ -54,7 +54,7 @@ spec fn read_out(phrases: [TracedPhrase], page: Page, region: Size, items: [Size
     == if items.size <= 20 {
       start
     } else {
-      start + saying(:notice, Words { text: "{items.size - 20} more" })
+      start + saying(:notice, TracedText { text: "{items.size - 20} more" })
     }
 }
 
@@ -68,7 +68,7 @@ spec fn title(page: Page, region: Size) -> [TracedPhrase] {
   if name.text.is_empty() { [] } else { saying(:name, name) }
 }
 
-spec fn saying(kind: PhraseKind, words: Words) -> [TracedPhrase] {
+spec fn saying(kind: PhraseKind, words: TracedText) -> [TracedPhrase] {
   [TracedPhrase { phrase: Phrase { kind, text: words.text }, is_from_field: words.is_from_field }]
 }
 

@@ -2,7 +2,7 @@
 part announcement_promises
 
 import ./element { Id }
-import ./names { Words }
+import ./names { TracedText }
 import ./news { Change }
 import ./page { Page }
 import ./response { Announcement, Urgency }
@@ -99,7 +99,7 @@ fn describe_news(
   }
 
   if items.size > max_items {
-    say_traced(edit phrases, :notice, Words { text: "{items.size - max_items} more" })
+    say_traced(edit phrases, :notice, TracedText { text: "{items.size - max_items} more" })
   }
 
   phrases

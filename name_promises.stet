@@ -40,7 +40,7 @@ spec fn have_element(page: Page, subject: Int, sources: [Source], place: Size) -
 }
 
 // It's in one of the subject's inner controls, and `top` isn't.
-spec fn is_offered_in(page: Page, subject: Int, top: Int, at: Int) -> Bool {
+spec fn lies_in_inner_control(page: Page, subject: Int, top: Int, at: Int) -> Bool {
   0 <= top <= subject < page.elements.size
     and page.branches[subject].end <= at < page.end_as_given(subject)
 }
@@ -49,7 +49,7 @@ spec fn is_offered_in(page: Page, subject: Int, top: Int, at: Int) -> Bool {
 spec fn is_read_in(page: Page, subject: Int, top: Int, at: Int) -> Bool {
   counts_in(page, top, at) and every outer in top..=at {
     if page.holds(outer, at) {
-      not is_offered_in(page, subject, top, outer)
+      not lies_in_inner_control(page, subject, top, outer)
         and (outer == at or not gives_label(page, subject, outer))
     }
   }
@@ -89,12 +89,12 @@ spec fn show_all(page: Page, subject: Size, sources: [Source]) -> Bool {
 }
 
 // If the subject is a field, any words that it shows are known to be a field's.
-spec fn Wording.traces_value(self, page: Page) -> Bool {
+spec fn Pieces.traces_value(self, page: Page) -> Bool {
   if @subject >= page.elements.size or page.elements[@subject].role.kind is not :field {
     return true
   }
 
-  @is_through_field or every source in @sources {
-    source.place < page.elements.size and is_in_field(page, source)
+  @has_reference_from_field or every source in @sources {
+    source.place < page.elements.size and source.is_from_field(page)
   }
 }

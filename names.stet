@@ -10,7 +10,7 @@ import ./page { Page, has_words, is_within_hidden }
 
 // A name, a value or a description. Any field may be showing a password, so this says whether it
 // took words from a field's text, or from something inside a field.
-internal data Words { text: Text, is_from_field: Bool = false }
+internal data TracedText { text: Text, is_from_field: Bool = false }
 
 // Where a piece of a name comes from. Pieces are chosen before any is spelled out, so that claims
 // can say whose words are used.
@@ -18,30 +18,31 @@ data Source { place: Size, part: Part }
 type Part = text | label | description
 
 // The pieces that are being gathered for one element.
-type Wording {
+type Pieces {
   subject: Size,
   sources: List<Source> = [],
   used: Set<Size> = Set(),
 
-  // A field's part supplied some by reference. They're in the field's value, wherever they stand.
-  is_through_field: Bool = false,
+  // Something inside a field referred to some of them. Those are part of the field's value, even if
+  // they come from outside it.
+  has_reference_from_field: Bool = false,
 }
 
 // Returns the text of the elements that label it, or else its label, or else what it shows, if its
 // role is one that's named by that.
-internal fn name(page: Page, at: Size) -> Words {
+internal fn name(page: Page, at: Size) -> TracedText {
   require at < page.elements.size
 
   claim terminates
   claim never panics
 
-  // This carries the claims of `name_wording` over to the name, whatever this body becomes.
-  claim result == name_wording(page, at).words(page)
+  // This carries the claims of `name_pieces` over to the name, whatever this body becomes.
+  claim result == name_pieces(page, at).joined(page)
 
-  name_wording(page, at).words(page)
+  name_pieces(page, at).joined(page)
 }
 
-fn name_wording(page: Page, at: Size) -> Wording {
+fn name_pieces(page: Page, at: Size) -> Pieces {
   require at < page.elements.size
 
   // An element that it refers to supplies its words, even if it's hidden.
@@ -66,55 +67,60 @@ fn is_named_by_contents(page: Page, at: Size) -> Bool {
 }
 
 // Returns the name that the toolkit gave an element, by reference or by label.
-internal fn given_name(page: Page, at: Size) -> Words {
+internal fn given_name(page: Page, at: Size) -> TracedText {
   require at < page.elements.size
 
   claim terminates
 
-  referenced_or(page, at, page.elements[at].labelled_by, :label).words(page)
+  referenced_or(page, at, page.elements[at].labelled_by, :label).joined(page)
 }
 
-internal fn description(page: Page, at: Size) -> Words {
+internal fn description(page: Page, at: Size) -> TracedText {
   require at < page.elements.size
 
   claim terminates
 
-  referenced_or(page, at, page.elements[at].described_by, :description).words(page)
+  referenced_or(page, at, page.elements[at].described_by, :description).joined(page)
 }
 
 // Returns what a field or a gauge holds. It's empty for a password, and for any other role.
-internal fn value(page: Page, at: Size) -> Words {
+internal fn value(page: Page, at: Size) -> TracedText {
   require at < page.elements.size
 
   claim terminates
   claim if page.elements[at].role.kind is :field { result.is_from_field or result.text.is_empty() }
 
-  if page.elements[at].role.has_value() { shown(page, at).words(page) } else { Words { text: "" } }
-}
-
-// Returns an element's text, without that of its children.
-internal fn own_text(page: Page, at: Size) -> Words {
-  require at < page.elements.size
-
-  source = Source { place: at, part: :text }
-  Words { text: spell(page, [source]), is_from_field: is_in_field(page, source) }
-}
-
-fn Wording.words(self, page: Page) -> Words {
-  proved require every source in @sources { source.place < page.elements.size }
-
-  Words {
-    text: spell(page, @sources),
-    is_from_field: @is_through_field or @sources.any(source => is_in_field(page, source)),
+  if page.elements[at].role.has_value() {
+    shown(page, at).joined(page)
+  } else {
+    TracedText { text: "" }
   }
 }
 
-// A field's own label and description are about it, and not in it.
-fn is_in_field(page: Page, source: Source) -> Bool {
-  require source.place < page.elements.size
+// Returns an element's text, without that of its children.
+internal fn own_text(page: Page, at: Size) -> TracedText {
+  require at < page.elements.size
 
-  page.branches[source.place].is_in_field
-    or (source.part is :text and page.elements[source.place].role.kind is :field)
+  source = Source { place: at, part: :text }
+  TracedText { text: spell(page, [source]), is_from_field: source.is_from_field(page) }
+}
+
+fn Pieces.joined(self, page: Page) -> TracedText {
+  proved require every source in @sources { source.place < page.elements.size }
+
+  TracedText {
+    text: spell(page, @sources),
+    is_from_field: @has_reference_from_field or @sources.any(source => source.is_from_field(page)),
+  }
+}
+
+// Returns true for a field's text, and for any piece of something inside a field. A field's own
+// label and description are only about it.
+fn Source.is_from_field(self, page: Page) -> Bool {
+  require @place < page.elements.size
+
+  page.branches[@place].is_in_field
+    or (@part is :text and page.elements[@place].role.kind is :field)
 }
 
 // Joins the words of some pieces, with one space between them.
@@ -143,7 +149,7 @@ fn text_of(page: Page, source: Source) -> Str {
   }
 }
 
-fn referenced_or(page: Page, at: Size, references: [Id], fallback: Part) -> Wording {
+fn referenced_or(page: Page, at: Size, references: [Id], fallback: Part) -> Pieces {
   require at < page.elements.size
 
   claim supply(page, at, references, result.sources)
@@ -156,57 +162,55 @@ fn referenced_or(page: Page, at: Size, references: [Id], fallback: Part) -> Word
     result.sources == if has_words(text_of(page, own)) { [own] } else { [] }
   }
 
-  var wording = Wording { subject: at }
-  wording.add_referenced(page, references)
-  wording.is_through_field = page.branches[at].is_in_field and not wording.sources.is_empty()
-  proof reading_every_reference(wording, page, references)
-  if wording.sources.is_empty() { wording.add(page, Source { place: at, part: fallback }) }
-  wording
+  var pieces = Pieces { subject: at }
+  pieces.add_referenced(page, at, references)
+  proof reading_every_reference(pieces, page, references)
+  if pieces.sources.is_empty() { pieces.add(page, Source { place: at, part: fallback }) }
+  pieces
 }
 
 // Returns an element's text and then its children's, where a child's name replaces what it shows.
-fn shown(page: Page, subject: Size) -> Wording {
+fn shown(page: Page, subject: Size) -> Pieces {
   require subject < page.elements.size
 
   claim every source in result.sources { may_name(page, subject, source.place) }
   claim show_all(page, subject, result.sources)
   claim result.traces_value(page) and result.subject == subject
 
-  var wording = Wording { subject, used: Set.of([subject]) }, at = subject + 1
-  wording.add(page, Source { place: subject, part: :text })
+  var pieces = Pieces { subject, used: Set.of([subject]) }, at = subject + 1
+  pieces.add(page, Source { place: subject, part: :text })
   while at < page.branches[subject].end {
-    invariant subject < at <= page.branches[subject].end and wording.subject == subject
-    invariant every source in wording.sources { may_name(page, subject, source.place) }
-    invariant wording.used.has(subject)
-      and have_words_of(page, wording.sources, Source { place: subject, part: :text })
-    invariant wording.has_words_since(page, Set.of([subject]))
-    invariant wording.has_shown_children(page, at)
-    invariant wording.traces_value(page)
+    invariant subject < at <= page.branches[subject].end and pieces.subject == subject
+    invariant every source in pieces.sources { may_name(page, subject, source.place) }
+    invariant pieces.used.has(subject)
+      and have_words_of(page, pieces.sources, Source { place: subject, part: :text })
+    invariant pieces.has_words_since(page, Set.of([subject]))
+    invariant pieces.has_shown_children(page, at)
+    invariant pieces.traces_value(page)
 
     proof staying_in_a_field(page, subject, at)
     element = page.elements[at]
-    size_before = wording.sources.size
+    size_before = pieces.sources.size
     is_skipped = is_left_out(page, at, subject)
-    if not is_skipped and not element.role.has_value() and not wording.used.has(at) {
-      wording.add_referenced(page, element.labelled_by)
+    if not is_skipped and not element.role.has_value() and not pieces.used.has(at) {
+      pieces.add_referenced(page, at, element.labelled_by)
     }
 
-    is_replaced = wording.sources.size > size_before
-    if is_replaced and page.branches[at].is_in_field { wording.is_through_field = true }
+    is_replaced = pieces.sources.size > size_before
     at = if is_skipped or is_replaced {
       page.branches[at].end
     } else {
-      wording.add_element(page, at)
+      pieces.add_element(page, at)
     }
   }
 
   prove every inner in (subject + 1)..page.branches[subject].end {
-    if is_shown_in(page, subject, inner) { wording.used.has(inner) }
+    if is_shown_in(page, subject, inner) { pieces.used.has(inner) }
   } by {
-    reading_what_is_shown(wording, page, inner)
+    reading_what_is_shown(pieces, page, inner)
   }
 
-  wording
+  pieces
 }
 
 // The hidden parts of a visible element are left out, but a hidden element is read in full.
@@ -217,19 +221,26 @@ fn is_left_out(page: Page, at: Size, top: Size) -> Bool {
 }
 
 // A control's inner controls are read just after it, so whatever is around it holds them too.
-fn is_own_inner_control(page: Page, subject: Size, top: Size, at: Size) -> Bool {
+fn is_in_inner_control(page: Page, subject: Size, top: Size, at: Size) -> Bool {
   top <= subject < page.elements.size
     and page.branches[subject].end <= at < page.end_as_given(subject)
 }
 
-fn Wording.add_referenced(edit self, page: Page, references: [Id]) {
+// Adds the words of the elements that `referrer` is labelled or described by.
+fn Pieces.add_referenced(edit self, page: Page, referrer: Size, references: [Id]) {
+  require referrer < page.elements.size
+
   claim @grew_by(old self, page, references) and @has_children_since(page, old @used, 0, 0)
   claim every id in references {
     if page.place_of(id) is some(top) { @used.has(top) }
   }
 
   claim if references.is_empty() { identical(self, old self) }
+  claim @has_reference_from_field
+    == (old @has_reference_from_field
+      or (page.branches[referrer].is_in_field and @sources.size > (old @sources).size))
 
+  size_before = @sources.size
   for done, id in references {
     invariant @grew_by(old self, page, references) and @has_children_since(page, old @used, 0, 0)
     invariant every earlier in 0..done {
@@ -245,7 +256,7 @@ fn Wording.add_referenced(edit self, page: Page, references: [Id]) {
       invariant top <= at <= page.branches[top].end and (at == top or @used.has(top))
       invariant every outer in top..at {
         if page.holds(outer, at) {
-          counts_in(page, top, outer) and not is_offered_in(page, @subject, top, outer)
+          counts_in(page, top, outer) and not lies_in_inner_control(page, @subject, top, outer)
         }
       }
 
@@ -255,15 +266,19 @@ fn Wording.add_referenced(edit self, page: Page, references: [Id]) {
         if page.place_of(references[earlier]) is some(other) { @used.has(other) }
       }
 
-      is_skipped = is_left_out(page, at, top) or is_own_inner_control(page, @subject, top, at)
+      is_skipped = is_left_out(page, at, top) or is_in_inner_control(page, @subject, top, at)
       at = if is_skipped { page.branches[at].end } else { @add_element(page, at) }
     }
+  }
+
+  if page.branches[referrer].is_in_field and @sources.size > size_before {
+    @has_reference_from_field = true
   }
 }
 
 // Adds an element's label or text. Returns the place to read next, which is past its children if
 // they aren't wanted.
-fn Wording.add_element(edit self, page: Page, at: Size) -> Size {
+fn Pieces.add_element(edit self, page: Page, at: Size) -> Size {
   require at < page.elements.size
 
   element = page.elements[at]
@@ -283,7 +298,7 @@ fn Wording.add_element(edit self, page: Page, at: Size) -> Size {
   if is_labelled { end } else { at + 1 }
 }
 
-fn Wording.add(edit self, page: Page, source: Source) {
+fn Pieces.add(edit self, page: Page, source: Source) {
   require source.place < page.elements.size
 
   if has_words(text_of(page, source)) { @sources.push(source) }

@@ -1,6 +1,6 @@
 // Puts items into words.
 import ./element { Checked, Element, Id, Role }
-import ./names { Words }
+import ./names { TracedText }
 import ./page { Page }
 
 // A toolkit can use this to choose a voice, or to leave out what its user doesn't want to hear.
@@ -39,8 +39,8 @@ internal fn say(edit phrases: List<Phrase>, kind: PhraseKind, take text: Text) {
 }
 
 // The same, for a phrase that may be kept for recall.
-internal fn say_traced(edit phrases: List<TracedPhrase>, kind: PhraseKind, take words: Words) {
-  Words { text, is_from_field } = take words
+internal fn say_traced(edit phrases: List<TracedPhrase>, kind: PhraseKind, take words: TracedText) {
+  TracedText { text, is_from_field } = take words
   if not text.is_empty() {
     phrases.push(TracedPhrase { phrase: Phrase { kind, text }, is_from_field })
   }
@@ -90,7 +90,7 @@ internal fn trace_item(page: Page, at: Size) -> List<TracedPhrase> {
 
   for span in spans_around(page, at) {
     say_traced(edit phrases, :name, names.given_name(page, span))
-    say_traced(edit phrases, :role, Words { text: role_text(page.elements[span]) })
+    say_traced(edit phrases, :role, TracedText { text: role_text(page.elements[span]) })
     say_states(edit phrases, page, span)
   }
 
@@ -116,11 +116,11 @@ fn trace_element(page: Page, at: Size) -> List<TracedPhrase> {
   name = names.name(page, at)
   var phrases = List<TracedPhrase>()
   if name.text.is_empty() and element.role.kind is :cell {
-    say_traced(edit phrases, :value, Words { text: "blank" })
+    say_traced(edit phrases, :value, TracedText { text: "blank" })
   }
 
   say_traced(edit phrases, :name, name)
-  say_traced(edit phrases, :role, Words { text: role_text(element) })
+  say_traced(edit phrases, :role, TracedText { text: role_text(element) })
   say_traced(edit phrases, :value, spoken_value(page, at))
   say_states(edit phrases, page, at)
   say_traced(edit phrases, :description, names.description(page, at))
@@ -168,12 +168,12 @@ fn role_text(element: Element) -> Text {
   element.role.spoken
 }
 
-fn spoken_value(page: Page, at: Size) -> Words {
+fn spoken_value(page: Page, at: Size) -> TracedText {
   require at < page.elements.size
 
   value = names.value(page, at)
   is_blank = value.text.is_empty() and page.elements[at].role is :text_box
-  if is_blank { Words { text: "blank" } } else { value }
+  if is_blank { TracedText { text: "blank" } } else { value }
 }
 
 fn say_states(edit phrases: List<TracedPhrase>, page: Page, at: Size) {
@@ -199,7 +199,7 @@ fn say_states(edit phrases: List<TracedPhrase>, page: Page, at: Size) {
 }
 
 fn say_state(edit phrases: List<TracedPhrase>, text: Str) {
-  say_traced(edit phrases, :state, Words { text })
+  say_traced(edit phrases, :state, TracedText { text })
 }
 
 table checked_text(role: Role, checked: Checked?) -> Str {

@@ -2,18 +2,17 @@
 // ahead.
 part of names
 
-spec fn Wording.has_words_since(self, page: Page, used_before: Set<Size>) -> Bool {
+spec fn Pieces.has_words_since(self, page: Page, used_before: Set<Size>) -> Bool {
   every at in @used {
     used_before.has(at) or have_element(page, @subject, @sources, at)
   }
 }
 
-spec fn Wording.grew_by(self, before: Wording, page: Page, references: [Id]) -> Bool {
+spec fn Pieces.grew_by(self, before: Pieces, page: Page, references: [Id]) -> Bool {
   @subject == before.subject
     and (every at in before.used { @used.has(at) })
     and (every source in before.sources { @sources.has(source) })
     and (@sources.size > before.sources.size or @sources == before.sources)
-    and @is_through_field == before.is_through_field
     and (every source in @sources {
       before.sources.has(source) or lead_to(page, references, source.place)
     })
@@ -21,7 +20,7 @@ spec fn Wording.grew_by(self, before: Wording, page: Page, references: [Id]) -> 
 }
 
 // The children from `start` to `end` are still to be read.
-spec fn Wording.has_children_since(
+spec fn Pieces.has_children_since(
   self,
   page: Page,
   used_before: Set<Size>,
@@ -33,14 +32,14 @@ spec fn Wording.has_children_since(
         and @used.has(parent)
         and not used_before.has(parent)
         and not gives_label(page, @subject, parent)
-        and not is_offered_in(page, @subject, parent, child)
+        and not lies_in_inner_control(page, @subject, parent, child)
         and counts_in(page, parent, child) {
       @used.has(child) or parent < start <= child < end
     }
   }
 }
 
-spec fn Wording.has_shown_children(self, page: Page, start: Int) -> Bool {
+spec fn Pieces.has_shown_children(self, page: Page, start: Int) -> Bool {
   every child, branch in page.branches {
     if branch.parent is some(parent)
         and @used.has(parent)
@@ -53,46 +52,44 @@ spec fn Wording.has_shown_children(self, page: Page, start: Int) -> Bool {
   }
 }
 
-proof fn reading_every_reference(wording: Wording, page: Page, references: [Id]) {
-  require wording.has_children_since(page, Set(), 0, 0) and wording.has_words_since(page, Set())
+proof fn reading_every_reference(pieces: Pieces, page: Page, references: [Id]) {
+  require pieces.has_children_since(page, Set(), 0, 0) and pieces.has_words_since(page, Set())
   require every id in references {
-    if page.place_of(id) is some(top) { wording.used.has(top) }
+    if page.place_of(id) is some(top) { pieces.used.has(top) }
   }
 
-  claim supply(page, wording.subject, references, wording.sources)
+  claim supply(page, pieces.subject, references, pieces.sources)
 
   prove every top in 0..page.elements.size {
     every at in 0..page.elements.size {
-      if wording.used.has(top) and is_read_in(page, wording.subject, top, at) {
-        wording.used.has(at)
-      }
+      if pieces.used.has(top) and is_read_in(page, pieces.subject, top, at) { pieces.used.has(at) }
     }
   } by {
-    reading_a_reference(wording, page, top, at)
+    reading_a_reference(pieces, page, top, at)
   }
 }
 
-proof fn reading_a_reference(wording: Wording, page: Page, top: Size, at: Size) {
-  require wording.has_children_since(page, Set(), 0, 0)
-  require wording.used.has(top) and is_read_in(page, wording.subject, top, at)
+proof fn reading_a_reference(pieces: Pieces, page: Page, top: Size, at: Size) {
+  require pieces.has_children_since(page, Set(), 0, 0)
+  require pieces.used.has(top) and is_read_in(page, pieces.subject, top, at)
   decreases at
 
-  claim wording.used.has(at)
+  claim pieces.used.has(at)
 
   if at > top and page.branches[at].parent is some(parent) {
-    reading_a_reference(wording, page, top, parent)
+    reading_a_reference(pieces, page, top, parent)
   }
 }
 
-proof fn reading_what_is_shown(wording: Wording, page: Page, at: Size) {
-  require is_shown_in(page, wording.subject, at) and wording.used.has(wording.subject)
-  require wording.has_shown_children(page, page.branches[wording.subject].end)
+proof fn reading_what_is_shown(pieces: Pieces, page: Page, at: Size) {
+  require is_shown_in(page, pieces.subject, at) and pieces.used.has(pieces.subject)
+  require pieces.has_shown_children(page, page.branches[pieces.subject].end)
   decreases at
 
-  claim wording.used.has(at)
+  claim pieces.used.has(at)
 
-  if at > wording.subject and page.branches[at].parent is some(parent) {
-    reading_what_is_shown(wording, page, parent)
+  if at > pieces.subject and page.branches[at].parent is some(parent) {
+    reading_what_is_shown(pieces, page, parent)
   }
 }
 

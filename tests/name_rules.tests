@@ -121,7 +121,7 @@ fn with_more_controls(page: [Element]) -> List<Element> {
 }
 
 // Returns true for all that's in a control's inner controls, and for a list box and its contents.
-fn is_offered_by(page: [Element], id: Int, subject: Element) -> Bool {
+fn is_left_out_of_own_name(page: [Element], id: Int, subject: Element) -> Bool {
   if subject.role is not :list_box { return is_in_inner_control(page, id, subject.id) }
   model.given_lineage(page, id).any(it => it.id == subject.id)
 }
@@ -131,12 +131,12 @@ fn name_and_descriptions(page: [Element], id: Int) -> (Text?, List<Phrase>) {
   (reader.name_of(id), reader.run(:go_to(id)).phrases.filter(it => it.kind is :description))
 }
 
-test "what a control or a list box offers makes no difference to what it's called from around" (
+test "inner controls and a list box's contents add nothing to their owner's name from around" (
   seed: u32,
 ) {
   first = with_more_controls(page_of_unique_words(seed))
   for subject in first.filter(it => model.is_control(it.role) or it.role is :list_box) {
-    offered = first.map(it => it.id).filter(id => is_offered_by(first, id, subject))
+    left_out = first.map(it => it.id).filter(id => is_left_out_of_own_name(first, id, subject))
     for around in model.given_lineage(first, subject.id) {
       page = first.map(it => if it.id == subject.id {
         Element { ..it, labelled_by: [around.id], described_by: [around.id] }
@@ -144,7 +144,7 @@ test "what a control or a list box offers makes no difference to what it's calle
         Element { ..it, labelled_by: [], described_by: [] }
       })
 
-      reworded = page.map(it => if offered.has(it.id) {
+      reworded = page.map(it => if left_out.has(it.id) {
         label = if it.id == subject.id { it.label } else { it.label.replace("label", "other") }
         Element { ..it, text: it.text.replace("text", "other"), label }
       } else {
