@@ -82,7 +82,7 @@ fn describe_news(
   for done, item in items.first_items(max_items) {
     invariant without_headers(phrases) == title(page, region) + descriptions(page, items, done)
 
-    headers = headers_of(page, tables, cells[item])
+    headers = headers_if_in_cell(page, tables, cells[item])
     for header in headers {
       invariant without_headers(phrases) == title(page, region) + descriptions(page, items, done)
 
@@ -105,7 +105,7 @@ fn describe_news(
   phrases
 }
 
-fn headers_of(page: Page, tables: Tables, cell: Size?) -> List<Size> {
+fn headers_if_in_cell(page: Page, tables: Tables, cell: Size?) -> List<Size> {
   proved require tables.fit(page)
 
   claim every header in result { header < page.elements.size }

@@ -2,9 +2,9 @@
 part of surroundings
 
 // The headers of the cells among some frames, in the order that they're announced.
-internal spec fn headers_of(frames: [Frame]) -> [Header] {
+internal spec fn headers_in_frames(frames: [Frame]) -> [Header] {
   last = frames.last() else return []
-  outer = headers_of(frames[..frames.size - 1])
+  outer = headers_in_frames(frames[..frames.size - 1])
   if last.cell is some(cell) { outer + cell.headers } else { outer }
 }
 

@@ -56,22 +56,24 @@ fn Change.appears_silently(self, region: Size) -> Bool {
   marks.live != :urgent and not marks.is_atomic and not @after.stays_live(@before, region)
 }
 
-// When a live text that's alone in a cell is emptied, the cell becomes an item and takes its mark.
-fn is_cleared_cell(marked: MarkedPage, at: Size) -> Bool {
+// Returns true for a cell that has no words, and has its live mark only from a part. That's what a
+// cell becomes when a live text that's alone in it is emptied, and "blank" would be no news.
+fn is_blank_cell_with_live_part(marked: MarkedPage, at: Size) -> Bool {
   require at < marked.page.elements.size
 
   marked.page.elements[at].live is none
     and marked.marks[at].live is not none
-    and name_of_cell(marked.page, at) == ""
+    and is_blank_cell(marked.page, at)
 }
 
-// Returns none for an element that isn't a cell.
-fn name_of_cell(page: Page, at: Size) -> Text? {
+fn is_blank_cell(page: Page, at: Size) -> Bool {
   require at < page.elements.size
 
-  claim (result is not none) == (page.elements[at].role is :cell | :column_header | :row_header)
+  claim result
+    == (page.elements[at].role is :cell | :column_header | :row_header
+      and names.name(page, at).text == "")
 
-  if page.elements[at].role.kind is :cell { names.name(page, at).text } else { none }
+  page.elements[at].role.kind is :cell and names.name(page, at).text.is_empty()
 }
 
 fn Change.is_news(self, at: Size) -> Bool {
@@ -84,7 +86,7 @@ fn Change.is_news(self, at: Size) -> Bool {
     and @cursor != at
     and @after.marks[region].live != :off
     and not @appears_silently(region)
-    and not is_cleared_cell(@after, at)
+    and not is_blank_cell_with_live_part(@after, at)
     and @earlier_sound(@after.page.elements[at].id) != sound_of(@after, at)
 }
 

@@ -39,11 +39,11 @@ spec fn Change.is_live_in_both(self, at: Int) -> Bool {
 }
 
 // It's a cell that has no words, and has its live mark only from a part.
-spec fn is_blank_with_live_part(page: Page, at: Int) -> Bool {
+spec fn holds_live_part_and_no_words(page: Page, at: Int) -> Bool {
   opaque
 
   page.has_item_at(at)
-    and name_of_cell(page, at) == ""
+    and is_blank_cell(page, at)
     and page.elements[at].live is none
     and any inner, element in page.elements {
       page.is_part_of(inner, at) and element.live is not none
@@ -59,7 +59,7 @@ spec fn Change.is_news_in(self, region: Int, at: Int) -> Bool {
     and @may_have_news(region)
     and @after.marks[region].live is some(:polite | :urgent)
     and @cursor != at
-    and not is_blank_with_live_part(@after.page, at)
+    and not holds_live_part_and_no_words(@after.page, at)
     and @earlier_sound(@after.page.elements[at].id) != sound_of(@after, at)
 }
 

@@ -123,7 +123,7 @@ spec fn Reader.announced_headers(
   answer: Response,
   is_quiet: Bool,
 ) -> Bool {
-  headers = headers_of(@around.frames)
+  headers = headers_in_frames(@around.frames)
   headers_among(answer.phrases) == known.changed(@page, headers, is_quiet)
     and known.learn(@around.heard, @page, headers, is_quiet)
 }

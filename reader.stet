@@ -13,7 +13,7 @@ import ./passwords
 import ./recovery
 import ./response { Announcement, Obstacle, Position, Response }
 import ./speech { Phrase, headers_among, say }
-import ./surroundings { Retelling, Surroundings, headers_of, surround }
+import ./surroundings { Retelling, Surroundings, headers_in_frames, surround }
 import ./tables { TableSpot, Tables }
 import ./targets { Found, Target, none_starts_in, starts_at }
 import ./words
@@ -314,8 +314,9 @@ fn Reader.arrive(edit self, cursor: Cursor) -> List<Phrase> {
   proved require can_hold(@page, @tables, cursor)
 
   claim @cursor == cursor and identical(@page, old @page) and identical(@tables, old @tables)
-  claim headers_among(result) == (old @around).changed(@page, headers_of(@around.frames), false)
-  claim (old @around).learn(@around.heard, @page, headers_of(@around.frames), false)
+  claim headers_among(result)
+    == (old @around).changed(@page, headers_in_frames(@around.frames), false)
+  claim (old @around).learn(@around.heard, @page, headers_in_frames(@around.frames), false)
   claim @around.has_only_read(old @around, [])
 
   @cursor = cursor

@@ -51,8 +51,8 @@ internal fn Surroundings.move_to(
   proved require tables.fit(page) and page.has_item_at(item)
 
   claim are_on(@frames, page) and surround(@frames, page, tables, item)
-  claim headers_among(result) == (old self).changed(page, headers_of(@frames), is_quiet)
-  claim (old self).learn(@heard, page, headers_of(@frames), is_quiet)
+  claim headers_among(result) == (old self).changed(page, headers_in_frames(@frames), is_quiet)
+  claim (old self).learn(@heard, page, headers_in_frames(@frames), is_quiet)
   claim @has_only_read(old self, [])
 
   frames = frames_around(page, tables, item)
@@ -68,8 +68,8 @@ internal fn Surroundings.describe_all(edit self, page: Page, tables: Tables) -> 
   proved require tables.fit(page) and are_on(@frames, page)
 
   claim @frames == old @frames and identical(@read_in_cell, old @read_in_cell)
-  claim headers_among(result) == Surroundings.new().changed(page, headers_of(@frames), false)
-  claim Surroundings.new().learn(@heard, page, headers_of(@frames), false)
+  claim headers_among(result) == Surroundings.new().changed(page, headers_in_frames(@frames), false)
+  claim Surroundings.new().learn(@heard, page, headers_in_frames(@frames), false)
 
   (phrases, heard) = describe_change(page, tables, Surroundings.new(), @frames)
   @heard = heard
@@ -169,8 +169,8 @@ internal fn describe_change(
 ) -> (List<Phrase>, Map<Id, Text>) {
   proved require tables.fit(page) and are_on(after, page)
 
-  claim headers_among(result.0) == known.changed(page, headers_of(after), is_quiet)
-  claim known.learn(result.1, page, headers_of(after), is_quiet)
+  claim headers_among(result.0) == known.changed(page, headers_in_frames(after), is_quiet)
+  claim known.learn(result.1, page, headers_in_frames(after), is_quiet)
 
   before = known.frames
   (first_left, first_entered) = find_parting(before, after)
@@ -187,14 +187,15 @@ internal fn describe_change(
   ids_before = Set.of(before.map(frame => frame.id))
   var heard = Map<Id, Text>()
   for depth, frame in after {
-    invariant headers_among(phrases) == known.changed(page, headers_of(after[..depth]), is_quiet)
-    invariant known.learn(heard, page, headers_of(after[..depth]), is_quiet)
+    invariant headers_among(phrases)
+      == known.changed(page, headers_in_frames(after[..depth]), is_quiet)
+    invariant known.learn(heard, page, headers_in_frames(after[..depth]), is_quiet)
 
     is_entered = depth >= first_entered
     var is_due = retold.has(frame.id) or not ids_before.has(frame.id)
     if frame.cell is some(cell) {
       if is_entered { say_coordinates(edit phrases, left_cell, cell) }
-      spec outer = headers_of(after[..depth])
+      spec outer = headers_in_frames(after[..depth])
       for at, header in cell.headers {
         invariant headers_among(phrases)
           == known.changed(page, outer + cell.headers[..at], is_quiet)
