@@ -48,7 +48,8 @@ internal fn Headers.of(self, page: Page, cell: Cell) -> List<Size> {
     + headers_above(page, @of_columns, cell.area, element.role is :column_header)
 }
 
-// The rows of the last headers that the search has met in a column, with nothing between them.
+// The rows of a run of headers in one column, with nothing between them. `bottom` is just past
+// them.
 data Stack { top: Line, bottom: Line }
 
 // Headers that are stacked with nothing between them all apply. But once the search has passed a
@@ -56,6 +57,11 @@ data Stack { top: Line, bottom: Line }
 // table repeats its header row. That's settled in each of the cell's columns, and a header applies
 // if it does in any. A hidden header holds its stack together, but doesn't apply, and replaces
 // nothing.
+//
+// So a header applies in a column if the nearest header over its own columns, which may be itself,
+// is in the same stack there. The search goes upward, so it meets that nearest one first. It's
+// never above the header, so it's in the header's stack just if it ends at or before the stack's
+// bottom. And that's true of some column if it's true of the one whose stack reaches down furthest.
 fn headers_above(page: Page, headers: [Area], cell: Area, is_header: Bool) -> List<Size> {
   proved require are_on(headers, page)
 
@@ -66,12 +72,22 @@ fn headers_above(page: Page, headers: [Area], cell: Area, is_header: Bool) -> Li
   above =
     headers.filter(it => it.right > cell.left and it.left < cell.right and it.bottom <= cell.top)
   bands = bands_of(cell, above)
+
+  // The stack that the search has reached in each band. The cell itself starts the first, so that a
+  // header cell doesn't replace those that rest on it.
   var stacks = List.filled(bands.size, Stack { top: cell.top, bottom: cell.bottom })
-  var found = List<Size>(), nearest_bottoms = Map<(Line, Line), Line>()
+
+  // The bottom of the nearest exposed header over each run of columns, by that run's two edges.
+  var nearest_bottoms = Map<(Line, Line), Line>()
   if is_header { nearest_bottoms[(cell.left, cell.right)] = cell.bottom }
+
+  var found = List<Size>()
   for header in above {
     first = bands.partition_point(left => left < header.left)
     end = bands.partition_point(left => left < header.right)
+
+    // In each of its bands, the header goes on top of the stack, or starts a new one after a gap.
+    // This becomes the bottom of whichever of those stacks reaches down furthest.
     var stacked_down_to = header.bottom
     for band in first..end {
       edit stack = stacks[band]
@@ -82,7 +98,8 @@ fn headers_above(page: Page, headers: [Area], cell: Area, is_header: Bool) -> Li
 
     if page.branches[header.place].is_hidden { continue }
     nearest = nearest_bottoms.get_or_insert((header.left, header.right), header.bottom)
-    if nearest <= stacked_down_to { found.push(header.place) }
+    is_stacked_with_nearest = nearest <= stacked_down_to
+    if is_stacked_with_nearest { found.push(header.place) }
   }
 
   found.reverse()
