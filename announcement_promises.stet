@@ -5,7 +5,7 @@ internal spec fn are_made_from(announcements: [Announcement], drafts: [Draft]) -
   announcements.size == drafts.size and every at, draft in drafts {
     announcements[at].region == draft.region
       and announcements[at].urgency == draft.urgency
-      and announcements[at].phrases == draft.phrases.map(it => it.phrase)
+      and announcements[at].phrases == draft.said.phrases
   }
 }
 
@@ -26,7 +26,7 @@ spec fn are_true_and_in_order(drafts: [Draft], change: Change, end: Int) -> Bool
       and region < end
       and change.has_news(region)
       and (it.urgency is :urgent) == (change.after.marks[region].live == :urgent)
-      and tell(it.phrases, change, region)
+      and tell(it.said, change, region)
   })
     and every later in 0..drafts.size {
       every earlier in 0..later { is_ahead(drafts[earlier], drafts[later], page) }
@@ -38,43 +38,43 @@ spec fn is_ahead(one: Draft, other: Draft, page: Page) -> Bool {
   (page.place_of(one.region) else 0) < (page.place_of(other.region) else 0)
 }
 
-spec fn tell(phrases: [TracedPhrase], change: Change, region: Size) -> Bool {
+spec fn tell(said: TracedSpeech, change: Change, region: Size) -> Bool {
   opaque
 
   any items: List<Size> {
     change.are_given(items, region, change.after.marks.size)
-      and read_out(phrases, change.after.page, region, items)
+      and read_out(said, change.after.page, region, items)
   }
 }
 
 // Apart from headers, they're the region's name, its first 20 items and a count of the rest.
-spec fn read_out(phrases: [TracedPhrase], page: Page, region: Size, items: [Size]) -> Bool {
+spec fn read_out(said: TracedSpeech, page: Page, region: Size, items: [Size]) -> Bool {
   start = title(page, region) + descriptions(page, items, min(items.size, 20))
-  without_headers(phrases)
+  without_headers(said)
     == if items.size <= 20 {
       start
     } else {
-      start + saying(:notice, TracedText { text: "{items.size - 20} more" })
+      start + [(Phrase { kind: :notice, text: "{items.size - 20} more" }, false)]
     }
 }
 
-spec fn without_headers(phrases: [TracedPhrase]) -> [TracedPhrase] {
-  phrases.filter(it => it.phrase.kind is not :header)
+spec fn without_headers(said: TracedSpeech) -> [(Phrase, Bool)] {
+  said.traces().filter(it => it.0.kind is not :header)
 }
 
-spec fn title(page: Page, region: Size) -> [TracedPhrase] {
+spec fn title(page: Page, region: Size) -> [(Phrase, Bool)] {
   if region >= page.elements.size or not page.elements[region].role.is_container() { return [] }
   name = names.given_name(page, region)
-  if name.text.is_empty() { [] } else { saying(:name, name) }
+  if name.text.is_empty() {
+    []
+  } else {
+    [(Phrase { kind: :name, text: name.text }, name.is_from_field)]
+  }
 }
 
-spec fn saying(kind: PhraseKind, words: TracedText) -> [TracedPhrase] {
-  [TracedPhrase { phrase: Phrase { kind, text: words.text }, is_from_field: words.is_from_field }]
-}
-
-spec fn descriptions(page: Page, items: [Size], count: Int) -> [TracedPhrase] {
+spec fn descriptions(page: Page, items: [Size], count: Int) -> [(Phrase, Bool)] {
   decreases max(count, 0)
 
   if not 0 < count <= items.size or items[count - 1] >= page.elements.size { return [] }
-  descriptions(page, items, count - 1) + speech.trace_item(page, items[count - 1])
+  descriptions(page, items, count - 1) + speech.describe_item(page, items[count - 1]).traces()
 }

@@ -2,26 +2,26 @@
 part announcement_promises
 
 import ./element { Id }
-import ./names { TracedText }
+import ./names
 import ./news { Change }
 import ./page { Page }
 import ./response { Announcement, Urgency }
-import ./speech { Phrase, PhraseKind, TracedPhrase, say_traced }
+import ./speech { Phrase, TracedSpeech, say }
 import ./tables { Tables }
 
 // An announcement only counts any items past these.
 const max_items = 20
 
 // An announcement that still knows which of its phrases came from a field.
-internal data Draft { region: Id, urgency: Urgency, phrases: List<TracedPhrase> }
+internal data Draft { region: Id, urgency: Urgency, said: TracedSpeech }
 
 internal fn finish(take drafts: List<Draft>) -> List<Announcement> {
   claim are_made_from(result, old drafts)
 
   var announcements = List<Announcement>()
   for draft in take drafts {
-    Draft { region, urgency, phrases } = take draft
-    announcements.push(Announcement { region, urgency, phrases: speech.untraced(phrases) })
+    Draft { region, urgency, said } = take draft
+    announcements.push(Announcement { region, urgency, phrases: said.phrases })
   }
 
   announcements
@@ -49,12 +49,12 @@ internal fn announce(change: Change, tables: Tables) -> List<Draft> {
     }
 
     items = items_by_region.get(at) else continue
-    (region, phrases) = (page.elements[at].id, describe_news(page, tables, cells, at, items))
-    prove tell(phrases, change, at) by { unfold tell(phrases, change, at) }
+    (region, said) = (page.elements[at].id, describe_news(page, tables, cells, at, items))
+    prove tell(said, change, at) by { unfold tell(said, change, at) }
     if marks.live == :urgent {
-      urgent.push(Draft { region, urgency: :urgent, phrases })
+      urgent.push(Draft { region, urgency: :urgent, said })
     } else {
-      polite.push(Draft { region, urgency: :polite, phrases })
+      polite.push(Draft { region, urgency: :polite, said })
     }
   }
 
@@ -67,42 +67,38 @@ fn describe_news(
   cells: [Size?],
   region: Size,
   items: [Size],
-) -> List<TracedPhrase> {
+) -> TracedSpeech {
   proved require tables.fit(page) and cells.size == page.elements.size
   proved require region < page.elements.size and every item in items { page.has_item_at(item) }
 
   claim read_out(result, page, region, items)
 
-  var phrases = List<TracedPhrase>()
-  if page.elements[region].role.is_container() {
-    say_traced(edit phrases, :name, names.given_name(page, region))
-  }
+  var said = TracedSpeech {}
+  if page.elements[region].role.is_container() { said.quote(:name, names.given_name(page, region)) }
 
   var previous: Size? = none, known = Set<Size>()
   for done, item in items.first_items(max_items) {
-    invariant without_headers(phrases) == title(page, region) + descriptions(page, items, done)
+    invariant without_headers(said) == title(page, region) + descriptions(page, items, done)
 
     headers = headers_if_in_cell(page, tables, cells[item])
     for header in headers {
-      invariant without_headers(phrases) == title(page, region) + descriptions(page, items, done)
+      invariant without_headers(said) == title(page, region) + descriptions(page, items, done)
 
       was_in_it = previous is some(place) and header <= place < page.branches[header].end
-      if not known.has(header) and not was_in_it {
-        say_traced(edit phrases, :header, names.name(page, header))
-      }
+      if not known.has(header) and not was_in_it { said.quote(:header, names.name(page, header)) }
 
       known.add(header)
     }
 
-    phrases.append(speech.trace_item(page, item))
+    said.append(speech.describe_item(page, item))
     (previous, known) = (item, Set.of(headers))
   }
 
   if items.size > max_items {
-    say_traced(edit phrases, :notice, TracedText { text: "{items.size - max_items} more" })
+    say(edit said.phrases, :notice, "{items.size - max_items} more")
   }
 
-  phrases
+  said
 }
 
 fn headers_if_in_cell(page: Page, tables: Tables, cell: Size?) -> List<Size> {

@@ -34,7 +34,7 @@ fn Reader.follow_focus(edit self, id: Id) -> Response {
   if not is_on_item or not @page.is_editable(found.item) { return @jump(found, :not_exposed) }
 
   changes = @arrive(Cursor { item: found.item, is_editing: true })
-  @respond(changes + speech.describe_item(@page, found.item))
+  @respond(changes + speech.describe_item(@page, found.item).phrases)
 }
 
 fn Reader.stop_editing(edit self) {

@@ -26,7 +26,7 @@ internal fn History.add(edit self, drafts: [Draft]) {
 fn recallable(draft: Draft) -> List<Phrase>? {
   claim is_kept_of(result, draft)
 
-  phrases = speech.untraced(draft.phrases.filter(it => not it.is_from_field))
+  phrases = draft.said.without_fields()
   if phrases.is_empty() { none } else { phrases }
 }
 
@@ -45,6 +45,6 @@ internal spec fn History.follows(self, earlier: History, drafts: [Draft]) -> Boo
 }
 
 spec fn is_kept_of(entry: List<Phrase>?, draft: Draft) -> Bool {
-  others = draft.phrases.filter(it => not it.is_from_field).map(it => it.phrase)
+  others = draft.said.traces().filter(it => not it.1).map(it => it.0)
   if entry is some(phrases) { phrases == others and others.size > 0 } else { others.size == 0 }
 }

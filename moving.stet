@@ -19,7 +19,7 @@ fn Reader.move_to(edit self, item: Size) -> Response {
   proved require @page.has_item_at(item)
 
   changes = @arrive(Cursor { item })
-  @respond(changes + speech.describe_item(@page, item))
+  @respond(changes + speech.describe_item(@page, item).phrases)
 }
 
 fn Reader.next_word(edit self) -> Response {
@@ -84,7 +84,7 @@ fn Reader.jump(edit self, destination: Found?, otherwise: Obstacle) -> Response 
   // Someone who skims by headings or links wants all of each, and not just its first item.
   link = if element.role is :link { some(found.element) } else { none }
   changes = @arrive(Cursor { item: found.item, link })
-  answer = @respond(changes + speech.describe_element(@page, found.element))
+  answer = @respond(changes + speech.describe_element(@page, found.element).phrases)
   Response { ..answer, outline: element.id }
 }
 
@@ -98,7 +98,7 @@ fn Reader.move_by_cell(edit self, direction: Direction) -> Response {
   for item in items {
     invariant headers_among(phrases) == headers
 
-    phrases.append(speech.describe_item(@page, item))
+    phrases.append(speech.describe_item(@page, item).phrases)
   }
 
   Response { ..@respond(phrases), outline: @page.elements[spot.cell.place].id }

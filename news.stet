@@ -33,7 +33,7 @@ fn sound_of(marked: MarkedPage, at: Size) -> Sound? {
   if not marked.page.is_item(at) { return none }
   Sound {
     region: marked.marks[at].region.map(region => marked.page.elements[region].id),
-    phrases: speech.describe_item(marked.page, at),
+    phrases: speech.describe_item(marked.page, at).phrases,
   }
 }
 

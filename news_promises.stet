@@ -3,7 +3,7 @@ part of news
 
 spec fn sounds_like(marked: MarkedPage, item: Int, sound: Sound) -> Bool {
   marked.page.has_item_at(item)
-    and sound.phrases == speech.describe_item(marked.page, item)
+    and sound.phrases == speech.describe_item(marked.page, item).phrases
     and if marked.marks[item].region is some(region) {
       sound.region == marked.page.elements[region].id
     } else {

@@ -142,7 +142,8 @@ spec fn Reader.is_quiet_after(self, before: Reader) -> Bool {
   now = @cursor else return false
   now.is_editing
     or (@position()?.element == before.position()?.element
-      and speech.describe_item(@page, now.item) == speech.describe_item(before.page, was.item)
+      and speech.describe_item(@page, now.item).phrases
+        == speech.describe_item(before.page, was.item).phrases
       and (every frame in before.around.frames {
         not sounds_different(before.page, frame.place, @page, now.item)
       })

@@ -326,7 +326,7 @@ fn Reader.arrive(edit self, cursor: Cursor) -> List<Phrase> {
 fn Reader.repeat(edit self, take preface: List<Phrase>) -> Response {
   cursor = @cursor else return @refuse(:start_of_page)
   @cursor = Cursor { ..cursor, link: none }
-  @respond(preface + speech.describe_item(@page, cursor.item))
+  @respond(preface + speech.describe_item(@page, cursor.item).phrases)
 }
 
 fn Reader.recall(self, n: Int) -> Response {

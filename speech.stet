@@ -1,4 +1,8 @@
 // Puts items into words.
+//
+// Speech is always a list of phrases, which `say` adds to. What may be announced may also be
+// recalled, so there the list is kept in a TracedSpeech, and the page's own words go through
+// `quote`.
 import ./element { Checked, Element, Id, Role }
 import ./names { TracedText }
 import ./page { Page }
@@ -19,8 +23,8 @@ pub type PhraseKind =
 
 pub data Phrase { kind: PhraseKind, text: Text }
 
-// This is kept apart from the phrase, since where words came from doesn't change how they sound.
-internal data TracedPhrase { phrase: Phrase, is_from_field: Bool }
+// Returns true for the page's own words, and false for what's said about them.
+internal fn Phrase.is_content(self) -> Bool { @kind is :name | :value | :word }
 
 internal spec fn headers_among(phrases: [Phrase]) -> [Phrase] {
   phrases.filter(phrase => phrase.kind is :header)
@@ -38,93 +42,92 @@ internal fn say(edit phrases: List<Phrase>, kind: PhraseKind, take text: Text) {
   if not text.is_empty() { phrases.push(Phrase { kind, text }) }
 }
 
-// The same, for a phrase that may be kept for recall.
-internal fn say_traced(edit phrases: List<TracedPhrase>, kind: PhraseKind, take words: TracedText) {
-  TracedText { text, is_from_field } = take words
-  if not text.is_empty() {
-    phrases.push(TracedPhrase { phrase: Phrase { kind, text }, is_from_field })
+// Some phrases, and the positions of those that took words from a field. To tell whether two things
+// sound the same, compare just their phrases.
+internal data TracedSpeech { phrases: List<Phrase> = [], from_fields: List<Size> = [] }
+
+internal spec fn TracedSpeech.is_valid(self) -> Bool {
+  every at in @from_fields { at < @phrases.size }
+}
+
+// Each phrase, and whether it's from a field.
+internal spec fn TracedSpeech.traces(self) -> [(Phrase, Bool)] {
+  range_list(0, @phrases.size).map(at => (@phrases[at], @from_fields.any(it => it == at)))
+}
+
+// Says a name, a value or a description, and notes whether it's from a field.
+internal fn TracedSpeech.quote(edit self, kind: PhraseKind, take traced: TracedText) {
+  TracedText { text, is_from_field } = take traced
+  if is_from_field and not text.is_empty() { @from_fields.push(@phrases.size) }
+  say(edit @phrases, kind, text)
+}
+
+internal fn TracedSpeech.append(edit self, take other: TracedSpeech) {
+  for at in other.from_fields { @from_fields.push(@phrases.size + at) }
+  @phrases.append(other.phrases)
+}
+
+internal fn TracedSpeech.without_fields(self) -> List<Phrase> {
+  claim result == @traces().filter(it => not it.1).map(it => it.0)
+
+  left_out = Set.of(@from_fields)
+  var kept = List<Phrase>()
+  for at, phrase in @phrases {
+    if not left_out.has(at) { kept.push(phrase) }
+  }
+
+  kept
+}
+
+spec fn TracedSpeech.traces_every_value(self) -> Bool {
+  every at, phrase in @phrases {
+    phrase.kind is not :value or @from_fields.has(at) or phrase.text == "blank"
   }
 }
 
-internal fn untraced(take traced: List<TracedPhrase>) -> List<Phrase> {
-  claim result == (old traced).map(it => it.phrase)
-
-  var phrases = List<Phrase>()
-  for it in take traced { phrases.push(it.phrase) }
-  phrases
-}
-
-spec fn have_no_header(traced: [TracedPhrase]) -> Bool {
-  every it in traced { it.phrase.kind is not :header }
-}
-
-spec fn trace_every_value(traced: [TracedPhrase]) -> Bool {
-  every it in traced {
-    it.phrase.kind is not :value or it.is_from_field or it.phrase.text == "blank"
-  }
-}
-
-// Returns true for the page's own words, and false for what's said about them.
-internal fn Phrase.is_content(self) -> Bool { @kind is :name | :value | :word }
-
-internal fn describe_item(page: Page, at: Size) -> List<Phrase> {
+// Describes an item as the cursor reads it, with any link or heading that it's one item of.
+internal fn describe_item(page: Page, at: Size) -> TracedSpeech {
   require at < page.elements.size
 
-  claim headers_among(result).size == 0
+  claim result.is_valid() and headers_among(result.phrases).size == 0
+  claim if page.elements[at].role.kind is :field { result.traces_every_value() }
 
-  untraced(trace_item(page, at))
-}
-
-internal fn trace_item(page: Page, at: Size) -> List<TracedPhrase> {
-  require at < page.elements.size
-
-  claim have_no_header(result)
-  claim if page.elements[at].role.kind is :field { trace_every_value(result) }
-
-  var phrases = List<TracedPhrase>()
+  var said = TracedSpeech {}
   if page.readings[at] is :whole {
-    phrases = trace_element(page, at)
+    said = describe_element(page, at)
   } else {
-    say_traced(edit phrases, :name, names.own_text(page, at))
+    said.quote(:name, names.own_text(page, at))
   }
 
   for span in spans_around(page, at) {
-    say_traced(edit phrases, :name, names.given_name(page, span))
-    say_traced(edit phrases, :role, TracedText { text: role_text(page.elements[span]) })
-    say_states(edit phrases, page, span)
+    said.quote(:name, names.given_name(page, span))
+    say(edit said.phrases, :role, role_text(page.elements[span]))
+    say_states(edit said.phrases, page, span)
   }
 
-  phrases
+  said
 }
 
 // Describes an element as one thing, whatever is inside it.
-internal fn describe_element(page: Page, at: Size) -> List<Phrase> {
+internal fn describe_element(page: Page, at: Size) -> TracedSpeech {
   require at < page.elements.size
 
-  claim headers_among(result).size == 0
-
-  untraced(trace_element(page, at))
-}
-
-fn trace_element(page: Page, at: Size) -> List<TracedPhrase> {
-  require at < page.elements.size
-
-  claim have_no_header(result)
-  claim if page.elements[at].role.kind is :field { trace_every_value(result) }
+  claim result.is_valid() and headers_among(result.phrases).size == 0
+  claim if page.elements[at].role.kind is :field { result.traces_every_value() }
 
   element = page.elements[at]
   name = names.name(page, at)
-  var phrases = List<TracedPhrase>()
-  if name.text.is_empty() and element.role.kind is :cell {
-    say_traced(edit phrases, :value, TracedText { text: "blank" })
-  }
+  var said = TracedSpeech {}
+  if name.text.is_empty() and element.role.kind is :cell { say(edit said.phrases, :value, "blank") }
+  said.quote(:name, name)
+  say(edit said.phrases, :role, role_text(element))
 
-  say_traced(edit phrases, :name, name)
-  say_traced(edit phrases, :role, TracedText { text: role_text(element) })
-  say_traced(edit phrases, :value, spoken_value(page, at))
-  say_states(edit phrases, page, at)
-  say_traced(edit phrases, :description, names.description(page, at))
-  phrases
+  value = names.value(page, at)
+  if value.text.is_empty() and element.role is :text_box { say(edit said.phrases, :value, "blank") }
+  said.quote(:value, value)
+  say_states(edit said.phrases, page, at)
+  said.quote(:description, names.description(page, at))
+  said
 }
 
 // Describes a container, a row, a list item or a cell that's around the cursor. A cell that's one
@@ -136,11 +139,11 @@ internal fn describe_details(page: Page, at: Size) -> List<Phrase> {
 
   role = page.elements[at].role
   if not role.frames_items() or page.readings[at] is :whole { return [] }
-  var phrases = List<TracedPhrase>()
-  if role.kind is :cell { say_traced(edit phrases, :name, names.given_name(page, at)) }
+  var phrases = List<Phrase>()
+  if role.kind is :cell { say(edit phrases, :name, names.given_name(page, at).text) }
   say_states(edit phrases, page, at)
-  say_traced(edit phrases, :description, names.description(page, at))
-  untraced(phrases)
+  say(edit phrases, :description, names.description(page, at).text)
+  phrases
 }
 
 // Says what kind of item a word belongs to, if it's more than text.
@@ -168,38 +171,28 @@ fn role_text(element: Element) -> Text {
   element.role.spoken
 }
 
-fn spoken_value(page: Page, at: Size) -> TracedText {
+fn say_states(edit phrases: List<Phrase>, page: Page, at: Size) {
   require at < page.elements.size
 
-  value = names.value(page, at)
-  is_blank = value.text.is_empty() and page.elements[at].role is :text_box
-  if is_blank { TracedText { text: "blank" } } else { value }
-}
-
-fn say_states(edit phrases: List<TracedPhrase>, page: Page, at: Size) {
-  require at < page.elements.size
-
-  claim if have_no_header(old phrases) { have_no_header(phrases) }
-  claim if trace_every_value(old phrases) { trace_every_value(phrases) }
+  claim headers_among(phrases) == headers_among(old phrases)
+  claim phrases.size >= (old phrases).size and every index, phrase in phrases {
+    if index < (old phrases).size { phrase == (old phrases)[index] } else { phrase.kind is :state }
+  }
 
   element = page.elements[at]
-  say_state(edit phrases, checked_text(element.role, element.checked))
+  say(edit phrases, :state, checked_text(element.role, element.checked))
   if element.is_expanded is some(is_expanded) {
-    say_state(edit phrases, if is_expanded { "expanded" } else { "collapsed" })
+    say(edit phrases, :state, if is_expanded { "expanded" } else { "collapsed" })
   }
 
-  if element.is_selected { say_state(edit phrases, "selected") }
-  if element.is_visited { say_state(edit phrases, "visited") }
-  if element.is_required { say_state(edit phrases, "required") }
-  if element.is_invalid { say_state(edit phrases, "invalid") }
-  if element.is_read_only { say_state(edit phrases, "read only") }
+  if element.is_selected { say(edit phrases, :state, "selected") }
+  if element.is_visited { say(edit phrases, :state, "visited") }
+  if element.is_required { say(edit phrases, :state, "required") }
+  if element.is_invalid { say(edit phrases, :state, "invalid") }
+  if element.is_read_only { say(edit phrases, :state, "read only") }
   if page.branches[at].is_disabled and element.role.is_operable() {
-    say_state(edit phrases, "unavailable")
+    say(edit phrases, :state, "unavailable")
   }
-}
-
-fn say_state(edit phrases: List<TracedPhrase>, text: Str) {
-  say_traced(edit phrases, :state, TracedText { text })
 }
 
 table checked_text(role: Role, checked: Checked?) -> Str {

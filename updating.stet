@@ -59,8 +59,9 @@ pub fn Reader.update(edit self, take elements: List<Element>) -> Response fails 
       @link_heard() == @still_in_link(old self)
         and (@link_heard() is none) == ((old self).link_heard() is none)
     } else {
-      @link_heard() is none
-        and every phrase in speech.describe_item(@page, cursor.item) { result.phrases.has(phrase) }
+      @link_heard() is none and every phrase in speech.describe_item(@page, cursor.item).phrases {
+        result.phrases.has(phrase)
+      }
     }
   }
 
@@ -141,11 +142,11 @@ fn Reader.take_over(edit self, before: Reader) -> Response {
 
   // If a link that was read as one has gone, the user has to hear what they'd now be clicking.
   link = kept_link(before.page, cursor, @page, item)
-  description = speech.describe_item(@page, item)
+  description = speech.describe_item(@page, item).phrases
   retold = if is_editing { Map<Id, Retelling>() } else { changed_around(before, @page, item) }
   is_unchanged = is_same
     and retold.is_empty()
-    and description == speech.describe_item(before.page, cursor.item)
+    and description == speech.describe_item(before.page, cursor.item).phrases
     and (cursor.link is none or link is not none)
 
   // While the user types, the field changes with every key, and repeating it would drown them out.

@@ -75,6 +75,18 @@ test "a change to the current item is spoken, unless the user is typing it" {
   expect typed.phrases.is_empty() and typed.keys_go_to == 2
 }
 
+test "an item that sounds the same is silent, though its words now come from a field" {
+  var page: List<Element> = [
+    Element { id: 1, role: :button, text: "York", live: :polite },
+    Element { id: 2, role: :text_box, text: "York" },
+  ]
+
+  var reader = Reader.new(page)
+  _ = reader.run(:go_to(each(1, 2)))
+  page[0].labelled_by = [2]
+  expect reader.update(page).speech() == ""
+}
+
 test "the keys are taken from a field that can't be edited, and aren't given to another" {
   field = Element { id: 1, role: :text_box }
   other = Element { id: 2, role: :text_box }
