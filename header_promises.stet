@@ -12,6 +12,12 @@ spec fn include(headers: [Header], id: Id) -> Bool {
   any header in headers { header.id == id }
 }
 
+spec fn are_cells_among(cells: Set<Id>, frames: [Frame]) -> Bool {
+  every id: Id {
+    cells.has(id) == any frame in frames { frame.id == id and frame.cell is not none }
+  }
+}
+
 // The user is stepping off this header, and has heard every word of its name there.
 spec fn Surroundings.has_read(self, header: Id, name: Text) -> Bool {
   (any frame in @frames { frame.id == header and frame.cell is not none })
@@ -51,6 +57,13 @@ internal spec fn Surroundings.learn(
       page.place_of(id) is some(at) and name == names.name(page, at).text
     }
   }
+}
+
+// Of the headers that it has settled, the phrases have just those that changed.
+spec fn HeaderTracker.tracks(self, phrases: [Phrase], page: Page) -> Bool {
+  are_cells_among(@cells_before, @known.frames)
+    and headers_among(phrases) == @known.changed(page, @settled, @is_quiet)
+    and @known.learn(@heard, page, @settled, @is_quiet)
 }
 
 // Nothing counts as read unless it has been spoken since the cursor came into its cell.

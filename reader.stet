@@ -13,7 +13,7 @@ import ./passwords
 import ./recovery
 import ./response { Announcement, Obstacle, Position, Response }
 import ./speech { Phrase, headers_among, say }
-import ./surroundings { Retelling, Surroundings, headers_in_frames, surround }
+import ./surroundings { Mention, Surroundings, headers_in_frames, surround }
 import ./tables { TableSpot, Tables }
 import ./targets { Found, Target, none_starts_in, starts_at }
 import ./words

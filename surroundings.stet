@@ -19,8 +19,8 @@ fn Frame.is_announced(self) -> Bool { @role.is_container() or @cell is not none 
 internal data CellFrame { table: Id, row: Int, column: Int, headers: List<Header> }
 internal data Header { place: Size, id: Id }
 
-// What's said again of an element that the cursor was already inside.
-internal type Retelling = details | name_and_details
+// How much is said of an element that's around the cursor. Only a container gives its name.
+internal type Mention = details | name_and_details
 
 // What the user has been told about where they are.
 internal type Surroundings {
@@ -46,7 +46,7 @@ internal fn Surroundings.move_to(
   tables: Tables,
   item: Size,
   is_quiet: Bool = false,
-  retold: Map<Id, Retelling> = Map(),
+  retold: Map<Id, Mention> = Map(),
 ) -> List<Phrase> {
   proved require tables.fit(page) and page.has_item_at(item)
 
@@ -76,6 +76,9 @@ internal fn Surroundings.describe_all(edit self, page: Page, tables: Tables) -> 
   phrases
 }
 
+// Says that the cursor has left every container, as it does when the page is emptied.
+internal fn Surroundings.describe_leaving_all(self) -> List<Phrase> { describe_leaving(@frames) }
+
 // Returns true if some phrases announce a header that the user used to know by other words.
 internal fn Surroundings.was_told_of_rewording(self, before: Surroundings, said: [Phrase]) -> Bool {
   @heard.any((id, name) => {
@@ -101,12 +104,12 @@ internal spec fn are_on(frames: [Frame], page: Page) -> Bool {
   every frame in frames {
     page.is_reachable(frame.place)
       and frame.role == page.elements[frame.place].role
-      and if frame.cell is some(cell) { has_headers_on(cell, page) }
+      and if frame.cell is some(cell) { are_headers_on(cell.headers, page) }
   }
 }
 
-spec fn has_headers_on(cell: CellFrame, page: Page) -> Bool {
-  every header in cell.headers {
+spec fn are_headers_on(headers: [Header], page: Page) -> Bool {
+  every header in headers {
     header.place < page.elements.size and header.id == page.elements[header.place].id
   }
 }
@@ -147,7 +150,7 @@ fn frames_around(page: Page, tables: Tables, item: Size) -> List<Frame> {
 fn cell_frame(page: Page, tables: Tables, place: Size) -> CellFrame? {
   proved require tables.fit(page)
 
-  claim if result is some(cell) { has_headers_on(cell, page) }
+  claim if result is some(cell) { are_headers_on(cell.headers, page) }
 
   found = try tables.spot_of(place)
   table = page.elements[found.table].id
@@ -159,13 +162,13 @@ fn innermost_cell(frames: [Frame]) -> Id? { frames.last_where(frame => frame.cel
 
 // Returns what to say, and the name that the user will then know each header by. `after` belongs to
 // `page`, while `known` may belong to an earlier one.
-internal fn describe_change(
+fn describe_change(
   page: Page,
   tables: Tables,
   known: Surroundings,
   after: [Frame],
   is_quiet: Bool = false,
-  retold: Map<Id, Retelling> = Map(),
+  retold: Map<Id, Mention> = Map(),
 ) -> (List<Phrase>, Map<Id, Text>) {
   proved require tables.fit(page) and are_on(after, page)
 
@@ -174,63 +177,91 @@ internal fn describe_change(
 
   before = known.frames
   (first_left, first_entered) = find_parting(before, after)
+  var phrases = describe_leaving(before[first_left..])
+
+  // If the cursor is still in a table, only the outermost cell that it left can belong to that one.
+  left_cell = before[first_left..].first_where(frame => frame.cell is not none)?.cell
+  ids_before = Set.of(before.map(frame => frame.id))
+  var tracker = HeaderTracker { known, cells_before: cells_among(before), is_quiet }
+  for depth, frame in after {
+    invariant identical(tracker.known, known) and tracker.is_quiet == is_quiet
+    invariant tracker.settled == headers_in_frames(after[..depth]) and tracker.tracks(phrases, page)
+
+    is_entered = depth >= first_entered
+    if frame.cell is some(cell) {
+      if is_entered { say_coordinates(edit phrases, left_cell, cell) }
+      tracker.say_changed(edit phrases, page, cell.headers)
+    }
+
+    is_new = not ids_before.has(frame.id)
+    mention = frame.mention(is_entered, is_new, retold) else continue
+    if mention is :name_and_details {
+      say(edit phrases, :entered, container_text(page, tables, frame))
+    }
+
+    phrases.append(speech.describe_details(page, frame.place))
+  }
+
+  (phrases, tracker.heard)
+}
+
+// Names the containers among some frames, innermost first.
+fn describe_leaving(frames: [Frame]) -> List<Phrase> {
+  claim headers_among(result).size == 0
+
   var phrases = List<Phrase>()
-  for frame in reverse before[first_left..] {
+  for frame in reverse frames {
     invariant headers_among(phrases).size == 0
 
     if frame.role.is_container() { say(edit phrases, :left, "out of {frame.role.spoken}") }
   }
 
-  // If the cursor is still in a table, only the outermost cell that it left can belong to that one.
-  left_cell = before[first_left..].first_where(frame => frame.cell is not none)?.cell
-  cells_before = cells_among(before)
-  ids_before = Set.of(before.map(frame => frame.id))
-  var heard = Map<Id, Text>()
-  for depth, frame in after {
-    invariant headers_among(phrases)
-      == known.changed(page, headers_in_frames(after[..depth]), is_quiet)
-    invariant known.learn(heard, page, headers_in_frames(after[..depth]), is_quiet)
+  phrases
+}
 
-    is_entered = depth >= first_entered
-    var is_due = retold.has(frame.id) or not ids_before.has(frame.id)
-    if frame.cell is some(cell) {
-      if is_entered { say_coordinates(edit phrases, left_cell, cell) }
-      spec outer = headers_in_frames(after[..depth])
-      for at, header in cell.headers {
-        invariant headers_among(phrases)
-          == known.changed(page, outer + cell.headers[..at], is_quiet)
-        invariant known.learn(heard, page, outer + cell.headers[..at], is_quiet)
+// Returns none if there's nothing to say of the frame. It's entered if it's past the point where
+// the old frames and the new ones part, and new if the cursor wasn't in it before.
+fn Frame.mention(self, is_entered: Bool, is_new: Bool, retold: Map<Id, Mention>) -> Mention? {
+  if is_entered and @role.is_container() { return :name_and_details }
+  if retold.get(@id) is some(mention) { return mention }
+  if is_new { :details } else { none }
+}
 
-        prove outer + cell.headers[..at + 1] == outer + cell.headers[..at] + [header]
-        if heard.has(header.id) { continue }
-        known_as = known.heard.get(header.id)
-        name = if is_quiet and known_as is some(earlier) {
-          earlier
-        } else {
-          names.name(page, header.place).text
-        }
+// Works out, a cell at a time, which headers the user has to hear, and what they'll then know.
+type HeaderTracker {
+  known: read Surroundings,
+  cells_before: Set<Id>,
+  is_quiet: Bool,
+  heard: Map<Id, Text> = Map(),
+  settled: ProofOnly<List<Header>> = proof_only([]),
+}
 
-        heard[header.id] = name
-        if known_as == name { continue }
-        was_just_read = cells_before.has(header.id) and words.are_all_in(name, known.read_in_cell)
-        if not was_just_read { say(edit phrases, :header, name) }
-      }
-    } else if frame.role.is_container()
-        and (is_entered or retold.get(frame.id) == :name_and_details) {
-      say(edit phrases, :entered, container_text(page, tables, frame))
-      is_due = true
+fn HeaderTracker.say_changed(edit self, edit phrases: List<Phrase>, page: Page, headers: [Header]) {
+  proved require are_headers_on(headers, page) and @tracks(phrases, page)
+
+  claim @settled == old @settled + headers and @tracks(phrases, page)
+
+  for at, header in headers {
+    invariant @settled == old @settled + headers[..at] and @tracks(phrases, page)
+
+    @settled = proof_only(@settled + [header])
+    if @heard.has(header.id) { continue }
+    known_as = @known.heard.get(header.id)
+    name = if @is_quiet and known_as is some(earlier) {
+      earlier
+    } else {
+      names.name(page, header.place).text
     }
 
-    if is_due { phrases.append(speech.describe_details(page, frame.place)) }
+    @heard[header.id] = name
+    if known_as == name { continue }
+    was_just_read = @cells_before.has(header.id) and words.are_all_in(name, @known.read_in_cell)
+    if not was_just_read { say(edit phrases, :header, name) }
   }
-
-  (phrases, heard)
 }
 
 fn cells_among(frames: [Frame]) -> Set<Id> {
-  claim every id: Id {
-    result.has(id) == any frame in frames { frame.id == id and frame.cell is not none }
-  }
+  claim are_cells_among(result, frames)
 
   var cells = Set<Id>()
   for frame in frames {

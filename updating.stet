@@ -131,7 +131,7 @@ fn Reader.change_to(self, page: Page, cursor: Size?) -> Change {
 fn Reader.take_over(edit self, before: Reader) -> Response {
   cursor = before.cursor else return @respond([])
   item = recovery.relocate(before.page, cursor.item, @page) else {
-    var phrases = surroundings.describe_change(@page, @tables, before.around, []).0
+    var phrases = before.around.describe_leaving_all()
     say(edit phrases, :notice, Obstacle.empty_page.spoken)
     return @respond(phrases)
   }
@@ -143,7 +143,7 @@ fn Reader.take_over(edit self, before: Reader) -> Response {
   // If a link that was read as one has gone, the user has to hear what they'd now be clicking.
   link = kept_link(before.page, cursor, @page, item)
   description = speech.describe_item(@page, item).phrases
-  retold = if is_editing { Map<Id, Retelling>() } else { changed_around(before, @page, item) }
+  retold = if is_editing { Map<Id, Mention>() } else { changed_around(before, @page, item) }
   is_unchanged = is_same
     and retold.is_empty()
     and description == speech.describe_item(before.page, cursor.item).phrases
@@ -168,12 +168,12 @@ fn Reader.take_over(edit self, before: Reader) -> Response {
 }
 
 // Returns the elements that are still around the cursor, and whose name or details have changed.
-fn changed_around(before: Reader, after: Page, item: Size) -> Map<Id, Retelling> {
+fn changed_around(before: Reader, after: Page, item: Size) -> Map<Id, Mention> {
   claim result.is_empty() == every frame in before.around.frames {
     not sounds_different(before.page, frame.place, after, item)
   }
 
-  var changed = Map<Id, Retelling>()
+  var changed = Map<Id, Mention>()
   for frame in before.around.frames {
     place = recovery.surviving(before.page, frame.place, after) else continue
     if not place <= item < after.branches[place].end { continue }
