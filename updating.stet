@@ -128,43 +128,76 @@ fn Reader.change_to(self, page: Page, cursor: Size?) -> Change {
   Change { before: MarkedPage.new(@page), held: @held, after: MarkedPage.new(page), cursor }
 }
 
+// Gives a newly loaded reader the cursor of an earlier one.
 fn Reader.take_over(edit self, before: Reader) -> Response {
-  cursor = before.cursor else return @respond([])
-  item = recovery.relocate(before.page, cursor.item, @page) else {
+  was = before.cursor else return @respond([])
+  item = recovery.relocate(before.page, was.item, @page) else {
     var phrases = before.around.describe_leaving_all()
     say(edit phrases, :notice, Obstacle.empty_page.spoken)
     return @respond(phrases)
   }
 
-  is_same = @page.elements[item].id == before.page.elements[cursor.item].id
-  is_editing = is_same and cursor.is_editing and @page.is_editable(item)
-  word = if is_same { kept_word(before.page, cursor, @page, item) } else { none }
+  kept = @kept_cursor(before, was, item)
+  retelling = @retelling(before, was, kept)
+  has_clicked = before.has_clicked and before.is_on(@page.elements[item].id)
+  @around = before.around
+  phrases = match take retelling {
+    some(told) => {
+      @cursor = Cursor { ..kept, link: none }
+      @around.move_to(@page, @tables, item, retold: told.around) + told.item
+    }
+    none => {
+      @cursor = kept
 
-  // If a link that was read as one has gone, the user has to hear what they'd now be clicking.
-  link = kept_link(before.page, cursor, @page, item)
-  description = speech.describe_item(@page, item).phrases
-  retold = if is_editing { Map<Id, Mention>() } else { changed_around(before, @page, item) }
-  is_unchanged = is_same
-    and retold.is_empty()
-    and description == speech.describe_item(before.page, cursor.item).phrases
-    and (cursor.link is none or link is not none)
+      // A click may have made the row another's, which the user has to hear before they click
+      // again.
+      @around.move_to(@page, @tables, item, is_quiet: not has_clicked)
+    }
+  }
 
-  // While the user types, the field changes with every key, and repeating it would drown them out.
-  is_quiet = is_editing or is_unchanged
-  @cursor = Cursor {
+  @has_clicked = has_clicked and not @around.was_told_of_rewording(before.around, phrases)
+  @respond(phrases)
+}
+
+fn Reader.is_on(self, id: Id) -> Bool { @position()?.element == id }
+
+// Returns a cursor on the item, with all that still holds of the earlier one.
+fn Reader.kept_cursor(self, before: Reader, was: Cursor, item: Size) -> Cursor {
+  proved require before.cursor == was and @page.has_item_at(item)
+
+  var kept = Cursor {
     item,
-    word,
-    is_editing,
-    link: if is_quiet { link } else { none },
+    link: kept_link(before.page, was, @page, item),
     spot: @kept_spot(before, item),
   }
 
-  // A click may have made the row another's, and the user has to hear that before they click again.
-  has_clicked = is_same and before.has_clicked
-  @around = before.around
-  changes = @around.move_to(@page, @tables, item, is_quiet and not has_clicked, retold)
-  @has_clicked = has_clicked and not @around.was_told_of_rewording(before.around, changes)
-  @respond(if is_quiet { changes } else { changes + description })
+  if before.is_on(@page.elements[item].id) {
+    kept.word = kept_word(before.page, was, @page, item)
+    kept.is_editing = was.is_editing and @page.is_editable(item)
+  }
+
+  kept
+}
+
+// What an update says again: the elements around the cursor that have changed, and then its item.
+data Retelling { around: Map<Id, Mention>, item: List<Phrase> }
+
+// Returns none if the update shouldn't speak the cursor's item.
+fn Reader.retelling(self, before: Reader, was: Cursor, now: Cursor) -> Retelling? {
+  proved require before.cursor == was and @page.has_item_at(now.item)
+
+  // While the user types, the field changes with every key, and repeating it would drown them out.
+  if now.is_editing { return none }
+
+  around = changed_around(before, @page, now.item)
+  item = speech.describe_item(@page, now.item).phrases
+
+  // If a link that was read as one has gone, the user has to hear what they'd now be clicking.
+  is_unchanged = before.is_on(@page.elements[now.item].id)
+    and around.is_empty()
+    and item == speech.describe_item(before.page, was.item).phrases
+    and (was.link is none or now.link is not none)
+  if is_unchanged { none } else { Retelling { around, item } }
 }
 
 // Returns the elements that are still around the cursor, and whose name or details have changed.
