@@ -49,13 +49,15 @@ spec fn tell(said: TracedSpeech, change: Change, region: Size) -> Bool {
 
 // Apart from headers, they're the region's name, its first 20 items and a count of the rest.
 spec fn read_out(said: TracedSpeech, page: Page, region: Size, items: [Size]) -> Bool {
-  start = title(page, region) + descriptions(page, items, min(items.size, 20))
+  opaque
+
   without_headers(said)
-    == if items.size <= 20 {
-      start
-    } else {
-      start + [(Phrase { kind: :notice, text: "{items.size - 20} more" }, false)]
-    }
+    == title(page, region) + descriptions(page, items, min(items.size, 20)) + count_of_rest(items)
+}
+
+spec fn count_of_rest(items: [Size]) -> [(Phrase, Bool)] {
+  if items.size <= 20 { return [] }
+  [(Phrase { kind: :notice, text: "{items.size - 20} more" }, false)]
 }
 
 spec fn without_headers(said: TracedSpeech) -> [(Phrase, Bool)] {
@@ -64,12 +66,7 @@ spec fn without_headers(said: TracedSpeech) -> [(Phrase, Bool)] {
 
 spec fn title(page: Page, region: Size) -> [(Phrase, Bool)] {
   if region >= page.elements.size or not page.elements[region].role.is_container() { return [] }
-  name = names.given_name(page, region)
-  if name.text.is_empty() {
-    []
-  } else {
-    [(Phrase { kind: :name, text: name.text }, name.is_from_field)]
-  }
+  saying(:name, names.given_name(page, region))
 }
 
 spec fn descriptions(page: Page, items: [Size], count: Int) -> [(Phrase, Bool)] {

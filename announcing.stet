@@ -6,7 +6,7 @@ import ./names
 import ./news { Change }
 import ./page { Page }
 import ./response { Announcement, Urgency }
-import ./speech { Phrase, TracedSpeech, say }
+import ./speech { Phrase, TracedSpeech, say, saying }
 import ./tables { Tables }
 
 // An announcement only counts any items past these.
@@ -50,7 +50,13 @@ internal fn announce(change: Change, tables: Tables) -> List<Draft> {
 
     items = items_by_region.get(at) else continue
     (region, said) = (page.elements[at].id, describe_news(page, tables, cells, at, items))
-    prove tell(said, change, at) by { unfold tell(said, change, at) }
+
+    prove tell(said, change, at) by {
+      prove change.are_given(items, at, change.after.marks.size)
+      prove read_out(said, change.after.page, at, items)
+      unfold tell(said, change, at)
+    }
+
     if marks.live == :urgent {
       urgent.push(Draft { region, urgency: :urgent, said })
     } else {
@@ -71,17 +77,19 @@ fn describe_news(
   proved require tables.fit(page) and cells.size == page.elements.size
   proved require region < page.elements.size and every item in items { page.has_item_at(item) }
 
-  claim read_out(result, page, region, items)
+  claim read_out(result, page, region, items) by { unfold read_out(result, page, region, items) }
 
   var said = TracedSpeech {}
   if page.elements[region].role.is_container() { said.quote(:name, names.given_name(page, region)) }
 
   var previous: Size? = none, known = Set<Size>()
   for done, item in items.first_items(max_items) {
+    invariant said.is_valid()
     invariant without_headers(said) == title(page, region) + descriptions(page, items, done)
 
     headers = headers_if_in_cell(page, tables, cells[item])
     for header in headers {
+      invariant said.is_valid()
       invariant without_headers(said) == title(page, region) + descriptions(page, items, done)
 
       was_in_it = previous is some(place) and header <= place < page.branches[header].end
@@ -95,7 +103,9 @@ fn describe_news(
   }
 
   if items.size > max_items {
+    spec given = said.traces()
     say(edit said.phrases, :notice, "{items.size - max_items} more")
+    prove said.traces() == given + count_of_rest(items)
   }
 
   said

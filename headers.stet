@@ -48,8 +48,7 @@ internal fn Headers.of(self, page: Page, cell: Cell) -> List<Size> {
     + headers_above(page, @of_columns, cell.area, element.role is :column_header)
 }
 
-// The rows of a run of headers in one column, with nothing between them. `bottom` is just past
-// them.
+// The rows of a run of headers in one column, with nothing between them.
 data Stack { top: Line, bottom: Line }
 
 // Headers that are stacked with nothing between them all apply. But once the search has passed a

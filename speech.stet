@@ -3,6 +3,8 @@
 // Speech is always a list of phrases, which `say` adds to. What may be announced may also be
 // recalled, so there the list is kept in a TracedSpeech, and the page's own words go through
 // `quote`.
+part speech_promises
+
 import ./element { Checked, Element, Id, Role }
 import ./names { TracedText }
 import ./page { Page }
@@ -26,10 +28,6 @@ pub data Phrase { kind: PhraseKind, text: Text }
 // Returns true for the page's own words, and false for what's said about them.
 internal fn Phrase.is_content(self) -> Bool { @kind is :name | :value | :word }
 
-internal spec fn headers_among(phrases: [Phrase]) -> [Phrase] {
-  phrases.filter(phrase => phrase.kind is :header)
-}
-
 // Adds a phrase, unless there's nothing to say.
 internal fn say(edit phrases: List<Phrase>, kind: PhraseKind, take text: Text) {
   claim headers_among(phrases)
@@ -46,23 +44,22 @@ internal fn say(edit phrases: List<Phrase>, kind: PhraseKind, take text: Text) {
 // sound the same, compare just their phrases.
 internal data TracedSpeech { phrases: List<Phrase> = [], from_fields: List<Size> = [] }
 
-internal spec fn TracedSpeech.is_valid(self) -> Bool {
-  every at in @from_fields { at < @phrases.size }
-}
-
-// Each phrase, and whether it's from a field.
-internal spec fn TracedSpeech.traces(self) -> [(Phrase, Bool)] {
-  range_list(0, @phrases.size).map(at => (@phrases[at], @from_fields.any(it => it == at)))
-}
-
 // Says a name, a value or a description, and notes whether it's from a field.
 internal fn TracedSpeech.quote(edit self, kind: PhraseKind, take traced: TracedText) {
+  proved require @is_valid()
+
+  claim @is_valid() and @traces() == (old self).traces() + saying(kind, old traced)
+
   TracedText { text, is_from_field } = take traced
   if is_from_field and not text.is_empty() { @from_fields.push(@phrases.size) }
   say(edit @phrases, kind, text)
 }
 
 internal fn TracedSpeech.append(edit self, take other: TracedSpeech) {
+  proved require @is_valid() and other.is_valid()
+
+  claim @is_valid() and @traces() == (old self).traces() + (old other).traces()
+
   for at in other.from_fields { @from_fields.push(@phrases.size + at) }
   @phrases.append(other.phrases)
 }
@@ -77,12 +74,6 @@ internal fn TracedSpeech.without_fields(self) -> List<Phrase> {
   }
 
   kept
-}
-
-spec fn TracedSpeech.traces_every_value(self) -> Bool {
-  every at, phrase in @phrases {
-    phrase.kind is not :value or @from_fields.has(at) or phrase.text == "blank"
-  }
 }
 
 // Describes an item as the cursor reads it, with any link or heading that it's one item of.
