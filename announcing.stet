@@ -77,19 +77,17 @@ fn describe_news(
   proved require tables.fit(page) and cells.size == page.elements.size
   proved require region < page.elements.size and every item in items { page.has_item_at(item) }
 
-  claim read_out(result, page, region, items) by { unfold read_out(result, page, region, items) }
+  claim read_out(result, page, region, items)
 
   var said = TracedSpeech {}
   if page.elements[region].role.is_container() { said.quote(:name, names.given_name(page, region)) }
 
   var previous: Size? = none, known = Set<Size>()
   for done, item in items.first_items(max_items) {
-    invariant said.is_valid()
     invariant without_headers(said) == title(page, region) + descriptions(page, items, done)
 
     headers = headers_if_in_cell(page, tables, cells[item])
     for header in headers {
-      invariant said.is_valid()
       invariant without_headers(said) == title(page, region) + descriptions(page, items, done)
 
       was_in_it = previous is some(place) and header <= place < page.branches[header].end

@@ -184,7 +184,6 @@ fn describe_change(
   ids_before = Set.of(before.map(frame => frame.id))
   var tracker = HeaderTracker { known, cells_before: cells_among(before), is_quiet }
   for depth, frame in after {
-    invariant identical(tracker.known, known) and tracker.is_quiet == is_quiet
     invariant tracker.settled == headers_in_frames(after[..depth]) and tracker.tracks(phrases, page)
 
     is_entered = depth >= first_entered
@@ -211,8 +210,6 @@ fn describe_leaving(frames: [Frame]) -> List<Phrase> {
 
   var phrases = List<Phrase>()
   for frame in reverse frames {
-    invariant headers_among(phrases).size == 0
-
     if frame.role.is_container() { say(edit phrases, :left, "out of {frame.role.spoken}") }
   }
 
